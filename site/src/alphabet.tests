@@ -1,0 +1,30 @@
+test "letters are written side by side, with a gap between them" {
+  written = write("LT")
+  expect written.width.is_near(5.4 + 2.9 + 7.0, 0.001)
+  expect written.strokes.size == 3
+  expect written.strokes[0] == [Vector(0.0, 0.0), Vector(0.0, 10.0), Vector(5.4, 10.0)]
+  expect written.strokes[1][0].x.is_near(5.4 + 2.9, 0.001)
+}
+
+test "every capital and digit has a shape of its own" {
+  shapes = "ABCDEFGHIJKLMNOPQRSTUVWXYZ0123456789".bytes.map(byte => write("{Char(byte)}").strokes)
+  for shape in shapes {
+    expect not shape.is_empty()
+    expect shapes.count(other => other == shape) == 1
+  }
+}
+
+test "whatever can be written keeps clear of its neighbors" {
+  for code in 0..0x2100 {
+    written = write("{Char(code)}")
+    for place in written.strokes.flatten() {
+      expect -0.7 <= place.x <= written.width + 1.7
+      expect -3.3 <= place.y <= 12.5
+    }
+  }
+}
+
+test "an accent is added to its letter" {
+  expect write("É").strokes.size == write("E").strokes.size + 1
+  expect can_write('Ñ') and not can_write('你') and not can_write('\u{301}')
+}
