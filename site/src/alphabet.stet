@@ -7,6 +7,8 @@ pub const letter_height = 10.0
 
 const letter_gap = 2.9
 const space_width = 3.0
+pub const word_gap = space_width + 2.0 * letter_gap
+
 const curve_pieces = 6
 
 // A line that's drawn without lifting the chalk.

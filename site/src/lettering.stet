@@ -1,0 +1,135 @@
+// Lays a message out as large as the basket allows, and finds places for grains along its letters.
+import random
+import ./alphabet { Stroke, letter_height }
+import ./basket
+import ./message
+import ./vector { Vector }
+
+const line_pitch = 15.5
+const largest_scale = 34.0
+
+// A longer word is broken, since it would be too small to read on one line.
+const longest_word = 17
+
+// The corners of each line stay within this share of the way to the rim.
+const margin = 0.87
+
+pub type Lettering {
+  pub readonly lines: List<Text>,
+  pub readonly strokes: List<Stroke>,
+  // How many of the poster's units there are to one of the alphabet's.
+  pub readonly scale: F64,
+}
+
+data Line { text: Text, width: F64 }
+
+pub fn Lettering.new(typed: Str) -> Lettering {
+  lines = best_wrapping(words_of(message.spelled(typed)))
+  scale = fitting_scale(lines)
+  var strokes = List<Stroke>()
+  for row, line in lines {
+    corner = basket.middle + Vector(-line.width / 2.0, top_of(row, lines.size)) * scale
+    strokes.append(alphabet.write(line.text).placed(corner, scale))
+  }
+
+  Lettering { lines: lines.map(line => line.text), strokes, scale }
+}
+
+// Places for so many grains, evenly spaced in reading order. Each strays from the line by up to
+// `spread`, which is in the alphabet's units.
+pub fn Lettering.places(self, count: Size, spread: F64) -> List<Vector> {
+  claim result.size == count
+
+  pieces = pieces_of(@strokes)
+  spacing = ink_in(@strokes) / F64(count)
+  var rng = random.new(1)
+  List.filled_by(count, i => {
+    place_along(pieces, (F64(i) + 0.5) * spacing) + Vector.scattered(edit rng) * (spread * @scale)
+  })
+}
+
+// The share of all the grains that goes to the last word.
+pub fn Lettering.last_word_share(self) -> F64 {
+  (first, rest) = @lines[@lines.size - 1].cut_last(' ')
+  ink_in(alphabet.write(rest else first).strokes) * @scale / ink_in(@strokes)
+}
+
+fn words_of(text: Str) -> List<Line> {
+  var words = List<Text>()
+  for word in text.words() {
+    words.push("")
+    for letter in word.chars {
+      if words[words.size - 1].char_count() == longest_word { words.push("") }
+      words[words.size - 1].push_char(letter)
+    }
+  }
+
+  words.map(word => Line { text: word, width: alphabet.write(word).width })
+}
+
+// Tries lines of every width, the widest first, and keeps the best.
+fn best_wrapping(words: [Line]) -> List<Line> {
+  var best = wrapped(words, F64.infinity())
+  for width in reverse 0..200 {
+    lines = wrapped(words, F64(width))
+    if merit(lines) > merit(best) { best = lines }
+  }
+
+  best
+}
+
+// Few lines read better than many, so each has to earn its place with larger letters.
+fn merit(lines: [Line]) -> F64 { fitting_scale(lines) * 0.92.powi(lines.size) }
+
+fn wrapped(words: [Line], widest: F64) -> List<Line> {
+  var lines = List<Line>()
+  for word in words {
+    if edit lines.last() is some(line) and line.width + alphabet.word_gap + word.width <= widest {
+      line.text.add(" {word.text}")
+      line.width += alphabet.word_gap + word.width
+    } else {
+      lines.push(word)
+    }
+  }
+
+  lines
+}
+
+fn fitting_scale(lines: [Line]) -> F64 {
+  var scale = largest_scale
+  for row, line in lines {
+    top = top_of(row, lines.size)
+    corner = Vector(line.width / 2.0, max(top.abs(), (top + letter_height).abs()))
+    scale = min(scale, margin / basket.outness(basket.middle + corner))
+  }
+
+  scale
+}
+
+fn top_of(row: Int, rows: Int) -> F64 {
+  (F64(row) - F64(rows - 1) / 2.0) * line_pitch - letter_height / 2.0
+}
+
+// A straight part of a stroke, with the length of all the line that comes before it.
+data Piece { from: Vector, to: Vector, ink_before: F64 }
+
+fn pieces_of(strokes: [Stroke]) -> List<Piece> {
+  var pieces = List<Piece>(), ink = 0.0
+  for stroke in strokes {
+    for i in 1..stroke.size {
+      pieces.push(Piece { from: stroke[i - 1], to: stroke[i], ink_before: ink })
+      ink += (stroke[i] - stroke[i - 1]).length()
+    }
+  }
+
+  pieces
+}
+
+fn ink_in(strokes: [Stroke]) -> F64 {
+  pieces_of(strokes).sum(piece => (piece.to - piece.from).length())
+}
+
+fn place_along(pieces: [Piece], ink: F64) -> Vector {
+  piece = pieces[pieces.partition_point(it => it.ink_before <= ink) - 1]
+  piece.from + (piece.to - piece.from).with_length(ink - piece.ink_before)
+}

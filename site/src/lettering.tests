@@ -1,0 +1,36 @@
+import ./point { Point }
+
+test "a message is broken between its words, to fill a wide basket" {
+  expect Lettering("No trouble at all").lines == ["NO", "TROUBLE", "AT ALL"]
+  expect Lettering("This took three days").lines == ["THIS TOOK", "THREE DAYS"]
+  expect Lettering("I do").lines == ["I DO"]
+}
+
+test "grains are shared evenly along the strokes, in the order that they're drawn" {
+  // At the largest scale a T is 238 wide and 340 tall, so its bar gets 7 of 17 grains.
+  places = Lettering("T").places(17, 0.0).map(place => place.rounded())
+  expect places[..7] == List.filled_by(7, i => Point { x: 898 + 34 * i, y: 530 })
+  expect places[7..] == List.filled_by(10, i => Point { x: 1000, y: 547 + 34 * i })
+}
+
+test "the last word gets its share of the grains" {
+  expect Lettering("TTT T").last_word_share().is_near(0.25, 0.001)
+  expect Lettering("TTT").last_word_share().is_near(1.0, 0.001)
+}
+
+test "any message lies inside the rim, with none of its letters lost" (words: List<Text>) {
+  expect_to_fit(words.join(" "))
+}
+
+test "so do the widest and the tallest" {
+  expect_to_fit(each("W".repeat(50), "ŒŒŒŒŒŒŒŒŒ ".repeat(5), "ÅÇ ".repeat(16), "Å", ".", "_ _ _"))
+}
+
+fn expect_to_fit(typed: Str) {
+  lettering = Lettering(typed)
+  expect lettering.lines.join("").replace(" ", "") == message.spelled(typed).replace(" ", "")
+  expect lettering.places(300, 1.0).all(place => basket.outness(place) < 0.97)
+
+  // On a poster of 720 pixels, that's letters 21 pixels tall.
+  expect lettering.scale >= 6.0
+}

@@ -1,0 +1,26 @@
+test "a message is spelled in capitals, with single spaces" {
+  expect spelled("  no   trouble\tat all… ") == "NO TROUBLE AT ALL..."
+  expect spelled("de\u{301}ja\u{300} vu, Straße") == "DÉJÀ VU, STRASSE"
+  expect problem_with("de\u{301}ja\u{300} vu, Straße") is none
+}
+
+test "an empty message is a problem, and trails off" {
+  expect problem_with(" \u{a0} ") == :empty
+  expect spelled("") == "..."
+}
+
+test "fifty characters fit, and one more doesn't" {
+  expect problem_with("é".repeat(50)) is none
+  expect problem_with("é".repeat(51)) == :too_long(1)
+  expect spelled("é".repeat(51)) == "É".repeat(50)
+}
+
+test "each character that can't be written is named once" {
+  expect problem_with("ok 🙂 ok 🙂 好") == :unwritable("🙂好")
+  expect spelled("ok 🙂 ok 🙂 好") == "OK OK"
+}
+
+test "nothing is left out unless a problem is reported" (typed: Text) {
+  expect problem_with(typed) is not none or spelled(typed) == tidied(typed)
+  expect problem_with(spelled(typed)) is none
+}
