@@ -1,0 +1,79 @@
+// What a hand does to the basket, and what the grains feel of it.
+import ./basket
+import ./point { Point }
+import ./vector { Vector }
+
+// Effort is measured in how far the basket has been rocked, and a tap is worth this much.
+const tap_effort = 420.0
+const taps_before_the_last = 8.0
+const full_effort = taps_before_the_last * tap_effort
+
+// Progress runs from 0 to 1 with the effort, and waits there. The last tap takes it on to this.
+pub const final_progress = 2.0
+
+// A lean is how far the basket is held from its rest, so letting go is a lean of zero.
+pub type Gesture = tap(at: Vector) | lean(by: Vector)
+
+pub type Shake {
+  pub readonly place: Vector = basket.middle,
+  pub readonly velocity: Vector = Vector {},
+  // How hard the grains are being jostled, from 0 to 1.
+  pub readonly agitation: F64 = 0.0,
+  pub readonly progress: F64 = 0.0,
+  pub readonly knock: Knock? = none,
+  pub readonly had_last_tap: Bool = false,
+  lean: Vector = Vector {},
+  effort: F64 = 0.0,
+}
+
+// A recent tap. Its age is 1 on the tick that it lands.
+pub data Knock { at: Vector, age: Int = 0 }
+
+pub const knock_ticks = 7
+
+// Whether all that's left is the last tap.
+pub fn Shake.is_poised(self) -> Bool { @effort >= full_effort }
+
+pub fn Shake.apply(edit self, gesture: Gesture) {
+  // No amount of rocking gives the punchline away.
+  claim @had_last_tap == (old @had_last_tap or (gesture is :tap(_) and old @is_poised()))
+
+  match gesture {
+    :lean(by) => @lean = basket.limited_lean(by)
+    :tap(at) => {
+      if @is_poised() {
+        @had_last_tap = true
+        @lean = Vector {}
+      }
+
+      @effort += tap_effort
+      @agitation = 1.0
+      @knock = Knock { at }
+    }
+  }
+}
+
+pub fn Shake.advance(edit self) {
+  @follow_hand()
+  @effort += @velocity.length()
+  @agitation = max(@agitation * 0.8 - 0.02, min(@velocity.length() / 22.0, 1.0))
+
+  earned = if @had_last_tap { final_progress } else { min(@effort / full_effort, 1.0) }
+  @progress = min(@progress + max((earned - @progress) * 0.12, 0.02), earned)
+
+  if edit @knock is some(knock) { knock.age += 1 }
+  if @knock?.age == knock_ticks { @knock = none }
+}
+
+fn Shake.follow_hand(edit self) {
+  gap = basket.middle + @lean - @place
+  @velocity = if gap.length() < 1.0 { gap } else { gap * 0.38 }
+  @place += @velocity
+}
+
+// A tap sets the basket quivering, on top of wherever it's held.
+pub fn Shake.basket_at(self) -> Point {
+  knock = @knock else return @place.rounded()
+  quiver = -26.0 * (-0.55).powi(knock.age)
+  (@place + Vector(if knock.at.x < basket.middle.x { 0.5 } else { -0.5 }, 1.0) * quiver).rounded()
+}
