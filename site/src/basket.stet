@@ -23,6 +23,12 @@ pub fn place_at(angle: F64, share: F64) -> Vector {
   middle + Vector(angle.cos() * half_width, angle.sin() * half_height) * share
 }
 
+// The same place, or else the nearest toward the middle that's no further out than this share.
+pub fn kept_inside(place: Vector, share: F64) -> Vector {
+  out = outness(place)
+  if out > share { middle.toward(place, share / out) } else { place }
+}
+
 // However hard it's pulled, the basket stays on the poster.
 pub fn limited_lean(lean: Vector) -> Vector {
   Vector(

@@ -31,6 +31,8 @@ pub data Knock { at: Vector, age: Int = 0 }
 
 pub const knock_ticks = 7
 
+pub fn Shake.new() -> Shake { Shake {} }
+
 // Whether all that's left is the last tap.
 pub fn Shake.is_poised(self) -> Bool { @effort >= full_effort }
 

@@ -35,3 +35,9 @@ pub fn Vector.rounded(self) -> Point {
     y: (@y + 0.5).to_int_clamped(0, poster_size),
   }
 }
+
+// Runs from 0 to 1 as the share does, starting and stopping gently.
+pub fn eased(share: F64) -> F64 {
+  along = share.clamp(0.0, 1.0)
+  along * along * (3.0 - 2.0 * along)
+}

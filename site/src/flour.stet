@@ -1,0 +1,112 @@
+// The fine flour, which starts as an even dusting and catches in the weave as it's shaken.
+import random { Rng }
+import ./alphabet { letter_height }
+import ./basket
+import ./frame { flour_count }
+import ./lettering { Lettering }
+import ./point { Point }
+import ./shake { Shake, final_progress }
+import ./vector { Vector, eased }
+
+const stroke_spread = 0.62
+const specks_per_column = 80
+
+// The last word waits for the last tap, but never more of the message than this.
+const longest_punchline = 0.4
+
+// The flour before any shaking. It's the same whatever the words are, so it can't give them away.
+pub fn dusting() -> List<Point> {
+  claim result.size == flour_count
+
+  var rng = random.new(2)
+  List.filled_by(flour_count, _ => {
+    spot = Vector.scattered(edit rng) * 0.88 + Vector.scattered(edit rng) * 0.06
+    (basket.middle + Vector(spot.x * basket.half_width, spot.y * basket.half_height)).rounded()
+  })
+}
+
+data Speck {
+  start: Vector,
+  goal: Vector,
+  // It strays this way on its journey, so that a letter is a haze until it has nearly caught.
+  detour: Vector,
+  // The progress at which it reaches its goal.
+  caught_at: F64,
+  drift: Vector = Vector {},
+}
+
+pub type Flour { specks: List<Speck>, rng: Rng } where specks.size == flour_count
+
+pub fn Flour.new(meant: Lettering) -> Flour {
+  starts = dusting().map(Vector.at)
+  goals = meant.places(flour_count, stroke_spread)
+  partners = paired(starts, goals)
+  punchline_from = 1.0 - min(meant.last_word_share(), longest_punchline)
+  var rng = random.new(3)
+  specks = List.filled_by(flour_count, i => Speck {
+    start: starts[i],
+    goal: goals[partners[i]],
+    detour: Vector.scattered(edit rng) * (meant.scale * letter_height),
+    caught_at: catching_time(
+      (F64(partners[i]) + 0.5) / F64(flour_count),
+      punchline_from,
+      rng.float(),
+    ),
+  })
+
+  Flour { specks, rng }
+}
+
+// Where each speck ends up.
+pub fn Flour.caught(self) -> List<Point> { @specks.map(speck => speck.goal.rounded()) }
+
+// The places of the letters that wait for the last tap.
+pub fn Flour.punchline(self) -> List<Vector> {
+  @specks.filter(speck => speck.caught_at > 1.0).map(speck => speck.goal)
+}
+
+// Moves the flour on by a tick, and returns where it would like to be.
+pub fn Flour.advance(edit self, shake: Shake) -> List<Point> {
+  claim result.size == flour_count
+
+  for edit speck in @specks {
+    if shake.agitation == 0.0 or shake.progress >= speck.caught_at { continue }
+    jostle = Vector(@rng.float() - 0.5, @rng.float() - 0.5) * 20.0 - speck.drift * 0.08
+    speck.drift += jostle * shake.agitation - shake.velocity * (0.7 * @rng.float())
+  }
+
+  @specks.map(speck => speck.place(shake.progress).rounded())
+}
+
+fn Speck.place(self, progress: F64) -> Vector {
+  if progress >= @caught_at { return @goal }
+
+  along = eased(progress / @caught_at)
+  straying = @detour * (4.0 * along * (1.0 - along)) + @drift * (1.0 - along * along)
+  basket.kept_inside(@start.toward(@goal, along) + straying, 0.97)
+}
+
+// Letters catch in the order that they're read. `share` is how far through the message a speck is.
+fn catching_time(share: F64, punchline_from: F64, luck: F64) -> F64 {
+  if share >= punchline_from { return final_progress - 0.25 * luck }
+  (0.55 + 0.45 * share / punchline_from) * (1.0 - 0.2 * luck)
+}
+
+// For each start, the index of a goal in the same part of the basket. Each goal is used once.
+fn paired(starts: [Vector], goals: [Vector]) -> List<Int> {
+  goal_order = by_columns(goals)
+  var partners = List.filled(starts.size, 0)
+  for rank, start in by_columns(starts) { partners[start] = goal_order[rank] }
+  partners
+}
+
+// The places' indexes, going down each column in turn from the left.
+fn by_columns(places: [Vector]) -> List<Int> {
+  from_left = List.filled_by(places.size, i => Int(i)).sorted_by(i => places[i].x)
+  var order = List<Int>()
+  for column in from_left.chunks(specks_per_column) {
+    order.append(column.sorted_by(i => places[i].y))
+  }
+
+  order
+}

@@ -1,0 +1,30 @@
+fn tap(edit flour: Flour, edit shake: Shake) -> List<Point> {
+  shake.apply(:tap(basket.middle))
+  for _ in 0..30 { shake.advance() }
+  flour.advance(shake)
+}
+
+fn in_order(points: [Point]) -> List<Point> { points.sorted_by(point => (point.x, point.y)) }
+
+test "every place along the letters gets one speck" {
+  meant = Lettering(each("This took three days", "No", "W".repeat(50)))
+  places = meant.places(flour_count, stroke_spread).map(place => place.rounded())
+  expect in_order(Flour(meant).caught()) == in_order(places)
+}
+
+test "the flour catches a little at a time, and the last word waits for the last tap" {
+  var flour = Flour(Lettering("HHH H")), shake = Shake(), counts = List<Int>()
+  goals = flour.caught()
+  for _ in 0..9 {
+    places = tap(edit flour, edit shake)
+    counts.push(List.filled_by(flour_count, i => places[i] == goals[i]).count(it => it))
+  }
+
+  expect counts[0] < 10 and counts[3] < counts[4] < counts[5] < counts[6] < counts[7]
+  expect 3600 <= counts[7] < 3610
+  expect counts[8] == 4800
+}
+
+test "a message of one word holds back only its end" {
+  expect Flour(Lettering("Never")).punchline().size == 1920
+}
