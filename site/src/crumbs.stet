@@ -1,0 +1,153 @@
+// The coarse crumbs, which hop and wander in the basket, roll over its rim, and fall on the heap.
+import math { pi }
+import random { Rng }
+import ./basket
+import ./frame { crumb_count }
+import ./heap
+import ./lettering { Lettering }
+import ./point { Point }
+import ./shake { Shake }
+import ./vector { Vector }
+
+const stroke_spread = 0.72
+const gravity = 5.0
+
+// So many crumbs won't go until the last tap. They settle on the punchline.
+const stubborn_count = 170
+const early_count = crumb_count - stubborn_count
+
+// The crumbs as they spell what's said. They're in the order that they'll leave, which is roughly
+// from the front of the basket to the back.
+pub fn spelling(said: Lettering) -> List<Point> {
+  claim result.size == crumb_count
+
+  var rng = random.new(5)
+  said.places(crumb_count, stroke_spread)
+    .map(place => (place.rounded(), rng.float() * 700.0 - place.y))
+    .sorted_by(((_, turn)) => turn)
+    .map(((place, _)) => place)
+}
+
+type Motion = lying | rolling | falling | landed
+
+// Until a crumb falls, its place is for a level basket. After that it's on the slate.
+data Crumb {
+  place: Vector,
+  start: Vector,
+  // Where the shaking is taking it, until the progress reaches `leaves_at`.
+  waypoint: Vector,
+  leaves_at: F64,
+  landing: Vector,
+  motion: Motion = :lying,
+  velocity: Vector = Vector {},
+  height: F64 = 0.0,
+  rise: F64 = 0.0,
+}
+
+pub type Crumbs { all: List<Crumb>, rng: Rng } where all.size == crumb_count
+
+pub fn Crumbs.new(starts: [Point], punchline: [Vector]) -> Crumbs {
+  landings = heap.places()
+  var rng = random.new(6)
+  all = List.filled_by(crumb_count, i => {
+    (start, landing) = (Vector.at(starts[i]), Vector.at(landings[i]))
+    waypoint = if i < early_count {
+      start.toward(way_out(landing), 0.3 * leaving_time(i))
+    } else {
+      (rng.choice(punchline) else start) + Vector.scattered(edit rng) * 70.0
+    }
+
+    Crumb { place: start, start, waypoint, leaves_at: leaving_time(i), landing }
+  })
+
+  Crumbs { all, rng }
+}
+
+fn leaving_time(index: Int) -> F64 {
+  if index < early_count {
+    return 0.03 + 0.96 * (F64(index) / F64(early_count)).pow(0.7)
+  }
+
+  1.05 + 0.5 * F64(index - early_count) / F64(stubborn_count)
+}
+
+// A place just past the front of the rim, and about above this part of the heap.
+fn way_out(landing: Vector) -> Vector {
+  basket.place_at(pi / 2.0 - (landing.x - basket.middle.x) / basket.half_width, 1.5)
+}
+
+// Moves the crumbs on by a tick, and returns where on the slate they would like to be.
+pub fn Crumbs.advance(edit self, shake: Shake) -> List<Point> {
+  claim result.size == crumb_count
+
+  basket_at = shake.basket_at()
+  for edit crumb in @all {
+    match crumb.motion {
+      :lying => crumb.wander(shake, edit @rng)
+      :rolling => crumb.roll(basket_at, edit @rng)
+      :falling => crumb.fall(edit @rng)
+      :landed => {}
+    }
+
+    crumb.hop()
+  }
+
+  @all.map(crumb => crumb.on_slate(basket_at).rounded())
+}
+
+fn Crumb.wander(edit self, shake: Shake, edit rng: Rng) {
+  if @height == 0.0 and rng.chance(0.06 * shake.agitation) { @rise = 6.0 + 10.0 * rng.float() }
+  if shake.knock is some(knock) and knock.age == 1 { @jump_from(knock.at, edit rng) }
+
+  due = @start.toward(@waypoint, min(shake.progress / min(@leaves_at, 0.7), 1.0))
+  jostle = Vector.scattered(edit rng) * (1.5 + 8.0 * min(shake.progress, 0.6))
+  @velocity = @velocity * 0.65 + (jostle + (due - @place) * 0.07) * shake.agitation
+  @velocity -= shake.velocity * (0.2 * rng.float())
+  @place = basket.kept_inside(@place + @velocity, 0.95)
+  if shake.progress >= @leaves_at { @motion = :rolling }
+}
+
+// The nearer the tap, the higher it jumps.
+fn Crumb.jump_from(edit self, tap: Vector, edit rng: Rng) {
+  away = @place - tap
+  strength = (0.6 + 0.4 * rng.float()) / (1.0 + away.length() / 1400.0)
+  @rise = max(30.0 * strength - @height * 0.3, 0.0)
+  @velocity += away.with_length(7.0 * strength)
+}
+
+fn Crumb.roll(edit self, basket_at: Point, edit rng: Rng) {
+  downhill = (way_out(@landing) - @place).with_length(3.6)
+  @velocity = @velocity * 0.9 + downhill + Vector.scattered(edit rng) * 4.0
+  @place += @velocity
+  if @height == 0.0 and rng.chance(0.3) { @rise = 5.0 + 10.0 * rng.float() }
+
+  if basket.outness(@place) > 1.0 {
+    @place = basket.carried(@place, basket_at)
+    @velocity = @velocity * 0.3
+    @motion = :falling
+  }
+}
+
+fn Crumb.fall(edit self, edit rng: Rng) {
+  @velocity.y += gravity
+  drop = @landing.y - @place.y
+  if @velocity.y < drop {
+    ticks_to_land =
+      ((@velocity.y * @velocity.y + 2.0 * gravity * max(drop, 0.0)).sqrt() - @velocity.y) / gravity
+    @place += Vector((@landing.x - @place.x) / (ticks_to_land + 1.0), @velocity.y)
+  } else {
+    @place = @landing
+    @rise = 4.0 + 10.0 * rng.float()
+    @motion = :landed
+  }
+}
+
+fn Crumb.hop(edit self) {
+  @height = max(@height + @rise, 0.0)
+  @rise = if @height > 0.0 { @rise - gravity } else { 0.0 }
+}
+
+fn Crumb.on_slate(self, basket_at: Point) -> Vector {
+  ground = if @motion is :lying | :rolling { basket.carried(@place, basket_at) } else { @place }
+  ground - Vector(0.0, @height)
+}
