@@ -116,7 +116,7 @@ fn Crumb.jump_from(edit self, tap: Vector, edit rng: Rng) {
 }
 
 fn Crumb.roll(edit self, basket_at: Point, edit rng: Rng) {
-  downhill = (way_out(@landing) - @place).with_length(3.6)
+  downhill = (way_out(@landing) - @place).with_length(4.2)
   @velocity = @velocity * 0.9 + downhill + Vector.scattered(edit rng) * 4.0
   @place += @velocity
   if @height == 0.0 and rng.chance(0.3) { @rise = 5.0 + 10.0 * rng.float() }

@@ -61,7 +61,7 @@ pub fn Shake.advance(edit self) {
   @agitation = max(@agitation * 0.8 - 0.02, min(@velocity.length() / 22.0, 1.0))
 
   earned = if @had_last_tap { final_progress } else { min(@effort / full_effort, 1.0) }
-  @progress = min(@progress + max((earned - @progress) * 0.12, 0.02), earned)
+  @progress = min(@progress + max((earned - @progress) * 0.14, 0.02), earned)
 
   if edit @knock is some(knock) { knock.age += 1 }
   if @knock?.age == knock_ticks { @knock = none }

@@ -1,0 +1,25 @@
+// The two messages, and the pictures that a poster of them starts and ends with.
+import ./basket
+import ./crumbs
+import ./flour { Flour }
+import ./frame { Frame }
+import ./heap
+import ./lettering { Lettering }
+
+pub data Joke { said: Text, meant: Text }
+
+pub fn Joke.opening(self) -> Frame {
+  Frame { basket: basket.rest, crumbs: crumbs.spelling(Lettering(@said)), flour: flour.dusting() }
+}
+
+pub fn Joke.ending(self) -> Frame {
+  // No crumb is left where it could hide a letter.
+  claim every crumb in result.crumbs { crumb.y >= heap.top }
+
+  Frame { basket: basket.rest, crumbs: heap.places(), flour: Flour(Lettering(@meant)).caught() }
+}
+
+// Nobody can read the second message in the opening, since any other would give the same picture.
+pub proof fn opening_keeps_the_secret(joke: Joke, other: Joke) {
+  claim if joke.said == other.said { joke.opening() == other.opening() }
+}

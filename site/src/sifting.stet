@@ -1,0 +1,133 @@
+// One basket of meal, from the opening to the ending and back. The poster's rules are claimed here.
+import ./crumbs { Crumbs }
+import ./flour { Flour }
+import ./frame { Frame }
+import ./gathering
+import ./joke { Joke }
+import ./lettering { Lettering }
+import ./shake { Gesture, Shake }
+
+pub const ticks_per_second = 25
+
+// Everything has come to rest this long after a gesture.
+pub const settling_ticks = 75
+
+// It takes 20 steps to cross the poster.
+pub type GatheringTicks = u8 where it >= 20
+
+// A sifting is `settling` from the last tap until it's `clear`.
+pub type Stage = waiting | shaking | settling | clear | gathering
+
+// The physics, which only proposes frames.
+data Meal { shake: Shake, crumbs: Crumbs, flour: Flour }
+
+fn Meal.new(joke: Joke) -> Meal {
+  flour = Flour(Lettering(joke.meant))
+  Meal { shake: Shake(), crumbs: Crumbs(joke.opening().crumbs, flour.punchline()), flour }
+}
+
+fn Meal.advance(edit self) -> Frame {
+  @shake.advance()
+  Frame {
+    basket: @shake.basket_at(),
+    crumbs: @crumbs.advance(@shake),
+    flour: @flour.advance(@shake),
+  }
+}
+
+pub type Sifting {
+  pub readonly joke: Joke,
+  pub readonly stage: Stage = :waiting,
+  pub readonly frame: Frame,
+  // How long it is until the grains stop moving.
+  pub readonly ticks_left: u8 = 0,
+  opening: Frame,
+  ending: Frame,
+  meal: Meal,
+  gathered_from: Frame,
+  gathering_ticks: GatheringTicks = 20,
+}
+  claim @opening == @joke.opening() and @ending == @joke.ending()
+  claim if @stage == :waiting { @frame == @opening }
+  claim if @stage == :clear { @frame == @ending }
+  claim if @stage == :settling { @ticks_left > 0 and @frame.is_within(@ticks_left, @ending) }
+  claim if @stage == :gathering { @ticks_left > 0 and @frame.is_within(@ticks_left, @opening) }
+
+pub fn Sifting.new(joke: Joke) -> Sifting {
+  claim result.joke == joke and result.stage == :waiting
+
+  opening = joke.opening()
+  Sifting {
+    joke,
+    frame: opening,
+    opening,
+    ending: joke.ending(),
+    meal: Meal(joke),
+    gathered_from: opening,
+  }
+}
+
+pub fn Sifting.shake(self) -> Shake { @meal.shake }
+
+pub fn Sifting.can_be_shaken(self) -> Bool { @stage is :waiting | :shaking }
+
+pub fn Sifting.apply(edit self, gesture: Gesture) {
+  claim @frame == old @frame and @joke == old @joke
+  claim if old @can_be_shaken() {
+    @ticks_left == settling_ticks and (@stage == :settling) == @shake().had_last_tap
+  } else {
+    identical(self, old self)
+  }
+
+  if not @can_be_shaken() { return }
+  @meal.shake.apply(gesture)
+  @stage = if @meal.shake.had_last_tap { :settling } else { :shaking }
+  @ticks_left = settling_ticks
+}
+
+// Sends the grains back to the start, of this joke or another.
+pub fn Sifting.gather(edit self, joke: Joke, ticks: GatheringTicks) {
+  claim @frame == old @frame
+  claim @joke == joke and @stage == :gathering and @ticks_left == ticks
+
+  self = Sifting {
+    ..Sifting(joke),
+    stage: :gathering,
+    frame: @frame,
+    ticks_left: ticks,
+    gathered_from: @frame,
+    gathering_ticks: ticks,
+  }
+}
+
+pub fn Sifting.advance(edit self) {
+  // Every grain travels.
+  claim @frame.is_within(1, old @frame)
+  claim @joke == old @joke
+
+  // Time alone never starts the shaking, and the grains always arrive when they're due.
+  claim @stage == match old @stage {
+    :settling if old @ticks_left == 1 => Stage.clear
+    :gathering if old @ticks_left == 1 => Stage.waiting
+    else => old @stage
+  }
+
+  claim if old @stage is :settling | :gathering { @ticks_left == old @ticks_left - 1 }
+
+  if @ticks_left == 0 { return }
+  @ticks_left -= 1
+  match @stage {
+    :waiting | :clear => {}
+    :shaking => @frame = @frame.step_toward(@meal.advance())
+    :settling => {
+      @frame = @frame.step_homeward(@meal.advance(), @ending, @ticks_left)
+      if @ticks_left == 0 { @stage = :clear }
+    }
+    :gathering => {
+      share = 1.0 - F64(@ticks_left) / F64(@gathering_ticks)
+      wanted = gathering.partway(@gathered_from, @opening, share)
+      @frame = @frame.step_homeward(wanted, @opening, @ticks_left)
+      if @ticks_left == 0 { @stage = :waiting }
+    }
+  }
+}
