@@ -1,0 +1,19 @@
+// Helpers that read the grains back out of the page's drawing.
+import test_tabs { BrowserTab, css }
+import ./point { Point }
+
+// Every grain that's drawn in a group, which is "crumbs" or "flour", from left to right.
+pub fn grains(tab: BrowserTab, group: Str) -> List<Point> {
+  var found = List<Point>()
+  for layer in 1..=tab.count(css(".{group} path")) {
+    path = tab.attribute(css(".{group} path:nth-child({layer})"), "d") else panic("no path")
+    for grain in path.split('M') {
+      (x, some(y)) = grain.cut('h').0.cut('l').0.cut(' ') else continue
+      found.push(Point { x: x.to_int() else panic("no x"), y: y.to_int() else panic("no y") })
+    }
+  }
+
+  in_order(found)
+}
+
+pub fn in_order(points: [Point]) -> List<Point> { points.sorted_by(point => (point.x, point.y)) }
