@@ -1,0 +1,105 @@
+// Records a sifting as it's shaken, and plays it back. Both go through the same cues, so a loop
+// can't differ from what its maker saw.
+import ./heap
+import ./joke { Joke }
+import ./shake { Gesture }
+import ./sifting { Sifting, settling_ticks }
+import ./timing { Cue, Timing, ending_ticks, gathering_ticks, opening_ticks }
+
+// Grains that are still in the basket get to new letters sooner than those in the heap.
+const respelling_ticks = 20
+
+pub type Reel {
+  pub readonly sifting: Sifting,
+  pub readonly timing: Timing = Timing {},
+  // This is negative while a loop holds its opening.
+  pub readonly tick: Int = 0,
+  pub readonly is_looping: Bool = false,
+  cues_played: Size = 0,
+}
+
+// A basket that's waiting to be shaken.
+pub fn Reel.new(joke: Joke) -> Reel { Reel { sifting: Sifting(joke) } }
+
+// A finished poster, at the first frame of its loop.
+pub fn Reel.looping(joke: Joke, timing: Timing) -> Reel {
+  Reel { sifting: Sifting(joke), timing, tick: -opening_ticks, is_looping: true }
+}
+
+// Whether the timing has its last tap.
+pub fn Reel.is_finished(self) -> Bool { @is_looping or @sifting.stage is :settling | :clear }
+
+// Whether another tick would change anything. A pause in the shaking counts, since it's timed.
+pub fn Reel.is_running(self) -> Bool {
+  match @sifting.stage {
+    :waiting => not @timing.cues.is_empty()
+    :clear => @is_looping
+    else => true
+  }
+}
+
+// The gesture takes effect at the next tick, or once the grains have gathered. If a ready-made
+// timing is playing, the hand takes over from it.
+pub fn Reel.record(edit self, gesture: Gesture) {
+  claim @sifting.frame == old @sifting.frame
+  claim if old @is_finished() { identical(self, old self) }
+
+  if @is_finished() or gesture == :lean(@timing.last_lean()) { return }
+  now = @tick
+  @timing.cues.retain(cue => cue.tick <= now)
+  @timing.cues.push(Cue { tick: now, gesture })
+}
+
+// Gathers the grains for a joke, and then plays the timing once. An empty one waits for a hand.
+pub fn Reel.start_over(edit self, joke: Joke, take timing: Timing) {
+  claim @sifting.frame == old @sifting.frame
+
+  is_in_basket = @sifting.frame.crumbs.all(crumb => crumb.y < heap.top)
+  @sifting.gather(joke, if is_in_basket { respelling_ticks } else { gathering_ticks })
+  @timing = timing
+  @tick = 0
+  @cues_played = 0
+  @is_looping = false
+}
+
+// Goes back to the top of a finished poster, and plays it over and over.
+pub fn Reel.start_loop(edit self) {
+  claim @sifting.frame == old @sifting.frame
+  claim identical(@timing, old @timing)
+
+  if not @is_finished() { return }
+  @sifting.gather(@sifting.joke, gathering_ticks)
+  @tick = -opening_ticks
+  @cues_played = 0
+  @is_looping = true
+}
+
+pub fn Reel.advance(edit self) {
+  claim @sifting.frame.is_within(1, old @sifting.frame)
+
+  // The second message stays hidden for as long as nobody shakes the basket.
+  claim if old @sifting.stage == :waiting and old @timing.cues.is_empty() {
+    @sifting.stage == :waiting and @timing.cues.is_empty()
+  }
+
+  if not @is_running() { return }
+  if @sifting.stage != :gathering {
+    @play_cues()
+    @tick += 1
+  }
+
+  @sifting.advance()
+  if @is_looping and @tick == @timing.last_tick() + settling_ticks + ending_ticks { @start_loop() }
+}
+
+fn Reel.play_cues(edit self) {
+  claim @sifting.frame == old @sifting.frame
+
+  while @cues_played < @timing.cues.size and @timing.cues[@cues_played].tick <= @tick {
+    @sifting.apply(@timing.cues[@cues_played].gesture)
+    @cues_played += 1
+
+    // Nothing comes after the last tap.
+    if @sifting.stage == :settling { @timing.cues.truncate(@cues_played) }
+  }
+}

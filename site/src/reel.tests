@@ -1,0 +1,92 @@
+import ./basket
+import ./frame { Frame }
+import ./vector { Vector }
+
+const polite = Joke { said: "No trouble at all", meant: "This took three days" }
+const tap = Gesture.tap(basket.middle)
+
+type Pause = Int where 0 <= it <= 90
+type Step = tap(x: u8, y: u8) | lean(x: i8, y: i8) | pause(ticks: Pause)
+type Steps = List<Step> where it.size <= 12
+
+// A number that changes if any grain moves.
+fn fingerprint(frame: Frame) -> Int {
+  var sum = frame.basket.x + 3 * frame.basket.y
+  for i, grain in frame.crumbs + frame.flour { sum += (i + 1) * (grain.x + 2001 * grain.y) }
+  sum
+}
+
+fn watch(edit reel: Reel, ticks: Int) -> List<Int> {
+  List.filled_by(ticks, _ => {
+    reel.advance()
+    fingerprint(reel.sifting.frame)
+  })
+}
+
+test "a loop shows just what its maker saw, tick for tick, each time round" (steps: Steps) {
+  set_time_limit(120s)
+  var reel = Reel(polite), seen = List<Int>()
+  reel.record(tap)
+  for step in steps {
+    match step {
+      :tap(x, y) => reel.record(:tap(Vector(F64(x), F64(y)) * 7.8))
+      :lean(x, y) => reel.record(:lean(Vector(F64(x), F64(y))))
+      :pause(ticks) => seen.append(watch(edit reel, ticks))
+    }
+  }
+
+  for _ in 0..9 { reel.record(tap) }
+  seen.append(watch(edit reel, 75))
+  expect reel.sifting.stage == :clear
+  seen.truncate(reel.tick)
+
+  var replay = Reel.looping(polite, reel.timing)
+  opening = fingerprint(replay.sifting.frame)
+  first = watch(edit replay, reel.timing.loop_ticks())
+  expect first[..55].all(it => it == opening)
+  expect first[55..55 + seen.size] == seen
+  expect first.last() == opening
+  expect watch(edit replay, first.size) == first
+}
+
+test "the clock starts at the first gesture, and keeps a pause of any length" {
+  var reel = Reel(polite)
+  _ = watch(edit reel, 100)
+  reel.record(tap)
+  for _ in 0..90_000 { reel.advance() }
+  reel.record(tap)
+  expect reel.timing.cues.map(cue => cue.tick) == [0, 90_000]
+  expect timing.seconds(reel.timing.last_pause()) == "3600.0 s"
+}
+
+test "letting go of a basket that wasn't held isn't shaking" {
+  var reel = Reel(polite)
+  reel.record(:lean(Vector {}))
+  expect not reel.is_running()
+}
+
+test "taps after the last one are left out" {
+  var reel = Reel(polite)
+  for _ in 0..12 { reel.record(tap) }
+  reel.advance()
+  reel.record(tap)
+  expect reel.is_finished() and reel.timing.tap_count() == 9
+}
+
+test "a tap made while the grains gather lands once they have" {
+  var reel = Reel(polite)
+  reel.start_over(Joke { said: "Fine", meant: "Not fine" }, Timing {})
+  reel.record(tap)
+  _ = watch(edit reel, 20)
+  expect reel.sifting.stage == :waiting
+  reel.advance()
+  expect reel.sifting.stage == :shaking
+}
+
+test "a hand takes over from a ready-made timing" {
+  var reel = Reel(polite)
+  reel.start_over(polite, Timing { cues: [0, 10, 50].map(tick => Cue { tick, gesture: tap }) })
+  _ = watch(edit reel, 20 + 30)
+  reel.record(tap)
+  expect reel.timing.cues.map(cue => cue.tick) == [0, 10, 30]
+}
