@@ -1,19 +1,21 @@
-import ./joke { Joke }
-import ./picture { Picture }
-import ./point { poster_size }
-import ./poster
-
-const sample = Joke { said: "No trouble at all", meant: "This took three days" }
+// A poster maker that sifts what someone would say until only what they mean is left.
+import ./controls { Controls }
+import ./poster { Poster }
+import ./scenery
 
 view Page() {
-  <main>
-    <svg
-      class="poster"
-      viewBox="0 0 {poster_size} {poster_size}"
-      role="img"
-      aria-label="The poster"
-    >
-      <poster.Drawing picture={Picture(sample.opening(), none)}/>
-    </svg>
+  <main class="dark" on.keydown={controls.press_key(event)}>
+    <header>
+      <h1>"What Stays in the Basket"</h1>
+      <p>"Sift a polite announcement until only the finer truth is left."</p>
+    </header>
+    <Poster/>
+    <section class="sift" aria-labelledby="sift-heading">
+      <h2 id="sift-heading">"Sift it"</h2>
+      <Controls/>
+    </section>
+    <footer>
+      <p>"{scenery.credit} This plain chalk basket borrows no tribe’s design."</p>
+    </footer>
   </main>
 }

@@ -1,10 +1,54 @@
-import test_tabs { css, open_tab }
-import ./reading { grains, in_order }
+import test_tabs { css, wait }
+import ./helpers { advice, grains, in_order, open_page, poster_label, tap_times }
+import ./joke { Joke }
 
 with test_tabs
 
-test "the first screen draws every grain of the opening" {
-  tab = open_tab("/")
-  expect grains(tab, "crumbs") == in_order(sample.opening().crumbs)
-  expect grains(tab, "flour") == in_order(sample.opening().flour)
+const polite = Joke { said: "No trouble at all", meant: "This took three days" }
+
+test "the first screen draws every grain of the opening, and stays that way" {
+  tab = open_page()
+  wait(1m)
+  expect grains(tab, "crumbs") == in_order(polite.opening().crumbs)
+  expect grains(tab, "flour") == in_order(polite.opening().flour)
+  expect poster_label(tab) == "A basket of coarse acorn meal, which reads: NO TROUBLE AT ALL"
+  expect tab.has_text(css("footer"), "skilled, living work of Native Californian peoples")
+}
+
+test "nine taps leave the truth in the basket, and the crumbs in a labeled heap" {
+  tab = open_page()
+  expect tab.attribute(css(".notes path:first-child"), "d") == ""
+  tap_times(tab, 7)
+  wait(1s)
+  expect advice(tab) == "Keep going. The last word waits for the last tap."
+  tap_times(tab, 1)
+  wait(10s)
+  expect advice(tab) == "One tap left. Make them wait for it."
+  expect not poster_label(tab).contains("DAYS")
+
+  tap_times(tab, 1)
+  wait(4s)
+  expect poster_label(tab) == "The flour that stays in the basket reads: THIS TOOK THREE DAYS"
+  expect grains(tab, "flour") == in_order(polite.ending().flour)
+  expect grains(tab, "crumbs") == in_order(polite.ending().crumbs)
+  expect tab.is_disabled("Tap")
+
+  // The arrow has 2 strokes, and "pound again" has 19.
+  note = tab.attribute(css(".notes path:first-child"), "d") else ""
+  expect note.bytes.count(byte => byte == 'M') == 21
+}
+
+test "pounding again brings every grain back, and none fades on the way" {
+  tab = open_page()
+  tap_times(tab, each(3, 9))
+  wait(2s)
+  tab.click("Pound again")
+  for _ in 0..10 {
+    wait(200ms)
+    expect grains(tab, "crumbs").size == 1200 and grains(tab, "flour").size == 4800
+    expect tab.count(css(".crumbs [stroke-opacity='1'], .flour [stroke-opacity='1']")) == 12
+  }
+
+  expect grains(tab, "crumbs") == in_order(polite.opening().crumbs)
+  expect grains(tab, "flour") == in_order(polite.opening().flour)
 }

@@ -10,7 +10,7 @@ pub const middle = Vector.at(rest)
 pub const half_width = 880.0
 pub const half_height = 580.0
 
-const furthest_lean = Vector(70.0, 36.0)
+pub const furthest_lean = Vector(70.0, 36.0)
 const tilt_per_unit = 0.0008
 
 // How far out a place is, from 0 at the middle to 1 on the rim.

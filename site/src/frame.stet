@@ -1,6 +1,7 @@
 // Where everything is at one moment, and the only ways in which it can get somewhere else. The
 // physics proposes each frame, and the functions here decide how much of that is allowed.
 import ./point { Point }
+import ./vector { Vector }
 
 pub const crumb_count = 1200
 pub const flour_count = 4800
@@ -45,4 +46,17 @@ fn Frame.kept_near(self, anchor: Frame, reach: Size) -> Frame {
     crumbs: List.filled_by(crumb_count, i => @crumbs[i].kept_near(anchor.crumbs[i], reach)),
     flour: List.filled_by(flour_count, i => @flour[i].kept_near(anchor.flour[i], reach)),
   }
+}
+
+// What to show between two ticks, on a screen that's faster than they are.
+pub fn Frame.blended(self, next: Frame, share: F64) -> Frame {
+  Frame {
+    basket: between(@basket, next.basket, share),
+    crumbs: List.filled_by(crumb_count, i => between(@crumbs[i], next.crumbs[i], share)),
+    flour: List.filled_by(flour_count, i => between(@flour[i], next.flour[i], share)),
+  }
+}
+
+fn between(from: Point, to: Point, share: F64) -> Point {
+  if from == to { to } else { Vector.at(from).toward(Vector.at(to), share).rounded() }
 }

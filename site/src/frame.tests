@@ -20,3 +20,7 @@ test "grains get home on time, even if the physics pulls them the other way" {
 
   expect frame == all_at(30, 700)
 }
+
+test "between two ticks, a grain is partway along its step" {
+  expect all_at(500, 500).blended(all_at(600, 420), 0.25) == all_at(525, 480)
+}

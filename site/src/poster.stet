@@ -1,33 +1,41 @@
-// Shows a picture as SVG.
-import ./basket
-import ./chalk { Mark }
-import ./picture { Picture }
-import ./point { Point }
-import ./scenery
+// The poster on the page, which can be tapped and dragged.
+import ./drawing { Drawing }
+import ./hand
+import ./message
+import ./point { poster_size }
+import ./sifting { Sifting }
+import ./studio
 
-pub view Drawing(picture: Picture) {
-  <g class="slate"><Marks marks={scenery.slate()}/></g>
-  <g class="basket" transform={carrying(picture.basket_at)}>
-    <Marks marks={scenery.empty_basket()}/>
-    <g class="flour"><Marks marks={picture.flour}/></g>
-  </g>
-  <g class="crumbs"><Marks marks={picture.crumbs}/></g>
-  <g class="notes"><Marks marks={picture.notes}/></g>
+pub view Poster() {
+  live label = described(studio.reel.sifting)
+
+  <div class="slate-frame">
+    <svg
+      class="poster"
+      class.shakable={studio.can_shake}
+      class.held={hand.is_dragging}
+      viewBox="0 0 {poster_size} {poster_size}"
+      role="img"
+      aria-label={@label}
+      on.pointerdown={hand.press(event)}
+      on.pointermove={hand.drag(event)}
+      on.pointerup={hand.release(event)}
+      on.pointercancel={hand.let_go(event)}
+    >
+      <Drawing picture={studio.picture}/>
+    </svg>
+    if studio.can_shake and not studio.reel.is_running() {
+      <p class="invitation">"Tap the basket, or drag it from side to side."</p>
+    }
+  </div>
 }
 
-view Marks(marks: List<Mark>) {
-  for i, mark in marks key i {
-    <path
-      d={mark.path}
-      stroke="rgb({mark.color.red} {mark.color.green} {mark.color.blue})"
-      stroke-width={mark.width}
-      stroke-opacity={mark.opacity}
-      stroke-dasharray={if not mark.dashes.is_empty() { mark.dashes.map(it => "{it}").join(" ") }}
-    />
+// A screen reader learns the second message no sooner than anyone else.
+fn described(sifting: Sifting) -> Text {
+  match sifting.stage {
+    :waiting => "A basket of coarse acorn meal, which reads: {message.spelled(sifting.joke.said)}"
+    :shaking | :settling => "Crumbs roll out of the basket, and flour catches in its weave."
+    :clear => "The flour that stays in the basket reads: {message.spelled(sifting.joke.meant)}"
+    :gathering => "The meal gathers in the basket."
   }
-}
-
-fn carrying(basket_at: Point) -> Text {
-  turn = basket.tilt(basket_at).to_degrees().to_fixed(2)
-  "translate({basket_at.x} {basket_at.y}) rotate({turn}) translate(-{basket.rest.x} -{basket.rest.y})"
 }

@@ -14,6 +14,14 @@ pub const final_progress = 2.0
 // A lean is how far the basket is held from its rest, so letting go is a lean of zero.
 pub type Gesture = tap(at: Vector) | lean(by: Vector)
 
+// A tap for when there's no pointer to say where. These land on each side of the rim in turn.
+pub fn rim_tap(number: Int) -> Gesture {
+  :tap(basket.place_at(if number % 2 == 0 { -0.7 } else { -2.44 }, 1.0))
+}
+
+// The basket held as far as it goes, where -1 is the left and 1 the right.
+pub fn full_lean(side: F64) -> Gesture { :lean(Vector(side * basket.furthest_lean.x, 0.0)) }
+
 pub type Shake {
   pub readonly place: Vector = basket.middle,
   pub readonly velocity: Vector = Vector {},

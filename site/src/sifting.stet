@@ -69,6 +69,8 @@ pub fn Sifting.new(joke: Joke) -> Sifting {
 
 pub fn Sifting.shake(self) -> Shake { @meal.shake }
 
+pub fn Sifting.is_moving(self) -> Bool { @ticks_left > 0 }
+
 pub fn Sifting.can_be_shaken(self) -> Bool { @stage is :waiting | :shaking }
 
 pub fn Sifting.apply(edit self, gesture: Gesture) {
@@ -93,7 +95,7 @@ pub fn Sifting.gather(edit self, joke: Joke, ticks: GatheringTicks) {
   self = Sifting {
     ..Sifting(joke),
     stage: :gathering,
-    frame: @frame,
+    frame: copy @frame,
     ticks_left: ticks,
     gathered_from: @frame,
     gathering_ticks: ticks,

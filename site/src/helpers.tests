@@ -1,5 +1,5 @@
-// Helpers that read the grains back out of the page's drawing.
-import test_tabs { BrowserTab, css }
+// Helpers for the page tests.
+import test_tabs { BrowserTab, css, open_tab }
 import ./point { Point }
 
 // Every grain that's drawn in a group, which is "crumbs" or "flour", from left to right.
@@ -17,3 +17,18 @@ pub fn grains(tab: BrowserTab, group: Str) -> List<Point> {
 }
 
 pub fn in_order(points: [Point]) -> List<Point> { points.sorted_by(point => (point.x, point.y)) }
+
+// The page, at a frame rate that's quick to test.
+pub fn open_page() -> BrowserTab {
+  tab = open_tab("/")
+  tab.set_frame_rate(5)
+  tab
+}
+
+pub fn poster_label(tab: BrowserTab) -> Text { tab.name_of(css(".poster")) }
+
+pub fn advice(tab: BrowserTab) -> Text { tab.texts(css(".advice")).join("") }
+
+pub fn tap_times(tab: BrowserTab, count: Int) {
+  for _ in 0..count { tab.click("Tap") }
+}

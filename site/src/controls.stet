@@ -1,0 +1,59 @@
+// The buttons and keys that shake the basket, and a line that says what to do next.
+import widgets/shortcuts { Command, KeyCaps }
+import ./hand
+import ./studio
+import ./timing { Timing }
+
+type Move = tap | left | right
+
+const commands: List<Command<Move>> = [
+  Command { id: Move.tap, label: "Tap", keys: "t" },
+  Command { id: Move.left, label: "Rock left", keys: "left" },
+  Command { id: Move.right, label: "Rock right", keys: "right" },
+]
+
+var listener = shortcuts.Listener()
+
+live is_poised = studio.can_shake and studio.reel.sifting.shake().is_poised()
+
+pub fn press_key(event: KeyEvent) {
+  move = @listener.press(event, commands) else return
+
+  // A key that's held down would rush past the last tap.
+  if event.repeat { return }
+  match move {
+    :tap => hand.tap_rim()
+    :left => hand.swing([-1.0])
+    :right => hand.swing([1.0])
+  }
+}
+
+fn advice() -> Str {
+  if studio.reel.is_finished() { return "And that’s what stays in the basket." }
+  if @is_poised { return "One tap left. Make them wait for it." }
+  if studio.reel.timing.cues.is_empty() { return "Your timing is recorded from the first shake." }
+  "Keep going. The last word waits for the last tap."
+}
+
+pub view Controls() {
+  <div class="row">
+    <button disabled={not studio.can_shake} on.click={hand.tap_rim()} aria-label="Tap">
+      "Tap" <KeyCaps keys="t"/>
+    </button>
+    <button
+      disabled={not studio.can_shake}
+      on.click={hand.swing([-1.0, 1.0, -1.0, 1.0])}
+      aria-label="Rock"
+    >
+      "Rock" <KeyCaps keys="left"/> <KeyCaps keys="right"/>
+    </button>
+    <button
+      class="ghost end"
+      disabled={studio.reel.timing.cues.is_empty()}
+      on.click={studio.start_over(Timing {})}
+    >
+      "Pound again"
+    </button>
+  </div>
+  <p class="advice" class.poised={@is_poised} role="status">{advice()}</p>
+}

@@ -1,0 +1,91 @@
+import test_tabs { BrowserTab, css, wait }
+import ./helpers { advice, open_page }
+
+with test_tabs
+
+const slate = css(".poster")
+const level = "translate(1000 700) rotate(0.00) translate(-1000 -700)"
+const tipped_right = "translate(1070 700) rotate(3.21) translate(-1000 -700)"
+const untouched = "Your timing is recorded from the first shake."
+const poised = "One tap left. Make them wait for it."
+
+fn pose(tab: BrowserTab) -> Text { tab.attribute(css(".basket"), "transform") else "" }
+
+test "each click on the basket is one tap" {
+  tab = open_page()
+  for _ in 0..8 { tab.click(slate) }
+  wait(1s)
+  expect advice(tab) == poised
+}
+
+test "the basket follows a drag, even off the poster, and letting go isn't a tap" {
+  tab = open_page()
+  for _ in 0..8 { tab.press("t") }
+  tab.point_at(slate, 1000.0, 700.0)
+  tab.pointer_down()
+  tab.point_at(slate, 2200.0, 700.0)
+  wait(1s)
+  expect pose(tab) == tipped_right
+  tab.pointer_up()
+  wait(1s)
+  expect pose(tab) == level and advice(tab) == poised
+}
+
+test "an interrupted touch isn't a tap, and an interrupted drag lets go" {
+  tab = open_page()
+  tab.finger_down(slate, 1000.0, 700.0)
+  tab.cancel_touch()
+  expect advice(tab) == untouched
+
+  tab.finger_down(slate, 1000.0, 700.0)
+  tab.finger_move(slate, 1500.0, 700.0)
+  wait(1s)
+  expect pose(tab) == tipped_right
+  tab.cancel_touch()
+  wait(1s)
+  expect pose(tab) == level
+}
+
+test "one finger can tap while another holds the basket" {
+  tab = open_page()
+  tab.finger_down(slate, 1000.0, 700.0)
+  tab.finger_move(slate, 1500.0, 700.0)
+  for _ in 0..8 {
+    tab.finger_down(slate, 400.0, 700.0, finger: 2)
+    tab.finger_up(finger: 2)
+  }
+
+  wait(1s)
+  expect pose(tab) == tipped_right and advice(tab) == poised
+}
+
+test "the arrow keys rock the basket as far as the last tap" {
+  tab = open_page()
+  for _ in 0..16 {
+    tab.press("left")
+    wait(200ms)
+    tab.press("right")
+    wait(200ms)
+  }
+
+  wait(1s)
+  expect pose(tab) == level and advice(tab) == poised
+}
+
+test "a key that's held down taps once" {
+  tab = open_page()
+  for _ in 0..7 { tab.press("t") }
+  tab.key_down("t")
+  tab.key_repeat("t")
+  wait(1s)
+  expect advice(tab) == poised
+}
+
+test "starting over in the middle of a swing doesn't shake the next poster" {
+  tab = open_page()
+  tab.click("Rock")
+  wait(300ms)
+  tab.click("Pound again")
+  wait(3s)
+  expect pose(tab) == level and advice(tab) == untouched
+}

@@ -1,0 +1,52 @@
+// The page's state, and the clock that moves it.
+import ./joke { Joke }
+import ./picture { Picture }
+import ./reel { Reel }
+import ./shake { Gesture }
+import ./sifting { ticks_per_second }
+import ./timing { Timing }
+
+const tick_ms = 1000.0 / F64(ticks_per_second)
+
+// A hidden tab gets no frames, and the time that it's away shouldn't become a pause.
+const longest_frame_ms = 400.0
+
+pub var reel = Reel(Joke { said: "No trouble at all", meant: "This took three days" })
+pub var picture = Picture(@reel.sifting.frame, none)
+
+pub live can_shake = not @reel.is_finished()
+
+pub fn make_gesture(gesture: Gesture) {
+  if @can_shake { @reel.record(gesture) }
+}
+
+pub fn start_over(take timing: Timing) { @reel.start_over(@reel.sifting.joke, timing) }
+
+task keep_time {
+  run while @reel.is_running()
+
+  var previous = @reel.sifting.frame, owed_ms = tick_ms
+  var last_frame = await Window.next_frame()
+  loop {
+    var has_moved = false
+    while owed_ms >= tick_ms {
+      owed_ms -= tick_ms
+      has_moved = has_moved or @reel.sifting.is_moving()
+      previous = @reel.sifting.frame
+      @reel.advance()
+    }
+
+    if @reel.sifting.is_moving() {
+      @picture = Picture(
+        previous.blended(@reel.sifting.frame, owed_ms / tick_ms),
+        @reel.sifting.shake().knock,
+      )
+    } else if has_moved {
+      @picture = Picture(@reel.sifting.frame, none)
+    }
+
+    now = await Window.next_frame()
+    owed_ms += min(now - last_frame, longest_frame_ms)
+    last_frame = now
+  }
+}
