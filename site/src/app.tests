@@ -45,7 +45,7 @@ test "pounding again brings every grain back, and none fades on the way" {
   tab.click("Pound again")
   for _ in 0..10 {
     wait(200ms)
-    expect grains(tab, "crumbs").size == 1200 and grains(tab, "flour").size == 4800
+    expect grains(tab, "crumbs").size == 1200 and grains(tab, "flour").size == 7200
     expect tab.count(css(".crumbs [stroke-opacity='1'], .flour [stroke-opacity='1']")) == 12
   }
 

@@ -9,7 +9,7 @@ import ./point { Point }
 import ./shake { Shake }
 import ./vector { Vector }
 
-const stroke_spread = 0.72
+const stroke_spread = 0.6
 const gravity = 5.0
 
 // So many crumbs won't go until the last tap. They settle on the punchline.

@@ -6,9 +6,12 @@ import ./point { Point }
 import ./scenery
 
 pub view Drawing(picture: Picture) {
-  <g class="slate"><Marks marks={scenery.slate()}/></g>
+  live slate = scenery.slate()
+  live weave = scenery.empty_basket()
+
+  <g class="slate"><Marks marks={@slate}/></g>
   <g class="basket" transform={carrying(picture.basket_at)}>
-    <Marks marks={scenery.empty_basket()}/>
+    <Marks marks={@weave}/>
     <g class="flour"><Marks marks={picture.flour}/></g>
   </g>
   <g class="crumbs"><Marks marks={picture.crumbs}/></g>

@@ -1,4 +1,4 @@
-// The fine flour, which starts as an even dusting and catches in the weave as it's shaken.
+// The fine flour, which starts mixed with the crumbs and catches in the weave as it's shaken.
 import random { Rng }
 import ./alphabet { letter_height }
 import ./basket
@@ -8,21 +8,24 @@ import ./point { Point }
 import ./shake { Shake, final_progress }
 import ./vector { Vector, eased }
 
-const stroke_spread = 0.62
+const stroke_spread = 0.5
 const specks_per_column = 80
+const loose_count = 2400
 
 // The last word waits for the last tap, but never more of the message than this.
 const longest_punchline = 0.4
 
-// The flour before any shaking. It's the same whatever the words are, so it can't give them away.
-pub fn dusting() -> List<Point> {
+// The flour before any shaking. Some lies among the crumbs, and the rest is dusted evenly.
+pub fn dusting(said: Lettering) -> List<Point> {
   claim result.size == flour_count
 
   var rng = random.new(2)
-  List.filled_by(flour_count, _ => {
-    spot = Vector.scattered(edit rng) * 0.88 + Vector.scattered(edit rng) * 0.06
-    (basket.middle + Vector(spot.x * basket.half_width, spot.y * basket.half_height)).rounded()
+  loose = List.filled_by(loose_count, _ => {
+    spot = Vector.scattered(edit rng) * 0.86 + Vector.scattered(edit rng) * 0.1
+    basket.middle + Vector(spot.x * basket.half_width, spot.y * basket.half_height)
   })
+
+  (loose + said.places(flour_count - loose_count, 0.9)).map(place => place.rounded())
 }
 
 data Speck {
@@ -37,8 +40,8 @@ data Speck {
 
 pub type Flour { specks: List<Speck>, rng: Rng } where specks.size == flour_count
 
-pub fn Flour.new(meant: Lettering) -> Flour {
-  starts = dusting().map(Vector.at)
+pub fn Flour.new(said: Lettering, meant: Lettering) -> Flour {
+  starts = dusting(said).map(Vector.at)
   goals = meant.places(flour_count, stroke_spread)
   partners = paired(starts, goals)
   punchline_from = 1.0 - min(meant.last_word_share(), longest_punchline)

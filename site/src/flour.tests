@@ -9,11 +9,11 @@ fn in_order(points: [Point]) -> List<Point> { points.sorted_by(point => (point.x
 test "every place along the letters gets one speck" {
   meant = Lettering(each("This took three days", "No", "W".repeat(50)))
   places = meant.places(flour_count, stroke_spread).map(place => place.rounded())
-  expect in_order(Flour(meant).caught()) == in_order(places)
+  expect in_order(Flour(Lettering("Fine"), meant).caught()) == in_order(places)
 }
 
 test "the flour catches a little at a time, and the last word waits for the last tap" {
-  var flour = Flour(Lettering("HHH H")), shake = Shake(), counts = List<Int>()
+  var flour = Flour(Lettering("Fine"), Lettering("HHH H")), shake = Shake(), counts = List<Int>()
   goals = flour.caught()
   for _ in 0..9 {
     places = tap(edit flour, edit shake)
@@ -21,10 +21,10 @@ test "the flour catches a little at a time, and the last word waits for the last
   }
 
   expect counts[0] < 10 and counts[3] < counts[4] < counts[5] < counts[6] < counts[7]
-  expect 3600 <= counts[7] < 3610
-  expect counts[8] == 4800
+  expect 5400 <= counts[7] < 5410
+  expect counts[8] == 7200
 }
 
 test "a message of one word holds back only its end" {
-  expect Flour(Lettering("Never")).punchline().size == 1920
+  expect Flour(Lettering("Fine"), Lettering("Never")).punchline().size == 2880
 }

@@ -4,7 +4,7 @@ import ./point { Point }
 import ./vector { Vector }
 
 pub const crumb_count = 1200
-pub const flour_count = 4800
+pub const flour_count = 7200
 
 // Nothing moves further than this in one tick, across or down.
 pub const longest_step = 100

@@ -6,7 +6,7 @@ import ./point { Point }
 import ./vector { Vector }
 
 // The middle of the heap's base.
-pub const base = Vector(820.0, 1730.0)
+pub const base = Vector(820.0, 1748.0)
 
 // No crumb in the heap is higher than this, which is well below the basket.
 pub const top = 1470

@@ -8,15 +8,18 @@ import ./lettering { Lettering }
 
 pub data Joke { said: Text, meant: Text }
 
+pub fn Joke.flour(self) -> Flour { Flour(Lettering(@said), Lettering(@meant)) }
+
 pub fn Joke.opening(self) -> Frame {
-  Frame { basket: basket.rest, crumbs: crumbs.spelling(Lettering(@said)), flour: flour.dusting() }
+  said = Lettering(@said)
+  Frame { basket: basket.rest, crumbs: crumbs.spelling(said), flour: flour.dusting(said) }
 }
 
 pub fn Joke.ending(self) -> Frame {
   // No crumb is left where it could hide a letter.
   claim every crumb in result.crumbs { crumb.y >= heap.top }
 
-  Frame { basket: basket.rest, crumbs: heap.places(), flour: Flour(Lettering(@meant)).caught() }
+  Frame { basket: basket.rest, crumbs: heap.places(), flour: @flour().caught() }
 }
 
 // Nobody can read the second message in the opening, since any other would give the same picture.

@@ -25,12 +25,13 @@ pub fn Picture.new(frame: Frame, knock: Knock?) -> Picture {
 
 // Thousands of elements would be too slow, so the grains are dealt in turn into a few paths. A
 // grain's size, shape and color follow from its index, and never change.
-const speck_widths = [2.8, 3.4, 4.2]
+const speck_widths = [3.0, 3.6, 4.4]
 const crumb_layers = 9
 const crumb_colors: List<Tint> = [:crust, :kernel, :meal]
 
 const crumb_shapes = [
-  "l7 -3-2 8z", "l-6 -5 9 -1z", "l3 4-6 0z", "l-8 3 5 6z", "l2 -3z", "l8 4-1 -9z", "l-4 -2 1 5z",
+  "l6 -3 2 5 -6 3z", "l-5 -4 8 -2 2 4z", "l3 3 -5 1z", "l-8 2 1 4 7 0z", "l3 -4z",
+  "l6 4 3 -5 -5 -4z", "l-7 -3z",
 ]
 
 fn flour_marks(specks: [Point]) -> List<Mark> {
@@ -74,11 +75,9 @@ const whole_note = alphabet.strokes_of(arrow)
     6.0,
   )
 
-const crumbs_per_stroke = 6
-
-// The note is written a stroke at a time, as the first crumbs land.
+// Each of the first crumbs to land adds a stroke to the note.
 fn heap_note(crumbs: [Point]) -> List<Stroke> {
-  whole_note.first_items(crumbs.count(crumb => crumb.y >= heap.top) / crumbs_per_stroke).list()
+  whole_note.first_items(crumbs.count(crumb => crumb.y >= heap.top)).list()
 }
 
 // Short lines fly out from a tap, so that it shows in the saved poster too.

@@ -23,21 +23,21 @@ pub fn empty_basket() -> List<Mark> {
   for coil in 1..=coil_count {
     (inner, outer) = (F64(coil - 1) / F64(coil_count), F64(coil) / F64(coil_count))
     coils.push(ring(outer))
-    stitches.append(stitches_between(inner + 0.01, outer - 0.01, 0.2))
+    stitches.append(stitches_between(inner + 0.015, outer - 0.015, 0.12))
   }
 
   weave: List<Mark> = [
     Mark {
-      path: chalk.path_of(chalk.wobbled(stitches, 3.0, 9)),
+      path: chalk.path_of(chalk.wobbled(stitches, 2.0, 9)),
       color: :straw,
-      width: 3.5,
-      opacity: 0.13,
+      width: 15.0,
+      opacity: 0.095,
     },
     Mark {
       path: chalk.path_of(chalk.wobbled(coils, 2.5, 10)),
       color: :straw,
-      width: 3.5,
-      opacity: 0.2,
+      width: 2.5,
+      opacity: 0.13,
     },
   ]
 
@@ -56,7 +56,7 @@ fn stitches_between(inner: F64, outer: F64, slant: F64) -> List<Stroke> {
   count = (around / stitch_spacing).to_int_clamped(1, 1000)
   gap = tau / F64(count)
   List.filled_by(count, i => {
-    angle = F64(i) * gap + F64(count)
+    angle = F64(i) * gap + F64(count * count)
     [basket.place_at(angle, inner), basket.place_at(angle + slant * gap, outer)]
   })
 }

@@ -4,7 +4,6 @@ import ./flour { Flour }
 import ./frame { Frame }
 import ./gathering
 import ./joke { Joke }
-import ./lettering { Lettering }
 import ./shake { Gesture, Shake }
 
 pub const ticks_per_second = 25
@@ -22,7 +21,7 @@ pub type Stage = waiting | shaking | settling | clear | gathering
 data Meal { shake: Shake, crumbs: Crumbs, flour: Flour }
 
 fn Meal.new(joke: Joke) -> Meal {
-  flour = Flour(Lettering(joke.meant))
+  flour = joke.flour()
   Meal { shake: Shake(), crumbs: Crumbs(joke.opening().crumbs, flour.punchline()), flour }
 }
 

@@ -1,4 +1,5 @@
 import ./basket
+import ./lettering { Lettering }
 import ./vector { Vector }
 
 const polite = Joke { said: "No trouble at all", meant: "This took three days" }
