@@ -43,20 +43,28 @@ section {
 }
 
 .poster {
-  display: block;
-  width: 100%;
+  position: relative;
+  aspect-ratio: 1;
+  overflow: hidden;
   border-radius: 4px;
   background: var(--slate);
   box-shadow: 0 0 0 2px #2e1f12;
   fill: none;
-  stroke-linecap: round;
   stroke-linejoin: round;
   touch-action: pan-y;
   user-select: none;
   -webkit-tap-highlight-color: transparent;
 }
 
-.poster * { pointer-events: none }
+.poster :is(svg, .basket) {
+  position: absolute;
+  inset: 0;
+  width: 100%;
+  height: 100%;
+  pointer-events: none;
+  will-change: transform;
+}
+
 .poster.shakable { cursor: grab }
 .poster.shakable.held { cursor: grabbing }
 

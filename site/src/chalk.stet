@@ -15,9 +15,16 @@ pub table Tint | red: u8 | green: u8 | blue: u8 {
   kernel       | 246     | 196       | 116
 }
 
-// A line with round ends. `path` is in SVG's notation, and `dashes` has the lengths of the drawn
+// `path` is in SVG's notation, and `dashes` has the lengths of the drawn
 // parts and the gaps in turn.
-pub data Mark { path: Text, color: Tint, width: F64, opacity: F64 = 1.0, dashes: List<F64> = [] }
+pub data Mark {
+  path: Text,
+  color: Tint,
+  width: F64,
+  opacity: F64 = 1.0,
+  dashes: List<F64> = [],
+  has_round_ends: Bool = true,
+}
 
 pub fn path_of(strokes: [Stroke]) -> Text {
   var path = ""

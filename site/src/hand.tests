@@ -4,12 +4,12 @@ import ./helpers { advice, open_page }
 with test_tabs
 
 const slate = css(".poster")
-const level = "translate(1000 700) rotate(0.00) translate(-1000 -700)"
-const tipped_right = "translate(1070 700) rotate(3.21) translate(-1000 -700)"
+const level = "transform-origin: 50% 35%; translate: 0% 0%; rotate: 0rad;"
+const tipped_right = "transform-origin: 50% 35%; translate: 3.5% 0%; rotate: 0.056rad;"
 const untouched = "Your timing is recorded from the first shake."
 const poised = "One tap left. Make them wait for it."
 
-fn pose(tab: BrowserTab) -> Text { tab.attribute(css(".basket"), "transform") else "" }
+fn pose(tab: BrowserTab) -> Text { tab.attribute(css(".basket"), "style") else "" }
 
 test "each click on the basket is one tap" {
   tab = open_page()
@@ -21,9 +21,9 @@ test "each click on the basket is one tap" {
 test "the basket follows a drag, even off the poster, and letting go isn't a tap" {
   tab = open_page()
   for _ in 0..8 { tab.press("t") }
-  tab.point_at(slate, 1000.0, 700.0)
+  tab.point_at(slate, 360.0, 250.0)
   tab.pointer_down()
-  tab.point_at(slate, 2200.0, 700.0)
+  tab.point_at(slate, 800.0, 250.0)
   wait(1s)
   expect pose(tab) == tipped_right
   tab.pointer_up()
@@ -33,12 +33,12 @@ test "the basket follows a drag, even off the poster, and letting go isn't a tap
 
 test "an interrupted touch isn't a tap, and an interrupted drag lets go" {
   tab = open_page()
-  tab.finger_down(slate, 1000.0, 700.0)
+  tab.finger_down(slate, 360.0, 250.0)
   tab.cancel_touch()
   expect advice(tab) == untouched
 
-  tab.finger_down(slate, 1000.0, 700.0)
-  tab.finger_move(slate, 1500.0, 700.0)
+  tab.finger_down(slate, 360.0, 250.0)
+  tab.finger_move(slate, 540.0, 250.0)
   wait(1s)
   expect pose(tab) == tipped_right
   tab.cancel_touch()
@@ -48,10 +48,10 @@ test "an interrupted touch isn't a tap, and an interrupted drag lets go" {
 
 test "one finger can tap while another holds the basket" {
   tab = open_page()
-  tab.finger_down(slate, 1000.0, 700.0)
-  tab.finger_move(slate, 1500.0, 700.0)
+  tab.finger_down(slate, 360.0, 250.0)
+  tab.finger_move(slate, 540.0, 250.0)
   for _ in 0..8 {
-    tab.finger_down(slate, 400.0, 700.0, finger: 2)
+    tab.finger_down(slate, 150.0, 250.0, finger: 2)
     tab.finger_up(finger: 2)
   }
 

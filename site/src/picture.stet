@@ -25,7 +25,7 @@ pub fn Picture.new(frame: Frame, knock: Knock?) -> Picture {
 
 // Thousands of elements would be too slow, so the grains are dealt in turn into a few paths. A
 // grain's size, shape and color follow from its index, and never change.
-const speck_widths = [3.0, 3.6, 4.4]
+const speck_widths = [2.8, 3.6, 4.4]
 const crumb_layers = 9
 const crumb_colors: List<Tint> = [:crust, :kernel, :meal]
 
@@ -37,8 +37,10 @@ const crumb_shapes = [
 fn flour_marks(specks: [Point]) -> List<Mark> {
   List.filled_by(speck_widths.size, layer => {
     var path = ""
-    for i in layer..specks.size by speck_widths.size { path.add("M{specks[i].x} {specks[i].y}h.1") }
-    Mark { path, color: :flour, width: speck_widths[layer] }
+    for i in layer..specks.size by speck_widths.size { path.add("M{specks[i].x} {specks[i].y}h3") }
+
+    // At this size nobody can tell a square from a circle, and it's much quicker to paint.
+    Mark { path, color: :flour, width: speck_widths[layer], has_round_ends: false }
   })
 }
 

@@ -2,7 +2,6 @@
 import ./drawing { Drawing }
 import ./hand
 import ./message
-import ./point { poster_size }
 import ./sifting { Sifting }
 import ./studio
 
@@ -10,11 +9,10 @@ pub view Poster() {
   live label = described(studio.reel.sifting)
 
   <div class="slate-frame">
-    <svg
+    <div
       class="poster"
       class.shakable={studio.can_shake}
       class.held={hand.is_dragging}
-      viewBox="0 0 {poster_size} {poster_size}"
       role="img"
       aria-label={@label}
       on.pointerdown={hand.press(event)}
@@ -23,7 +21,7 @@ pub view Poster() {
       on.pointercancel={hand.let_go(event)}
     >
       <Drawing picture={studio.picture}/>
-    </svg>
+    </div>
     if studio.can_shake and not studio.reel.is_running() {
       <p class="invitation">"Tap the basket, or drag it from side to side."</p>
     }
