@@ -78,6 +78,14 @@ section {
   pointer-events: none;
 }
 
+label { position: relative }
+label small { position: absolute; top: 0; right: 0 }
+label:focus-within small { display: none }
+input { font-size: 1rem; letter-spacing: 0.05em; text-transform: uppercase; color: var(--flour) }
+label:first-of-type input { color: var(--meal) }
+.covered input:not(:focus) { -webkit-text-security: disc }
+.complaint { font-size: 0.85rem }
+
 .advice { color: var(--muted-foreground) }
 .advice.poised { color: var(--meal); font-weight: 600 }
 

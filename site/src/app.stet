@@ -1,7 +1,10 @@
 // A poster maker that sifts what someone would say until only what they mean is left.
 import ./controls { Controls }
 import ./poster { Poster }
+import ./samples
 import ./scenery
+import ./studio
+import ./words { Words }
 
 view Page() {
   <main class="dark" on.keydown={controls.press_key(event)}>
@@ -9,8 +12,17 @@ view Page() {
       <h1>"What Stays in the Basket"</h1>
       <p>"Sift a polite announcement until only the finer truth is left."</p>
     </header>
+    <section aria-labelledby="write-heading">
+      <div class="row">
+        <h2 id="write-heading">"Write it"</h2>
+        <button class="link end" on.click={studio.reword(samples.after(studio.words))}>
+          "Try another joke"
+        </button>
+      </div>
+      <Words/>
+    </section>
     <Poster/>
-    <section class="sift" aria-labelledby="sift-heading">
+    <section aria-labelledby="sift-heading">
       <h2 id="sift-heading">"Sift it"</h2>
       <Controls/>
     </section>

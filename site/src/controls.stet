@@ -29,6 +29,7 @@ pub fn press_key(event: KeyEvent) {
 }
 
 fn advice() -> Str {
+  if not studio.is_spellable { return "The basket needs both messages first." }
   if studio.reel.is_finished() { return "And that’s what stays in the basket." }
   if @is_poised { return "One tap left. Make them wait for it." }
   if studio.reel.timing.cues.is_empty() { return "Your timing is recorded from the first shake." }

@@ -1,7 +1,9 @@
 // The page's state, and the clock that moves it.
 import ./joke { Joke }
+import ./message
 import ./picture { Picture }
 import ./reel { Reel }
+import ./samples
 import ./shake { Gesture }
 import ./sifting { ticks_per_second }
 import ./timing { Timing }
@@ -11,10 +13,17 @@ const tick_ms = 1000.0 / F64(ticks_per_second)
 // A hidden tab gets no frames, and the time that it's away shouldn't become a pause.
 const longest_frame_ms = 400.0
 
-pub var reel = Reel(Joke { said: "No trouble at all", meant: "This took three days" })
+pub var reel = Reel(samples.jokes[0])
 pub var picture = Picture(@reel.sifting.frame, none)
 
-pub live can_shake = not @reel.is_finished()
+pub live words = @reel.sifting.joke
+
+pub live is_spellable =
+  message.problem_with(@words.said) is none and message.problem_with(@words.meant) is none
+
+pub live can_shake = @is_spellable and not @reel.is_finished()
+
+pub fn reword(joke: Joke) { @reel.start_over(joke, Timing {}) }
 
 pub fn make_gesture(gesture: Gesture) {
   if @can_shake { @reel.record(gesture) }

@@ -1,0 +1,19 @@
+// Jokes to start from.
+import ./joke { Joke }
+
+pub const jokes: List<Joke> = [
+  Joke { said: "No trouble at all", meant: "This took three days" },
+  Joke { said: "Stay as long as you like", meant: "Your train is at six" },
+  Joke { said: "Old family recipe", meant: "It was on the box" },
+  Joke { said: "Five minutes away!", meant: "I am still in the bath" },
+  Joke { said: "As per my last email", meant: "I know you can read" },
+  Joke { said: "So good to see you both", meant: "I came for the dog" },
+  Joke { said: "What a great question", meant: "I have no idea" },
+  Joke { said: "Just calling to check the weather", meant: "I miss you, kiddo" },
+]
+
+// The sample after this one, or the first if it's someone's own.
+pub fn after(joke: Joke) -> Joke {
+  at = jokes.find(joke) else return jokes[0]
+  jokes[(at + 1) % jokes.size]
+}

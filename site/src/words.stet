@@ -1,0 +1,53 @@
+// The two fields.
+import ./joke { Joke }
+import ./message { Problem }
+import ./studio
+
+pub view Words() {
+  // The field would give the joke away to anyone looking on, so it's dots until the last tap.
+  live is_covered = studio.is_spellable and not studio.reel.is_finished()
+
+  <label>
+    "What you would say"
+    <Field
+      text={studio.words.said}
+      on.retype={studio.reword(Joke { ..studio.words, said: value })}
+    />
+  </label>
+  <Complaint text={studio.words.said}/>
+  <label class.covered={@is_covered}>
+    "What you mean"
+    if @is_covered {
+      <small aria-hidden="true">"No spoilers: click to see or change it"</small>
+    }
+    <Field
+      text={studio.words.meant}
+      on.retype={studio.reword(Joke { ..studio.words, meant: value })}
+    />
+  </label>
+  <Complaint text={studio.words.meant}/>
+}
+
+view Field(text: Text, on.retype: Text) {
+  <input
+    autocomplete="off"
+    value={text}
+    aria-invalid={message.problem_with(text) is not none}
+    on.input={on.retype(value)}
+  />
+}
+
+view Complaint(text: Text) {
+  if message.problem_with(text) is some(problem) {
+    <p class="complaint danger" role="alert">{explained(problem)}</p>
+  }
+}
+
+fn explained(problem: Problem) -> Text {
+  match problem {
+    :empty => "Type a few words here."
+    :too_long(extra) =>
+      "That’s {extra.with_noun("character", "characters")} more than the basket holds."
+    :unwritable(characters) => "The meal can’t spell “{characters}”. Try letters from A to Z."
+  }
+}

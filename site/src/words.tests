@@ -1,0 +1,69 @@
+import test_tabs { css, role, wait }
+import ./helpers { advice, grains, in_order, open_page, poster_label, tap_times }
+
+with test_tabs
+
+test "someone's own words are the ones that are sifted, and typing a T isn't a tap" {
+  own = Joke { said: "It's a treat", meant: "Let's not" }
+  tab = open_page()
+  tab.type("What you would say", own.said)
+  tab.type("What you mean", own.meant)
+  wait(2s)
+  expect grains(tab, "crumbs") == in_order(own.opening().crumbs)
+
+  tap_times(tab, 9)
+  wait(4s)
+  expect grains(tab, "flour") == in_order(own.ending().flour)
+  expect poster_label(tab).ends_with("LET'S NOT")
+}
+
+test "changing what's meant doesn't move a grain" {
+  tab = open_page()
+  (crumbs, flour) = (grains(tab, "crumbs"), grains(tab, "flour"))
+  tab.type("What you mean", "Go home")
+  for _ in 0..6 {
+    wait(200ms)
+    expect grains(tab, "crumbs") == crumbs and grains(tab, "flour") == flour
+  }
+}
+
+test "the second field is covered until the last tap" {
+  tab = open_page()
+  tap_times(tab, 8)
+  wait(1s)
+  expect tab.value(css(".covered input")) == "This took three days"
+  tap_times(tab, 1)
+  wait(1s)
+  expect tab.count(css(".covered input")) == 0
+}
+
+test "a message that can't be spelled is explained, and can't be shaken until it's mended" {
+  (typed, complaint) = each(
+    ("", "Type a few words here."),
+    ("ok 🙂", "The meal can’t spell “🙂”. Try letters from A to Z."),
+    (
+      "This one goes on for just a little too long, really",
+      "That’s 1 character more than the basket holds.",
+    ),
+  )
+  field = each("What you would say", "What you mean")
+  tab = open_page()
+  tab.type(field, typed)
+  tab.press_in("Try another joke", "t")
+  expect tab.texts(role(:alert)) == [complaint]
+  expect tab.is_disabled("Tap") and tab.is_disabled("Pound again")
+
+  tab.type(field, "ok")
+  expect tab.count(role(:alert)) == 0 and tab.is_enabled("Tap")
+}
+
+test "another joke starts afresh, even in the middle of a sifting" {
+  tab = open_page()
+  tap_times(tab, 8)
+  wait(1s)
+  tab.click("Try another joke")
+  wait(2s)
+  expect tab.value("What you mean") == "Your train is at six"
+  expect poster_label(tab).ends_with("STAY AS LONG AS YOU LIKE")
+  expect advice(tab) == "Your timing is recorded from the first shake."
+}
