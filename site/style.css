@@ -86,6 +86,14 @@ label:first-of-type input { color: var(--meal) }
 .covered input:not(:focus) { -webkit-text-security: disc }
 .complaint { font-size: 0.85rem }
 
+.row.end { --gap: 1rem }
+
+.timeline { width: 100%; fill: none; stroke-linecap: round; stroke-linejoin: round }
+.timeline .staff { stroke: #ffffff50; stroke-width: 1.5; stroke-dasharray: 0 5 }
+.timeline .rocking { stroke: rgb(206 190 150); stroke-width: 1.5 }
+.timeline .taps { stroke: var(--meal); stroke-width: 3 }
+.timeline circle { fill: var(--flour) }
+
 .advice { color: var(--muted-foreground) }
 .advice.poised { color: var(--meal); font-weight: 600 }
 

@@ -1,5 +1,6 @@
 // A poster maker that sifts what someone would say until only what they mean is left.
-import ./controls { Controls }
+import ./controls { Controls, ReadyTimings }
+import ./keeping { Keeping }
 import ./poster { Poster }
 import ./samples
 import ./scenery
@@ -23,8 +24,15 @@ view Page() {
     </section>
     <Poster/>
     <section aria-labelledby="sift-heading">
-      <h2 id="sift-heading">"Sift it"</h2>
+      <div class="row">
+        <h2 id="sift-heading">"Sift it"</h2>
+        <ReadyTimings/>
+      </div>
       <Controls/>
+    </section>
+    <section aria-labelledby="keep-heading">
+      <h2 id="keep-heading">"Keep it"</h2>
+      <Keeping/>
     </section>
     <footer>
       <p>"{scenery.credit} This plain chalk basket borrows no tribe’s design."</p>

@@ -1,8 +1,9 @@
 // The buttons and keys that shake the basket, and a line that says what to do next.
 import widgets/shortcuts { Command, KeyCaps }
 import ./hand
+import ./samples
 import ./studio
-import ./timing { Timing }
+import ./timeline { Timeline }
 
 type Move = tap | left | right
 
@@ -51,10 +52,33 @@ pub view Controls() {
     <button
       class="ghost end"
       disabled={studio.reel.timing.cues.is_empty()}
-      on.click={studio.start_over(Timing {})}
+      on.click={studio.pound_again()}
     >
       "Pound again"
     </button>
   </div>
+  <Timeline
+    shaking={studio.reel.timing}
+    tick={studio.reel.tick}
+    is_finished={studio.reel.is_finished()}
+  />
   <p class="advice" class.poised={@is_poised} role="status">{advice()}</p>
+}
+
+// Timings that play by themselves.
+pub view ReadyTimings() {
+  <div class="row end">
+    if studio.last_timing is some(timing) {
+      <button class="link" disabled={not studio.is_spellable} on.click={studio.perform(timing)}>
+        "Use my last timing"
+      </button>
+    }
+    <button
+      class="link"
+      disabled={not studio.is_spellable}
+      on.click={studio.perform(samples.practiced_timing())}
+    >
+      "Shake it for me"
+    </button>
+  </div>
 }

@@ -1,5 +1,7 @@
-// Jokes to start from.
+// Jokes to start from, and a way to shake them.
 import ./joke { Joke }
+import ./shake
+import ./timing { Cue, Timing }
 
 pub const jokes: List<Joke> = [
   Joke { said: "No trouble at all", meant: "This took three days" },
@@ -16,4 +18,18 @@ pub const jokes: List<Joke> = [
 pub fn after(joke: Joke) -> Joke {
   at = jokes.find(joke) else return jokes[0]
   jokes[(at + 1) % jokes.size]
+}
+
+// Two taps, a rock, four brisk taps, a long look at the audience, and the last tap.
+pub fn practiced_timing() -> Timing {
+  var cues = List<Cue>()
+  for number, tick in [0, 16, 92, 102, 112, 122, 205] {
+    cues.push(Cue { tick, gesture: shake.rim_tap(number) })
+  }
+
+  for swing, side in [-1.0, 1.0].repeat(4) + [0.0] {
+    cues.push(Cue { tick: 32 + 6 * swing, gesture: shake.full_lean(side) })
+  }
+
+  Timing { cues: cues.sorted_by(cue => cue.tick) }
 }

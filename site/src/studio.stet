@@ -15,6 +15,10 @@ const longest_frame_ms = 400.0
 
 pub var reel = Reel(samples.jokes[0])
 pub var picture = Picture(@reel.sifting.frame, none)
+pub var is_paused = false
+
+// The timing of the last poster that was shaken by hand, so that mending a word doesn't lose it.
+pub var last_timing: Timing? = none
 
 pub live words = @reel.sifting.joke
 
@@ -23,16 +27,33 @@ pub live is_spellable =
 
 pub live can_shake = @is_spellable and not @reel.is_finished()
 
-pub fn reword(joke: Joke) { @reel.start_over(joke, Timing {}) }
-
 pub fn make_gesture(gesture: Gesture) {
   if @can_shake { @reel.record(gesture) }
 }
 
-pub fn start_over(take timing: Timing) { @reel.start_over(@reel.sifting.joke, timing) }
+pub fn reword(joke: Joke) { start_over(joke, Timing {}) }
+
+pub fn pound_again() { start_over(@words, Timing {}) }
+
+pub fn perform(take timing: Timing) {
+  if @is_spellable { start_over(@words, timing) }
+}
+
+fn start_over(joke: Joke, take timing: Timing) {
+  if @reel.is_finished() and @reel.timing != samples.practiced_timing() {
+    @last_timing = @reel.timing
+  }
+
+  @reel.start_over(joke, timing)
+  @is_paused = false
+}
+
+pub fn play_or_pause() {
+  if @reel.is_looping { @is_paused = not @is_paused } else { @reel.start_loop() }
+}
 
 task keep_time {
-  run while @reel.is_running()
+  run while @reel.is_running() and not @is_paused
 
   var previous = @reel.sifting.frame, owed_ms = tick_ms
   var last_frame = await Window.next_frame()

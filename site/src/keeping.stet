@@ -1,0 +1,26 @@
+// What can be done with a finished poster.
+import icons { Icon }
+import ./studio
+import ./timing { Timing, seconds }
+
+pub view Keeping() {
+  live is_finished = studio.reel.is_finished()
+  live is_playing = studio.reel.is_looping and not studio.is_paused
+  live note = if @is_finished {
+    summary(studio.reel.timing)
+  } else {
+    "Sift to the last tap, and it’s yours."
+  }
+
+  <div class="row">
+    <button disabled={not @is_finished} on.click={studio.play_or_pause()}>
+      <Icon name={if @is_playing { icons.pause } else { icons.play }}/>
+      if @is_playing { "Pause the loop" } else { "Play the loop" }
+    </button>
+  </div>
+  <p class="summary muted">{@note}</p>
+}
+
+fn summary(shaking: Timing) -> Text {
+  "A loop of {seconds(shaking.loop_ticks())}, with a pause of {seconds(shaking.last_pause())} before the last tap."
+}
