@@ -94,6 +94,8 @@ label:first-of-type input { color: var(--meal) }
 .timeline .taps { stroke: var(--meal); stroke-width: 3 }
 .timeline circle { fill: var(--flour) }
 
+.save { min-width: 12rem; font-variant-numeric: tabular-nums }
+
 .advice { color: var(--muted-foreground) }
 .advice.poised { color: var(--meal); font-weight: 600 }
 

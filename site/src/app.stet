@@ -1,4 +1,5 @@
 // A poster maker that sifts what someone would say until only what they mean is left.
+import widgets/toasts
 import ./controls { Controls, ReadyTimings }
 import ./keeping { Keeping }
 import ./poster { Poster }
@@ -37,5 +38,6 @@ view Page() {
     <footer>
       <p>"{scenery.credit} This plain chalk basket borrows no tribe’s design."</p>
     </footer>
+    <toasts.ToastList/>
   </main>
 }

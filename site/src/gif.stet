@@ -35,9 +35,7 @@ pub fn Gif.add_frame(edit self, take pixels: List<u8>, time: Duration) {
   require pixels.size == @showing.size
 
   var delay = time.ms() / 10
-  changes =
-    List.filled_by(pixels.size, i => if pixels[i] == @showing[i] { unchanged } else { pixels[i] })
-  @put_rows(changes, min(delay, longest_delay))
+  @put_rows(@changes_to(pixels), min(delay, longest_delay))
   @showing = pixels
 
   // A pause of many minutes takes several frames, each of which changes nothing.
@@ -48,6 +46,16 @@ pub fn Gif.add_frame(edit self, take pixels: List<u8>, time: Duration) {
 }
 
 pub fn Gif.finish(take self) -> List<u8> { @bytes + [0x3b] }
+
+// When the whole basket moves, so much changes that the plain picture compresses better.
+fn Gif.changes_to(self, pixels: [u8]) -> List<u8> {
+  var changes = pixels.list(), changed = 0
+  for i in 0..pixels.size {
+    if pixels[i] == @showing[i] { changes[i] = unchanged } else { changed += 1 }
+  }
+
+  if changed > pixels.size / 10 { pixels.list() } else { changes }
+}
 
 fn Gif.put_rows(edit self, pixels: [u8], delay: Int) {
   // The frame stays under the next one, and has a transparent color.

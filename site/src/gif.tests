@@ -7,15 +7,15 @@ const grays: List<Rgb> = [
 ]
 
 test "pixels come back as they went in" (first: u8, rest: List<u8>) {
-  pixels = concat([[first], rest]).map(pixel => pixel % 64)
-  expect decompress(lzw.compress(pixels), 6) == pixels
+  pixels = concat([[first], rest]).map(pixel => pixel % 16)
+  expect decompress(lzw.compress(pixels), 4) == pixels
 }
 
 test "so does noise that ends at each width of code, or fills the dictionary many times" {
   var rng = random.new(1)
-  noise = rng.bytes(60_000).map(pixel => pixel % 64)
+  noise = rng.bytes(60_000).map(pixel => pixel % 16)
   for size in List.filled_by(300, i => i + 1) + [60_000] {
-    expect decompress(lzw.compress(noise[..size]), 6) == noise[..size]
+    expect decompress(lzw.compress(noise[..size]), 4) == noise[..size]
   }
 }
 
@@ -37,4 +37,15 @@ test "a pause that's too long for one frame is kept in full" {
   stills = read_gif(gif.finish()).stills
   expect stills.sum(still => still.hundredths) == 150_000
   expect stills.all(still => still.pixels == [0, 1, 1, 0])
+}
+
+test "a frame that changes one pixel takes few bytes" {
+  var rng = random.new(1), gif = Gif(100, grays)
+  var pixels = rng.bytes(10_000).map(pixel => pixel % 2)
+  gif.add_frame(pixels, 40ms)
+  first_size = gif.bytes.size
+  pixels[5000] = 1 - pixels[5000]
+  gif.add_frame(pixels, 40ms)
+  expect gif.bytes.size - first_size < 200
+  expect read_gif(gif.finish()).stills[1].pixels == pixels
 }

@@ -1,5 +1,6 @@
 // What can be done with a finished poster.
 import icons { Icon }
+import ./saving
 import ./studio
 import ./timing { Timing, seconds }
 
@@ -13,6 +14,14 @@ pub view Keeping() {
   }
 
   <div class="row">
+    <button
+      class="primary save"
+      disabled={not @is_finished or saving.save.running}
+      on.click={saving.save(studio.words, studio.reel.timing)}
+    >
+      <Icon name={icons.download}/>
+      if saving.save.running { "Saving… {saving.percent_saved}%" } else { "Save as a looping GIF" }
+    </button>
     <button disabled={not @is_finished} on.click={studio.play_or_pause()}>
       <Icon name={if @is_playing { icons.pause } else { icons.play }}/>
       if @is_playing { "Pause the loop" } else { "Play the loop" }

@@ -19,7 +19,7 @@ test "the loop keeps the pause before the last tap, and comes round again" {
   tab = open_page()
   expect tab.is_disabled("Play the loop")
   finish(tab, 6s)
-  expect summary_on(tab) == "A loop of 15.0 s, with a pause of 6.0 s before the last tap."
+  expect summary_on(tab) == "A loop of 16.0 s, with a pause of 6.0 s before the last tap."
 
   // The grains gather for 1.6 s and hold for 2.2 s, so the last tap is due at 10.8 s.
   tab.click("Play the loop")
@@ -30,7 +30,7 @@ test "the loop keeps the pause before the last tap, and comes round again" {
     expect grains(tab, "crumbs").count(crumb => crumb.y < 1300) == 170
     wait(3800ms)
     expect poster_label(tab).ends_with("THIS TOOK THREE DAYS")
-    wait(800ms)
+    wait(1800ms)
   }
 }
 
@@ -69,7 +69,7 @@ test "the page can do the shaking, and the timeline shows each tap" {
   expect advice(tab) == "One tap left. Make them wait for it."
   wait(6s)
   expect poster_label(tab).ends_with("THIS TOOK THREE DAYS")
-  expect summary_on(tab) == "A loop of 16.2 s, with a pause of 3.3 s before the last tap."
+  expect summary_on(tab) == "A loop of 17.2 s, with a pause of 3.3 s before the last tap."
 
   // The line is ten seconds long, so a tick is 1.6 units.
   strokes = ["0.0", "25.6", "147.2", "163.2", "179.2", "195.2", "328.0"].map(x => "M{x} -11v22")

@@ -1,8 +1,8 @@
 // The compression that GIF uses for a picture's pixels.
 import cursor/low_bits
 
-// Each pixel is one of 64 colors.
-pub const pixel_bits = 6
+// Each pixel is one of 16 colors.
+pub const pixel_bits = 4
 pub const color_count = 1 << pixel_bits
 
 const clear_code = color_count

@@ -55,8 +55,9 @@ fn stitches_between(inner: F64, outer: F64, slant: F64) -> List<Stroke> {
   around = outer * pi * (basket.half_width + basket.half_height)
   count = (around / stitch_spacing).to_int_clamped(1, 1000)
   gap = tau / F64(count)
+  var rng = random.new(count)
   List.filled_by(count, i => {
-    angle = F64(i) * gap + F64(count * count)
+    angle = (F64(i) + 0.3 * rng.float()) * gap + F64(count * count)
     [basket.place_at(angle, inner), basket.place_at(angle + slant * gap, outer)]
   })
 }

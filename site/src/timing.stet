@@ -5,7 +5,7 @@ import ./vector { Vector }
 
 // A loop holds the opening, plays the shaking, holds the ending, and gathers the grains again.
 pub const opening_ticks = 55
-pub const ending_ticks = 30
+pub const ending_ticks = 55
 pub const gathering_ticks = 40
 
 // The first gesture is at tick 0.

@@ -1,0 +1,48 @@
+import test_tabs { becomes_true, wait }
+import ./gif_reader { Animation, Still, read_gif }
+import ./helpers { open_page, tap_times }
+import ./point { Point }
+import ./samples
+
+type Look = dark | golden | white
+
+// The percentage of these places that have a look, in one frame of the file.
+fn percent(look: Look, places: [Point], still: Still, animation: Animation) -> Int {
+  matching = places.count(place => {
+    shade = Int(still.pixels[place.y * 720 / 2000 * 720 + place.x * 720 / 2000])
+    (red, blue) = (Int(animation.colors[3 * shade]), Int(animation.colors[3 * shade + 2]))
+    look == if red < 110 { Look.dark } else if red - blue > 60 { Look.golden } else { Look.white }
+  })
+
+  100 * matching / places.size
+}
+
+test "the saved GIF loops from what's said to what's meant, though the maker has moved on"
+    with test_tabs {
+  set_time_limit(5m)
+  (opening, ending) = (samples.jokes[0].opening(), samples.jokes[0].ending())
+  tab = open_page()
+  expect tab.is_disabled("Save as a looping GIF")
+  tap_times(tab, 9)
+  wait(400ms)
+  tab.click("Save as a looping GIF")
+  tab.click("Try another joke")
+  expect tab.downloads().is_empty()
+  expect becomes_true(1m, () => tab.is_visible("Saved as no-trouble-at-all.gif"))
+
+  [file] = tab.downloads() else panic("not one file")
+  expect file.name == "no-trouble-at-all.gif"
+  animation = read_gif(file.body)
+  expect animation.loops_forever and animation.size == 720
+
+  // The first tap lands at once and the others a tick later. The rest of a loop takes 9 seconds.
+  expect animation.stills.sum(still => still.hundredths) == 904
+
+  [first, last] =
+    animation.stills.filter(still => still.hundredths > 200) else panic("not two holds")
+  expect first == animation.stills[0]
+  expect percent(:golden, opening.crumbs, first, animation) == 100
+  expect percent(:golden, ending.crumbs, first, animation) == 0
+  expect percent(:golden, ending.crumbs, last, animation) == 100
+  expect percent(:white, ending.flour, last, animation) > 80
+}
