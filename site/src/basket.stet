@@ -10,6 +10,12 @@ pub const middle = Vector.at(rest)
 pub const half_width = 880.0
 pub const half_height = 580.0
 
+// The rim is wrapped, from the basket's edge out to this share.
+pub const outer_rim = 1.04
+
+// No part of a basket at rest is below this.
+pub const lowest = rest.y + (half_height * outer_rim).ceil().to_int_clamped()
+
 pub const furthest_lean = Vector(70.0, 36.0)
 const tilt_per_unit = 0.0008
 

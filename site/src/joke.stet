@@ -17,9 +17,13 @@ pub fn Joke.opening(self) -> Frame {
 
 pub fn Joke.ending(self) -> Frame {
   // No crumb is left where it could hide a letter.
-  claim every crumb in result.crumbs { crumb.y >= heap.top }
+  claim every crumb in result.crumbs { crumb.y > basket.lowest }
 
-  Frame { basket: basket.rest, crumbs: heap.places(), flour: @flour().caught() }
+  ending_with(@flour())
+}
+
+pub fn ending_with(flour: Flour) -> Frame {
+  Frame { basket: basket.rest, crumbs: heap.places(), flour: flour.caught() }
 }
 
 // Nobody can read the second message in the opening, since any other would give the same picture.

@@ -12,9 +12,6 @@ pub const credit = "Sifting acorn meal is skilled, living work of Native Califor
 const coil_count = 22
 const stitch_spacing = 26.0
 
-// The rim is wrapped, from the basket's edge out to here.
-pub const outer_rim = 1.04
-
 pub fn slate() -> List<Mark> { smudges() + ground() + oak_sprig() + credit_line() }
 
 // The weave is plain coiling. Every stitch is like the next, so that they make no design.
@@ -42,8 +39,8 @@ pub fn empty_basket() -> List<Mark> {
   ]
 
   weave
-    + chalk.lines(stitches_between(1.0, outer_rim, 0.9), :straw, 6.0, opacity: 0.8)
-    + chalk.lines([ring(1.0), ring(outer_rim)], :straw, 8.0)
+    + chalk.lines(stitches_between(1.0, basket.outer_rim, 0.9), :straw, 6.0, opacity: 0.8)
+    + chalk.lines([ring(1.0), ring(basket.outer_rim)], :straw, 8.0)
 }
 
 fn ring(share: F64) -> Stroke {

@@ -3,7 +3,7 @@ import ./crumbs { Crumbs }
 import ./flour { Flour }
 import ./frame { Frame }
 import ./gathering
-import ./joke { Joke }
+import ./joke { Joke, ending_with }
 import ./shake { Gesture, Shake }
 
 pub const ticks_per_second = 25
@@ -20,9 +20,8 @@ pub type Stage = waiting | shaking | settling | clear | gathering
 // The physics, which only proposes frames.
 data Meal { shake: Shake, crumbs: Crumbs, flour: Flour }
 
-fn Meal.new(joke: Joke) -> Meal {
-  flour = joke.flour()
-  Meal { shake: Shake(), crumbs: Crumbs(joke.opening().crumbs, flour.punchline()), flour }
+fn Meal.new(opening: Frame, take flour: Flour) -> Meal {
+  Meal { shake: Shake(), crumbs: Crumbs(opening.crumbs, flour.punchline()), flour }
 }
 
 fn Meal.advance(edit self) -> Frame {
@@ -55,13 +54,13 @@ pub type Sifting {
 pub fn Sifting.new(joke: Joke) -> Sifting {
   claim result.joke == joke and result.stage == :waiting
 
-  opening = joke.opening()
+  (opening, flour) = (joke.opening(), joke.flour())
   Sifting {
     joke,
     frame: opening,
     opening,
-    ending: joke.ending(),
-    meal: Meal(joke),
+    ending: ending_with(flour),
+    meal: Meal(opening, flour),
     gathered_from: opening,
   }
 }
