@@ -1,6 +1,5 @@
 // The buttons and keys that shake the basket, and a line that says what to do next.
 import widgets/shortcuts { Command, KeyCaps }
-import ./hand
 import ./samples
 import ./studio
 import ./timeline { Timeline }
@@ -23,9 +22,9 @@ pub fn press_key(event: KeyEvent) {
   // A key that's held down would rush past the last tap.
   if event.repeat { return }
   match move {
-    :tap => hand.tap_rim()
-    :left => hand.swing([-1.0])
-    :right => hand.swing([1.0])
+    :tap => studio.tap_rim()
+    :left => studio.swing([-1.0])
+    :right => studio.swing([1.0])
   }
 }
 
@@ -39,12 +38,12 @@ fn advice() -> Str {
 
 pub view Controls() {
   <div class="row">
-    <button disabled={not studio.can_shake} on.click={hand.tap_rim()} aria-label="Tap">
+    <button disabled={not studio.can_shake} on.click={studio.tap_rim()} aria-label="Tap">
       "Tap" <KeyCaps keys="t"/>
     </button>
     <button
       disabled={not studio.can_shake}
-      on.click={hand.swing([-1.0, 1.0, -1.0, 1.0])}
+      on.click={studio.swing([-1.0, 1.0, -1.0, 1.0])}
       aria-label="Rock"
     >
       "Rock" <KeyCaps keys="left"/> <KeyCaps keys="right"/>

@@ -1,4 +1,4 @@
-// Turns the pointer, the buttons and the keys into gestures.
+// Turns presses and drags on the poster into gestures.
 import ./basket
 import ./point { poster_size }
 import ./shake
@@ -7,8 +7,6 @@ import ./vector { Vector }
 
 // A press that moves further than this, in pixels, is a drag and not a tap.
 const drag_threshold = 6.0
-
-const swing_time = 220ms
 
 data Grip { pointer: Int, from: Vector, is_dragging: Bool = false }
 
@@ -22,7 +20,8 @@ fn on_poster(pixels: Vector, event: PointerEvent) -> Vector {
 }
 
 pub fn press(event: PointerEvent) {
-  if event.button != 0 { return }
+  // On a Mac, a click with Ctrl opens a menu, and the release is never reported.
+  if event.button != 0 or event.ctrl { return }
 
   // One finger can tap while another holds the basket.
   if @grip is some(held) and held.pointer != event.id {
@@ -52,29 +51,10 @@ pub fn release(event: PointerEvent) {
 
 pub fn let_go(event: PointerEvent) {
   if @grip?.pointer != event.id { return }
-  if @is_dragging { studio.make_gesture(:lean(Vector {})) }
+  if @is_dragging { studio.make_gesture(shake.let_go) }
   @grip = none
 }
 
 fn tap_under(event: PointerEvent) {
   studio.make_gesture(:tap(basket.kept_inside(on_poster(Vector(event.x, event.y), event), 1.0)))
-}
-
-pub fn tap_rim() {
-  studio.make_gesture(shake.rim_tap(studio.reel.timing.tap_count()))
-}
-
-// Swings the basket to each side in turn, and lets it go.
-pub action swing(sides: List<F64>) {
-  restart if running
-
-  for side in sides {
-    studio.make_gesture(shake.full_lean(side))
-    await sleep(swing_time)
-
-    // The maker has started over, and the rest of this swing would begin the next poster.
-    if studio.reel.timing.cues.is_empty() { return }
-  }
-
-  studio.make_gesture(:lean(Vector {}))
 }

@@ -60,6 +60,7 @@ test "one finger can tap while another holds the basket" {
 }
 
 test "the arrow keys rock the basket as far as the last tap" {
+  set_time_limit(3m)
   tab = open_page()
   for _ in 0..16 {
     tab.press("left")

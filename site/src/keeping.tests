@@ -89,3 +89,12 @@ test "mending a word doesn't lose the timing" {
   wait(9s)
   expect poster_label(tab).ends_with("AGES") and summary_on(tab) == before
 }
+
+test "a swing that's still going doesn't take over from the page's shaking" {
+  tab = open_page()
+  tab.click("Rock")
+  wait(300ms)
+  tab.click("Shake it for me")
+  wait(14s)
+  expect poster_label(tab).ends_with("THIS TOOK THREE DAYS")
+}

@@ -45,9 +45,8 @@ pub fn Reel.record(edit self, gesture: Gesture) {
   claim if old @is_finished() { identical(self, old self) }
 
   if @is_finished() or gesture == :lean(@timing.last_lean()) { return }
-  now = @tick
-  @timing.cues.retain(cue => cue.tick <= now)
-  @timing.cues.push(Cue { tick: now, gesture })
+  if @timing.last_tick() > @tick { @timing.break_off(@tick) }
+  @timing.cues.push(Cue { tick: @tick, gesture })
 }
 
 // Gathers the grains for a joke, and then plays the timing once. An empty one waits for a hand.

@@ -90,3 +90,13 @@ test "a hand takes over from a ready-made timing" {
   reel.record(tap)
   expect reel.timing.cues.map(cue => cue.tick) == [0, 10, 30]
 }
+
+test "taking over in the middle of a swing doesn't leave the basket tipped" {
+  var reel = Reel(polite)
+  swing = [Cue { tick: 0, gesture: shake.full_lean(1.0) }, Cue { tick: 50, gesture: shake.let_go }]
+  reel.start_over(polite, Timing { cues: swing.list() })
+  _ = watch(edit reel, 20 + 30)
+  reel.record(tap)
+  _ = watch(edit reel, 75)
+  expect reel.sifting.frame.basket == basket.rest
+}

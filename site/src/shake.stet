@@ -11,8 +11,10 @@ const full_effort = taps_before_the_last * tap_effort
 // Progress runs from 0 to 1 with the effort, and waits there. The last tap takes it on to this.
 pub const final_progress = 2.0
 
-// A lean is how far the basket is held from its rest, so letting go is a lean of zero.
+// A lean is how far the basket is held from its rest.
 pub type Gesture = tap(at: Vector) | lean(by: Vector)
+
+pub const let_go = Gesture.lean(Vector {})
 
 // A tap for when there's no pointer to say where. These land on each side of the rim in turn.
 pub fn rim_tap(number: Int) -> Gesture {

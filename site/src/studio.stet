@@ -9,6 +9,7 @@ import ./sifting { ticks_per_second }
 import ./timing { Timing }
 
 const tick_ms = 1000.0 / F64(ticks_per_second)
+const swing_time = 220ms
 
 // A hidden tab gets no frames, and the time that it's away shouldn't become a pause.
 const longest_frame_ms = 400.0
@@ -31,6 +32,20 @@ pub fn make_gesture(gesture: Gesture) {
   if @can_shake { @reel.record(gesture) }
 }
 
+pub fn tap_rim() { make_gesture(shake.rim_tap(@reel.timing.tap_count())) }
+
+// Swings the basket to each side in turn, and lets it go.
+pub action swing(sides: List<F64>) {
+  restart if running
+
+  for side in sides {
+    make_gesture(shake.full_lean(side))
+    await sleep(swing_time)
+  }
+
+  make_gesture(shake.let_go)
+}
+
 pub fn reword(joke: Joke) { start_over(joke, Timing {}) }
 
 pub fn pound_again() { start_over(@words, Timing {}) }
@@ -44,6 +59,7 @@ fn start_over(joke: Joke, take timing: Timing) {
     @last_timing = @reel.timing
   }
 
+  swing.stop()
   @reel.start_over(joke, timing)
   @is_paused = false
 }

@@ -32,6 +32,12 @@ pub fn Timing.last_lean(self) -> Vector {
   Vector {}
 }
 
+// Drops whatever comes after this tick, and lets go of the basket.
+pub fn Timing.break_off(edit self, tick: Int) {
+  @cues.retain(cue => cue.tick <= tick)
+  if @last_lean() != Vector(0.0, 0.0) { @cues.push(Cue { tick, gesture: shake.let_go }) }
+}
+
 pub fn Timing.loop_ticks(self) -> Int {
   opening_ticks + @last_tick() + settling_ticks + ending_ticks + gathering_ticks
 }
