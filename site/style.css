@@ -4,6 +4,7 @@
 
 :root {
   --font-heading: "Iowan Old Style", "Palatino Linotype", Palatino, Georgia, "Liberation Serif", serif;
+  --font-size: 15px;
   --slate: rgb(35 42 46);
   --meal: rgb(240 180 98);
   --flour: rgb(255 250 236);
@@ -21,14 +22,14 @@ main {
 }
 
 h1 { font: 400 2.1rem/1.1 var(--font-heading); color: var(--flour) }
-h2 { font: italic 400 1.25rem/1.2 var(--font-heading); color: var(--meal) }
+h2 { margin: 0; font: italic 400 1.25rem/1.2 var(--font-heading); color: var(--meal) }
 header p { margin-top: 0.35rem; color: var(--muted-foreground) }
 footer { font-size: 0.8rem; color: var(--muted-foreground) }
 
 section {
   display: grid;
-  gap: 0.55rem;
-  padding-top: 0.7rem;
+  gap: 0.65rem;
+  padding-top: 0.9rem;
   border-top: 1px dashed #ffffff26;
 }
 
@@ -78,6 +79,21 @@ section {
   pointer-events: none;
 }
 
+.slate-frame.poised { box-shadow: 0 0 0 2px var(--meal), 0 0 44px #f0b46240 }
+
+.last-tap {
+  position: absolute;
+  top: -0.7em;
+  left: 50%;
+  translate: -50%;
+  padding: 0.2em 1em;
+  border-radius: 1em;
+  background: var(--meal);
+  font: italic 1.1rem/1.3 var(--font-heading);
+  color: #2e1f12;
+  pointer-events: none;
+}
+
 label { position: relative }
 label small { position: absolute; top: 0; right: 0 }
 label:focus-within small { display: none }
@@ -109,7 +125,6 @@ label:first-of-type input { color: var(--meal) }
     grid-template-columns: minmax(0, max(100dvh - 3rem, 24rem)) 26rem;
     grid-template-rows: repeat(4, auto) 1fr;
     justify-content: center;
-    row-gap: 0.9rem;
     max-width: none;
     padding: 1.5rem;
   }

@@ -5,8 +5,8 @@ import ./vector { Vector }
 // A capital reaches from 0 at its top down to this.
 pub const letter_height = 10.0
 
-const letter_gap = 2.9
-const space_width = 3.0
+const letter_gap = 3.3
+const space_width = 2.4
 pub const word_gap = space_width + 2.0 * letter_gap
 
 const curve_pieces = 6

@@ -1,9 +1,9 @@
 test "letters are written side by side, with a gap between them" {
   written = write("LT")
-  expect written.width.is_near(5.4 + 2.9 + 7.0, 0.001)
+  expect written.width.is_near(5.4 + 3.3 + 7.0, 0.001)
   expect written.strokes.size == 3
   expect written.strokes[0] == [Vector(0.0, 0.0), Vector(0.0, 10.0), Vector(5.4, 10.0)]
-  expect written.strokes[1][0].x.is_near(5.4 + 2.9, 0.001)
+  expect written.strokes[1][0].x.is_near(5.4 + 3.3, 0.001)
 }
 
 test "every capital and digit has a shape of its own" {

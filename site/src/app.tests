@@ -24,14 +24,14 @@ test "nine taps leave the truth in the basket, and the crumbs in a labeled heap"
   tap_times(tab, 1)
   wait(10s)
   expect advice(tab) == "One tap left. Make them wait for it."
-  expect not poster_label(tab).contains("DAYS")
+  expect tab.is_visible(css(".last-tap")) and not poster_label(tab).contains("DAYS")
 
   tap_times(tab, 1)
   wait(4s)
   expect poster_label(tab) == "The flour that stays in the basket reads: THIS TOOK THREE DAYS"
   expect grains(tab, "flour") == in_order(polite.ending().flour)
   expect grains(tab, "crumbs") == in_order(polite.ending().crumbs)
-  expect tab.is_disabled("Tap")
+  expect tab.is_disabled("Tap") and not tab.is_visible(css(".last-tap"))
 
   // The arrow has 2 strokes, and "pound again" has 19.
   note = tab.attribute(css(".notes path:first-child"), "d") else ""
@@ -51,4 +51,19 @@ test "pounding again brings every grain back, and none fades on the way" {
 
   expect grains(tab, "crumbs") == in_order(polite.opening().crumbs)
   expect grains(tab, "flour") == in_order(polite.opening().flour)
+}
+
+test "the poster is square, and fits a phone or a laptop" {
+  tab = open_page()
+  for (width, height) in [(320, 640), (920, 640), (1440, 700)] {
+    tab.resize(width, height)
+    box = tab.bounding_box(css(".poster"))
+    expect box.width.is_near(box.height, 1.0) and 260.0 < box.height < F64(height)
+    expect not tab.overflows_horizontally(css("html"))
+  }
+}
+
+test "clicking and typing at random breaks nothing" {
+  set_time_limit(5m)
+  open_page().run_random_steps(40)
 }

@@ -14,8 +14,6 @@ const commands: List<Command<Move>> = [
 
 var listener = shortcuts.Listener()
 
-live is_poised = studio.can_shake and studio.reel.sifting.shake().is_poised()
-
 pub fn press_key(event: KeyEvent) {
   move = @listener.press(event, commands) else return
 
@@ -29,9 +27,12 @@ pub fn press_key(event: KeyEvent) {
 }
 
 fn advice() -> Str {
-  if not studio.is_spellable { return "The basket needs both messages first." }
+  if not studio.is_spellable {
+    return "The basket is waiting for two messages it can spell."
+  }
+
   if studio.reel.is_finished() { return "And that’s what stays in the basket." }
-  if @is_poised { return "One tap left. Make them wait for it." }
+  if studio.is_poised { return "One tap left. Make them wait for it." }
   if studio.reel.timing.cues.is_empty() { return "Your timing is recorded from the first shake." }
   "Keep going. The last word waits for the last tap."
 }
@@ -49,7 +50,7 @@ pub view Controls() {
       "Rock" <KeyCaps keys="left"/> <KeyCaps keys="right"/>
     </button>
     <button
-      class="ghost end"
+      class="end"
       disabled={studio.reel.timing.cues.is_empty()}
       on.click={studio.pound_again()}
     >
@@ -61,7 +62,7 @@ pub view Controls() {
     tick={studio.reel.tick}
     is_finished={studio.reel.is_finished()}
   />
-  <p class="advice" class.poised={@is_poised} role="status">{advice()}</p>
+  <p class="advice" class.poised={studio.is_poised} role="status">{advice()}</p>
 }
 
 // Timings that play by themselves.

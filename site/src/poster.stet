@@ -8,7 +8,7 @@ import ./studio
 pub view Poster() {
   live label = described(studio.reel.sifting)
 
-  <div class="slate-frame">
+  <div class="slate-frame" class.poised={studio.is_poised}>
     <div
       class="poster"
       class.shakable={studio.can_shake}
@@ -25,6 +25,8 @@ pub view Poster() {
     if studio.can_shake and not studio.reel.is_running() {
       <p class="invitation">"Tap the basket, or drag it from side to side."</p>
     }
+    // Whoever is shaking has their eyes on the basket, and would miss the advice beside it.
+    if studio.is_poised { <p class="last-tap" aria-hidden="true">"One tap left"</p> }
   </div>
 }
 

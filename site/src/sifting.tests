@@ -1,5 +1,6 @@
 import ./basket
 import ./lettering { Lettering }
+import ./samples
 import ./vector { Vector }
 
 const polite = Joke { said: "No trouble at all", meant: "This took three days" }
@@ -8,14 +9,23 @@ fn wait(edit sifting: Sifting, ticks: Int) {
   for _ in 0..ticks { sifting.advance() }
 }
 
+// The average number of specks round each of the hidden letters' places, once those are shifted.
+// Places under the first message are left out, since it has flour of its own.
+fn thickness(shift: Vector) -> F64 {
+  var counts = List<Int>()
+  for joke in samples.jokes {
+    opening = joke.opening()
+    for place in Lettering(joke.meant).places(300, 0.0).map(it => (it + shift).rounded()) {
+      if opening.crumbs.any(crumb => crumb.is_near(place, 36)) { continue }
+      counts.push(opening.flour.count(speck => speck.is_near(place, 12)))
+    }
+  }
+
+  F64(counts.sum()) / F64(counts.size)
+}
+
 test "the opening's flour is no thicker on the hidden letters than beside them" {
-  specks = polite.opening().flour.map(Vector.at)
-  letters = Lettering(polite.meant).places(300, 0.0)
-  on = letters.sum(place => specks.count(speck => (speck - place).length() < 12.0))
-  beside = letters.sum(
-    place => specks.count(speck => (speck - place - Vector(31.0, 31.0)).length() < 12.0)
-  )
-  expect 0.85 < F64(on) / F64(beside) < 1.15
+  expect 0.85 < thickness(Vector(0.0, 0.0)) / thickness(Vector(31.0, 31.0)) < 1.15
 }
 
 test "the physics comes to rest by itself, so no grain is frozen in the air or dragged home" {

@@ -27,6 +27,7 @@ pub live is_spellable =
   message.problem_with(@words.said) is none and message.problem_with(@words.meant) is none
 
 pub live can_shake = @is_spellable and not @reel.is_finished()
+pub live is_poised = @can_shake and @reel.sifting.shake().is_poised()
 
 pub fn make_gesture(gesture: Gesture) {
   if @can_shake { @reel.record(gesture) }

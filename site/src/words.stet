@@ -5,7 +5,7 @@ import ./studio
 
 pub view Words() {
   // The field would give the joke away to anyone looking on, so it's dots until the last tap.
-  live is_covered = studio.is_spellable and not studio.reel.is_finished()
+  live is_covered = studio.is_spellable and studio.reel.sifting.stage is not :settling | :clear
 
   <label>
     "What you would say"
@@ -18,7 +18,7 @@ pub view Words() {
   <label class.covered={@is_covered}>
     "What you mean"
     if @is_covered {
-      <small aria-hidden="true">"No spoilers: click to see or change it"</small>
+      <small aria-hidden="true">"No spoilers: click to edit"</small>
     }
     <Field
       text={studio.words.meant}

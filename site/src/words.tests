@@ -35,6 +35,8 @@ test "the second field is covered until the last tap" {
   tap_times(tab, 1)
   wait(1s)
   expect tab.count(css(".covered input")) == 0
+  tab.click("Play the loop")
+  expect tab.count(css(".covered input")) == 1
 }
 
 test "a message that can't be spelled is explained, and can't be shaken until it's mended" {
