@@ -1,6 +1,6 @@
 // Lays a message out as large as the basket allows, and finds places for grains along its letters.
 import random
-import ./alphabet { Stroke, letter_height }
+import ./alphabet { Stroke, Writing, letter_height }
 import ./basket
 import ./message
 import ./vector { Vector }
@@ -11,7 +11,7 @@ const largest_scale = 34.0
 // A longer word is broken, since it would be too small to read on one line.
 const longest_word = 17
 
-// The corners of each line stay within this share of the way to the rim.
+// The letters stay within this share of the way to the rim.
 const margin = 0.87
 
 pub type Lettering {
@@ -25,14 +25,23 @@ data Line { text: Text, width: F64 }
 
 pub fn Lettering.new(typed: Str) -> Lettering {
   lines = best_wrapping(words_of(message.spelled(typed)))
-  scale = fitting_scale(lines)
-  var strokes = List<Stroke>()
+  var centered = Writing {}
   for row, line in lines {
-    corner = basket.middle + Vector(-line.width / 2.0, top_of(row, lines.size)) * scale
-    strokes.append(alphabet.write(line.text).placed(corner, scale))
+    corner = Vector(-line.width / 2.0, top_of(row, lines.size))
+    centered.strokes.append(alphabet.write(line.text).placed(corner, 1.0))
   }
 
-  Lettering { lines: lines.map(line => line.text), strokes, scale }
+  // An accent or a comma can stick out past the corner of its line.
+  var scale = fitting_scale(lines)
+  for place in centered.strokes.flatten() {
+    scale = min(scale, margin / basket.outness(basket.middle + place))
+  }
+
+  Lettering {
+    lines: lines.map(line => line.text),
+    strokes: centered.placed(basket.middle, scale),
+    scale,
+  }
 }
 
 // Places for so many grains, evenly spaced in reading order. Each strays from the line by up to

@@ -26,6 +26,8 @@ test "so do the widest and the tallest" {
   expect_to_fit(each("W".repeat(50), "ŒŒŒŒŒŒŒŒŒ ".repeat(5), "ÅÇ ".repeat(16), "Å", ".", "_ _ _"))
 }
 
+test "an accent in a corner stays off the rim" { expect_to_fit("aaé aa") }
+
 fn expect_to_fit(typed: Str) {
   lettering = Lettering(typed)
   expect lettering.lines.join("").replace(" ", "") == message.spelled(typed).replace(" ", "")
