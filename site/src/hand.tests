@@ -90,3 +90,20 @@ test "starting over in the middle of a swing doesn't shake the next poster" {
   wait(3s)
   expect pose(tab) == level and advice(tab) == untouched
 }
+
+test "a tap is marked where it lands, and the mark goes away" {
+  tab = open_page()
+  tab.set_frame_rate(25)
+  size = tab.bounding_box(slate).width
+  tab.point_at(slate, size * 0.25, size * 0.4)
+  tab.pointer_down()
+  tab.pointer_up()
+  wait(80ms)
+
+  // The first line starts a little to the right of the tap, which was at (500, 800).
+  mark = tab.attribute(css(".notes path:first-child"), "d") else ""
+  (x, some(y)) = mark[1..].cut('L').0.cut(' ') else panic("no mark")
+  expect 530 < (x.to_int() else 0) < 580 and 795 < (y.to_int() else 0) < 805
+  wait(400ms)
+  expect tab.attribute(css(".notes path:first-child"), "d") == ""
+}

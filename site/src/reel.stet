@@ -3,7 +3,7 @@
 import ./heap
 import ./joke { Joke }
 import ./shake { Gesture }
-import ./sifting { Sifting, settling_ticks }
+import ./sifting { Sifting, Stage, settling_ticks }
 import ./timing { Cue, Timing, ending_ticks, gathering_ticks, opening_ticks }
 
 // Grains that are still in the basket get to new letters sooner than those in the heap.
@@ -79,6 +79,12 @@ pub fn Reel.advance(edit self) {
   // The second message stays hidden for as long as nobody shakes the basket.
   claim if old @sifting.stage == :waiting and old @timing.cues.is_empty() {
     @sifting.stage == :waiting and @timing.cues.is_empty()
+  }
+
+  // Nothing holds up the ending, once the maker has given the last tap.
+  claim if old @sifting.stage == :settling and not old @is_looping {
+    @sifting.ticks_left == old @sifting.ticks_left - 1
+      and @sifting.stage == if @sifting.ticks_left == 0 { Stage.clear } else { Stage.settling }
   }
 
   if not @is_running() { return }

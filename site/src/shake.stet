@@ -66,6 +66,8 @@ pub fn Shake.apply(edit self, gesture: Gesture) {
 }
 
 pub fn Shake.advance(edit self) {
+  claim @had_last_tap == old @had_last_tap
+
   @follow_hand()
   @effort += @velocity.length()
   @agitation = max(@agitation * 0.8 - 0.02, min(@velocity.length() / 22.0, 1.0))

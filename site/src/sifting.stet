@@ -9,7 +9,7 @@ import ./shake { Gesture, Shake }
 pub const ticks_per_second = 25
 
 // Everything has come to rest this long after a gesture.
-pub const settling_ticks = 75
+pub const settling_ticks = 3 * ticks_per_second
 
 // It takes 20 steps to cross the poster.
 pub type GatheringTicks = u8 where it >= 20
