@@ -1,4 +1,4 @@
-import test_tabs { css, role, wait }
+import test_tabs { BrowserTab, css, role, wait }
 import ./helpers { advice, grains, in_order, open_page, poster_label, tap_times }
 
 with test_tabs
@@ -68,4 +68,41 @@ test "another joke starts afresh, even in the middle of a sifting" {
   expect tab.value("What you mean") == "Your train is at six"
   expect poster_label(tab).ends_with("STAY AS LONG AS YOU LIKE")
   expect advice(tab) == "Your timing is recorded from the first shake."
+}
+
+// This is the selector by which style.css turns a field into dots.
+fn shows_dots(tab: BrowserTab) -> Bool { tab.count(css(".covered input:not(:focus)")) == 1 }
+
+test "the second field stays covered while the first message is being mended" {
+  tab = open_page()
+  tab.type("What you would say", "Happy to help")
+  tab.type("What you mean", "You owe me lunch")
+  for (typed, complaint) in [
+    ("", "Type a few words here."),
+    ("Happy to help 🙂", "The meal can’t spell “🙂”. Try letters from A to Z."),
+    ("a".repeat(51), "That’s 1 character more than the basket holds."),
+  ] {
+    tab.type("What you would say", typed)
+    expect tab.texts(role(:alert)) == [complaint]
+    expect shows_dots(tab)
+  }
+}
+
+test "a second message that can't be spelled is covered, except from inside its field" {
+  tab = open_page()
+  tab.type("What you mean", "You owe me lunch 🙂")
+  tab.click("What you would say")
+  expect shows_dots(tab)
+  expect tab.texts(role(:alert)) == ["The meal can’t spell “🙂”. Try letters from A to Z."]
+  tab.click("What you mean")
+  expect not shows_dots(tab)
+}
+
+test "emptying the first field of a finished poster covers the second again" {
+  tab = open_page()
+  tap_times(tab, 9)
+  wait(4s)
+  expect not shows_dots(tab)
+  tab.type("What you would say", "")
+  expect shows_dots(tab)
 }
