@@ -106,3 +106,44 @@ test "emptying the first field of a finished poster covers the second again" {
   tab.type("What you would say", "")
   expect shows_dots(tab)
 }
+
+type Draft = good | empty | emoji | too_long
+
+table text_of(draft: Draft) -> Text {
+  :good     => "Happy to help"
+  :empty    => ""
+  :emoji    => "Happy to help 🙂"
+  :too_long => "a".repeat(51)
+}
+
+type Step = say(Draft) | mean(Draft) | tap | tap_eight_times | try_another
+type Steps = List<Step> where it.size <= 6
+
+test "whatever is typed, only the last tap or the focus uncovers the second field" (steps: Steps) {
+  set_time_limit(5m)
+  tab = open_page()
+  var said = Draft.good, meant = Draft.good, taps = 0
+  for step in steps {
+    match step {
+      :say(draft) => {
+        tab.type("What you would say", text_of(draft))
+        (said, taps) = (draft, 0)
+      }
+      :mean(draft) => {
+        tab.type("What you mean", text_of(draft))
+        (meant, taps) = (draft, 0)
+      }
+      :tap | :tap_eight_times => for _ in 0..if step == :tap { 1 } else { 8 } {
+        tab.press_in("Try another joke", "t")
+        if said == :good and meant == :good { taps += 1 }
+      }
+      :try_another => {
+        tab.click("Try another joke")
+        (said, meant, taps) = (:good, :good, 0)
+      }
+    }
+
+    wait(400ms)
+    expect shows_dots(tab) == (taps < 9 and step is not :mean(_))
+  }
+}
