@@ -4,7 +4,7 @@ A poster maker that sifts a polite announcement until only the finer truth is le
 
 Sifting acorn meal is skilled, living work of Native Californian peoples. Every poster says so, and its basket is plain coiling that borrows no tribe's design.
 
-1. **Write it.** Type what you would say and what you mean, or try a sample. The second field shows dots until the last tap, unless you're in it.
+1. **Write it.** Type what you would say and what you mean, or try a sample. The second field shows dots until the last tap unless you're in it, whatever is wrong with either message.
 2. **Sift it.** Tap the basket, or drag it from side to side. The buttons do the same, as do T, ← and →. Eight taps, or as much rocking, uncover all but the last word. That waits for one more tap, for as long as you dare.
 3. **Keep it.** Play the loop, or save it as a GIF. If you then mend a word, "Use my last timing" shakes the new words in the same way.
 

@@ -5,7 +5,7 @@ import ./studio
 
 pub view Words() {
   // The field would give the joke away to anyone looking on, so it's dots until the last tap.
-  live is_covered = studio.is_spellable and studio.reel.sifting.stage is not :settling | :clear
+  live is_covered = studio.reel.sifting.stage is not :settling | :clear
 
   <label>
     "What you would say"

@@ -116,34 +116,21 @@ table text_of(draft: Draft) -> Text {
   :too_long => "a".repeat(51)
 }
 
-type Step = say(Draft) | mean(Draft) | tap | tap_eight_times | try_another
-type Steps = List<Step> where it.size <= 6
-
-test "whatever is typed, only the last tap or the focus uncovers the second field" (steps: Steps) {
-  set_time_limit(5m)
+test "whatever is typed, only the last tap or the focus uncovers the second field" {
+  set_time_limit(2m)
+  (said, meant) = (Draft.all[each(0..4)], Draft.all[each(0..4)])
   tab = open_page()
-  var said = Draft.good, meant = Draft.good, taps = 0
-  for step in steps {
-    match step {
-      :say(draft) => {
-        tab.type("What you would say", text_of(draft))
-        (said, taps) = (draft, 0)
-      }
-      :mean(draft) => {
-        tab.type("What you mean", text_of(draft))
-        (meant, taps) = (draft, 0)
-      }
-      :tap | :tap_eight_times => for _ in 0..if step == :tap { 1 } else { 8 } {
-        tab.press_in("Try another joke", "t")
-        if said == :good and meant == :good { taps += 1 }
-      }
-      :try_another => {
-        tab.click("Try another joke")
-        (said, meant, taps) = (:good, :good, 0)
-      }
-    }
-
-    wait(400ms)
-    expect shows_dots(tab) == (taps < 9 and step is not :mean(_))
+  tab.type("What you mean", text_of(meant))
+  expect not shows_dots(tab)
+  tab.type("What you would say", text_of(said))
+  for _ in 0..9 {
+    expect shows_dots(tab)
+    tab.press_in("Try another joke", "t")
+    wait(200ms)
   }
+
+  // Only two good messages can be shaken as far as the last tap.
+  expect shows_dots(tab) == (said != :good or meant != :good)
+  tab.click("Try another joke")
+  expect shows_dots(tab)
 }
