@@ -1,5 +1,5 @@
 // Helpers for the page tests.
-import test_tabs { BrowserTab, css, open_tab }
+import test_tabs { BrowserTab, css, open_tab, wait }
 import ./point { Point }
 
 // Every grain that's drawn in a group, which is "crumbs" or "flour", from left to right.
@@ -29,6 +29,28 @@ pub fn poster_label(tab: BrowserTab) -> Text { tab.name_of(css(".poster")) }
 
 pub fn advice(tab: BrowserTab) -> Text { tab.texts(css(".advice")).join("") }
 
+pub fn summary_on(tab: BrowserTab) -> Text { tab.texts(css(".summary")).join("") }
+
 pub fn tap_times(tab: BrowserTab, count: Int) {
   for _ in 0..count { tab.click("Tap") }
+}
+
+// The page, with a poster that has been sifted to its end.
+pub fn open_finished_page() -> BrowserTab {
+  tab = open_page()
+  tap_times(tab, 9)
+  wait(4s)
+  tab
+}
+
+// Eight taps 0.4 s apart, and the last tap 2.4 s after the eighth.
+pub fn do_the_take(tap: fn()) {
+  for _ in 0..8 {
+    tap()
+    wait(400ms)
+  }
+
+  wait(2s)
+  tap()
+  wait(400ms)
 }

@@ -1,5 +1,5 @@
 import test_tabs { BrowserTab, css, wait }
-import ./helpers { advice, grains, open_page, poster_label, tap_times }
+import ./helpers { advice, grains, open_page, poster_label, summary_on, tap_times }
 
 with test_tabs
 
@@ -12,8 +12,6 @@ fn finish(tab: BrowserTab, pause: Duration) {
   tap_times(tab, 1)
   wait(3400ms)
 }
-
-fn summary_on(tab: BrowserTab) -> Text { tab.texts(css(".summary")).join("") }
 
 test "the loop keeps the pause before the last tap, and comes round again" {
   tab = open_page()

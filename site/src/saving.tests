@@ -1,6 +1,6 @@
-import test_tabs { becomes_true, wait }
+import test_tabs { BrowserTab, becomes_true, wait }
 import ./gif_reader { Animation, Still, read_gif }
-import ./helpers { open_page, tap_times }
+import ./helpers { do_the_take, open_finished_page, open_page, tap_times }
 import ./point { Point }
 import ./samples
 
@@ -45,4 +45,25 @@ test "the saved GIF loops from what's said to what's meant, though the maker has
   expect percent(:golden, ending.crumbs, first, animation) == 0
   expect percent(:golden, ending.crumbs, last, animation) == 100
   expect percent(:white, ending.flour, last, animation) > 80
+}
+
+fn saved_file(tab: BrowserTab) -> List<u8> {
+  tab.click("Save as a looping GIF")
+  expect becomes_true(1m, () => tab.is_visible("Saved as no-trouble-at-all.gif"))
+  tab.downloads()[0].body
+}
+
+test "the GIF of a quick retake keeps its timing, and opens on the whole first message"
+    with test_tabs {
+  set_time_limit(5m)
+  tab = open_finished_page()
+  tab.click("Pound again")
+  wait(200ms)
+  do_the_take(() => tab.click("Tap"))
+  animation = read_gif(saved_file(tab))
+
+  // It lasts 14.2 s, give or take a tick.
+  expect 1416 <= animation.stills.sum(still => still.hundredths) <= 1424
+  expect percent(:golden, samples.jokes[0].opening().crumbs, animation.stills[0], animation) == 100
+  expect percent(:golden, samples.jokes[0].ending().crumbs, animation.stills[0], animation) == 0
 }

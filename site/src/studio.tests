@@ -1,0 +1,88 @@
+import test_tabs { BrowserTab, css, wait }
+import ./basket
+import ./helpers {
+  do_the_take, grains, in_order, open_finished_page, open_page, poster_label, summary_on, tap_times,
+}
+
+with test_tabs
+
+const the_take = "A loop of 14.2 s, with a pause of 2.4 s before the last tap."
+
+// What the timeline draws for the "taps" or the "rocking".
+fn score(tab: BrowserTab, part: Str) -> Text {
+  tab.attribute(css(".timeline .{part}"), "d") else panic("no path")
+}
+
+test "a take that's begun just after pounding again keeps its timing" {
+  set_time_limit(3m)
+  tab = open_finished_page()
+  means = each("button", "key", "pointer")
+  tab.click("Pound again")
+  wait(200ms)
+  do_the_take(() => match means {
+    "button" => tab.click("Tap")
+    "key" => tab.press("t")
+    else => tab.click(css(".poster"))
+  })
+
+  expect summary_on(tab) == the_take
+  expect Set.of(score(tab, "taps")[1..].split('M').list()).size == 9
+}
+
+test "so does one that's begun just after the words change" {
+  set_time_limit(2m)
+  tab = open_page()
+  each(tab.click("Try another joke"), tab.type("What you mean", "Your train is at six"))
+  wait(200ms)
+  do_the_take(() => tab.click("Tap"))
+  expect summary_on(tab) == the_take
+  wait(3s)
+  expect poster_label(tab).ends_with("YOUR TRAIN IS AT SIX")
+}
+
+test "even the last tap counts before the meal is back" {
+  tab = open_page()
+  tap_times(tab, 2)
+  tab.click("Try another joke")
+  tap_times(tab, 9)
+  wait(400ms)
+  expect tab.count(css(".covered input")) == 0
+  wait(3s)
+  expect grains(tab, "flour") == in_order(samples.jokes[1].ending().flour)
+}
+
+test "rocking just after pounding again swings the basket at once, and sends crumbs over the rim" {
+  set_time_limit(2m)
+  tab = open_finished_page()
+  level = tab.attribute(css(".basket"), "style")
+  tab.click("Pound again")
+  wait(400ms)
+  tab.click("Rock")
+  wait(400ms)
+  expect tab.attribute(css(".basket"), "style") != level
+  wait(4600ms)
+
+  // Four swings and the letting go each have a moment of their own.
+  expect Set.of(score(tab, "rocking").split('H').list()[1..].map(it => it.cut('L').0)).size == 5
+  expect 40 <= grains(tab, "crumbs").count(crumb => crumb.y > basket.lowest) <= 60
+}
+
+test "a ready-made timing waits for the first message to form" {
+  set_time_limit(2m)
+  tab = open_finished_page()
+  (buttons, summary) = each(
+    (["Shake it for me"].list(), "A loop of 17.2 s, with a pause of 3.3 s before the last tap."),
+    (
+      ["Pound again", "Use my last timing"].list(),
+      "A loop of 9.0 s, with a pause of 0.0 s before the last tap.",
+    ),
+  )
+  tab.set_frame_rate(25)
+  for button in buttons { tab.click(button) }
+  while poster_label(tab) == "The meal gathers in the basket." { wait(40ms) }
+  expect poster_label(tab).ends_with("NO TROUBLE AT ALL")
+
+  tab.set_frame_rate(5)
+  wait(9s)
+  expect summary_on(tab) == summary
+}
