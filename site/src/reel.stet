@@ -81,6 +81,13 @@ pub fn Reel.advance(edit self) {
     @sifting.stage == :waiting and @timing.cues.is_empty()
   }
 
+  // From the first gesture to the last tap, the clock loses no tick, and the basket is never left
+  // waiting for a gesture that's due.
+  claim if not old @timing.cues.is_empty() and not old @is_finished() {
+    @tick == old @tick + 1
+      and (@cues_played >= @timing.cues.size or @timing.cues[@cues_played].tick >= @tick)
+  }
+
   // Nothing holds up the ending, once the maker has given the last tap.
   claim if old @sifting.stage == :settling and not old @is_looping {
     @sifting.ticks_left == old @sifting.ticks_left - 1

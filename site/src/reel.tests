@@ -23,16 +23,21 @@ fn watch(edit reel: Reel, ticks: Int) -> List<Int> {
   })
 }
 
+fn record_step(edit reel: Reel, step: Step) {
+  match step {
+    :tap(x, y) => reel.record(:tap(Vector(F64(x), F64(y)) * 7.8))
+    :lean(x, y) => reel.record(:lean(Vector(F64(x), F64(y))))
+    :pause(_) => {}
+  }
+}
+
 test "a loop shows just what its maker saw, tick for tick, each time round" (steps: Steps) {
   set_time_limit(120s)
   var reel = Reel(polite), seen = List<Int>()
   reel.record(tap)
   for step in steps {
-    match step {
-      :tap(x, y) => reel.record(:tap(Vector(F64(x), F64(y)) * 7.8))
-      :lean(x, y) => reel.record(:lean(Vector(F64(x), F64(y))))
-      :pause(ticks) => seen.append(watch(edit reel, ticks))
-    }
+    record_step(edit reel, step)
+    if step is :pause(ticks) { seen.append(watch(edit reel, ticks)) }
   }
 
   for _ in 0..9 { reel.record(tap) }
@@ -47,6 +52,64 @@ test "a loop shows just what its maker saw, tick for tick, each time round" (ste
   expect first[55..55 + seen.size] == seen
   expect first.last() == opening
   expect watch(edit replay, first.size) == first
+}
+
+type Restart = from_the_end | from_a_swing | new_letters | new_meaning | ready_made
+type Delay = Int where 0 <= it < 40
+
+// A reel whose meal has just been sent back.
+fn restarted(how: Restart) -> Reel {
+  var reel = Reel(polite)
+  if how is not :new_letters | :new_meaning {
+    for _ in 0..if how == :from_a_swing { 4 } else { 9 } { reel.record(tap) }
+    reel.record(shake.full_lean(1.0))
+    _ = watch(edit reel, if how == :from_a_swing { 15 } else { 75 })
+  }
+
+  joke = match how {
+    :new_letters => Joke { ..polite, said: "W".repeat(50) }
+    :new_meaning => Joke { ..polite, meant: "Go home" }
+    else => polite
+  }
+
+  ready = [Cue { tick: 0, gesture: tap }, Cue { tick: 9, gesture: shake.full_lean(-1.0) }]
+  reel.start_over(joke, if how == :ready_made { Timing { cues: ready.list() } } else { Timing {} })
+  reel
+}
+
+// Shakes a fresh basket and one that has started over alike, and compares them at every tick.
+fn compare_with_fresh(how: Restart, delay: Delay, first: Gesture, steps: [Step]) {
+  var retake = restarted(how)
+  _ = watch(edit retake, delay)
+  var fresh = Reel(retake.sifting.joke), left_alone = copy retake.sifting
+  opening = fresh.sifting.joke.opening()
+  fresh.record(first)
+  retake.record(first)
+  for step in steps.list() + [Step.pause(45)] {
+    record_step(edit fresh, step)
+    record_step(edit retake, step)
+    :pause(ticks) = step else continue
+    for _ in 0..ticks {
+      is_meal_back = left_alone.frame == opening
+      fresh.advance()
+      retake.advance()
+      left_alone.advance()
+      expect retake.timing == fresh.timing and retake.sifting.shake() == fresh.sifting.shake()
+      if is_meal_back {
+        expect fingerprint(retake.sifting.frame) == fingerprint(fresh.sifting.frame)
+      }
+    }
+  }
+}
+
+test "a retake has the same timing however soon it begins, and the same grains once they're back" (
+  how: Restart,
+  delay: Delay,
+  begins_with_tap: Bool,
+  steps: Steps,
+) {
+  set_time_limit(120s)
+  compare_with_fresh(how, delay, if begins_with_tap { tap } else { shake.full_lean(-1.0) }, steps)
 }
 
 test "the clock starts at the first gesture, and keeps a pause of any length" {

@@ -73,7 +73,9 @@ pub fn Sifting.can_be_shaken(self) -> Bool { @stage is :waiting | :shaking }
 
 pub fn Sifting.apply(edit self, gesture: Gesture) {
   claim @frame == old @frame and @joke == old @joke
-  claim if old @can_be_shaken() {
+
+  // Every gesture counts, up to the last tap.
+  claim if old @stage is not :settling | :clear {
     @ticks_left == settling_ticks and (@stage == :settling) == @shake().had_last_tap
   } else {
     identical(self, old self)
