@@ -40,7 +40,7 @@ pub fn Frame.step_homeward(self, wanted: Frame, goal: Frame, ticks_left: u8) -> 
   wanted.kept_near(goal, Int(ticks_left) * longest_step).kept_near(self, longest_step)
 }
 
-fn Frame.kept_near(self, anchor: Frame, reach: Size) -> Frame {
+pub fn Frame.kept_near(self, anchor: Frame, reach: Size) -> Frame {
   Frame {
     basket: @basket.kept_near(anchor.basket, reach),
     crumbs: List.filled_by(crumb_count, i => @crumbs[i].kept_near(anchor.crumbs[i], reach)),

@@ -1,5 +1,5 @@
 // Records a sifting as it's shaken, and plays it back. Both go through the same cues, so a loop
-// can't differ from what its maker saw.
+// can't differ from what its maker saw, apart from any grains that were still on their way back.
 import ./heap
 import ./joke { Joke }
 import ./shake { Gesture }
@@ -12,7 +12,7 @@ const respelling_ticks = 20
 pub type Reel {
   pub readonly sifting: Sifting,
   pub readonly timing: Timing = Timing {},
-  // This is negative while a loop holds its opening.
+  // This is negative while a loop or a ready-made timing counts down to its first cue.
   pub readonly tick: Int = 0,
   pub readonly is_looping: Bool = false,
   cues_played: Size = 0,
@@ -26,6 +26,9 @@ pub fn Reel.looping(joke: Joke, timing: Timing) -> Reel {
   Reel { sifting: Sifting(joke), timing, tick: -opening_ticks, is_looping: true }
 }
 
+// Whether the timing has come to its first gesture.
+pub fn Reel.has_begun(self) -> Bool { @tick >= 0 and not @timing.cues.is_empty() }
+
 // Whether the timing has its last tap.
 pub fn Reel.is_finished(self) -> Bool { @is_looping or @sifting.stage is :settling | :clear }
 
@@ -38,14 +41,15 @@ pub fn Reel.is_running(self) -> Bool {
   }
 }
 
-// The gesture takes effect at the next tick, or once the grains have gathered. If a ready-made
-// timing is playing, the hand takes over from it.
+// The gesture takes effect at the next tick, even if the grains are still gathering. If a
+// ready-made timing is playing, or waiting to, the hand takes over from it.
 pub fn Reel.record(edit self, gesture: Gesture) {
   claim @sifting.frame == old @sifting.frame
   claim if old @is_finished() { identical(self, old self) }
 
-  if @is_finished() or gesture == :lean(@timing.last_lean()) { return }
+  if @is_finished() or gesture == :lean(@timing.lean_at(@tick)) { return }
   if @timing.last_tick() > @tick { @timing.break_off(@tick) }
+  if @timing.cues.is_empty() { @tick = 0 }
   @timing.cues.push(Cue { tick: @tick, gesture })
 }
 
@@ -56,7 +60,7 @@ pub fn Reel.start_over(edit self, joke: Joke, take timing: Timing) {
   is_in_basket = @sifting.frame.crumbs.all(crumb => crumb.y < heap.top)
   @sifting.gather(joke, if is_in_basket { respelling_ticks } else { gathering_ticks })
   @timing = timing
-  @tick = 0
+  @tick = if @timing.cues.is_empty() { 0 } else { -Int(@sifting.ticks_left) }
   @cues_played = 0
   @is_looping = false
 }
@@ -68,7 +72,7 @@ pub fn Reel.start_loop(edit self) {
 
   if not @is_finished() { return }
   @sifting.gather(@sifting.joke, gathering_ticks)
-  @tick = -opening_ticks
+  @tick = -(gathering_ticks + opening_ticks)
   @cues_played = 0
   @is_looping = true
 }
@@ -95,7 +99,7 @@ pub fn Reel.advance(edit self) {
   }
 
   if not @is_running() { return }
-  if @sifting.stage != :gathering {
+  if not @timing.cues.is_empty() {
     @play_cues()
     @tick += 1
   }

@@ -81,7 +81,7 @@ fn restarted(how: Restart) -> Reel {
 fn compare_with_fresh(how: Restart, delay: Delay, first: Gesture, steps: [Step]) {
   var retake = restarted(how)
   _ = watch(edit retake, delay)
-  var fresh = Reel(retake.sifting.joke), left_alone = copy retake.sifting
+  var fresh = Reel(retake.sifting.joke), left_alone = copy retake.sifting, ticks_back = 0
   opening = fresh.sifting.joke.opening()
   fresh.record(first)
   retake.record(first)
@@ -90,12 +90,16 @@ fn compare_with_fresh(how: Restart, delay: Delay, first: Gesture, steps: [Step])
     record_step(edit retake, step)
     :pause(ticks) = step else continue
     for _ in 0..ticks {
-      is_meal_back = left_alone.frame == opening
+      if left_alone.frame == opening { ticks_back += 1 }
+      had_caught_up = retake.sifting.frame == fresh.sifting.frame
       fresh.advance()
       retake.advance()
       left_alone.advance()
       expect retake.timing == fresh.timing and retake.sifting.shake() == fresh.sifting.shake()
-      if is_meal_back {
+
+      // The shaking can carry a grain's place away from it, and no grain may jump. So a few may
+      // arrive a moment later than they would if they were left alone.
+      if (ticks_back > 0 and had_caught_up) or ticks_back > 5 {
         expect fingerprint(retake.sifting.frame) == fingerprint(fresh.sifting.frame)
       }
     }
@@ -110,6 +114,11 @@ test "a retake has the same timing however soon it begins, and the same grains o
 ) {
   set_time_limit(120s)
   compare_with_fresh(how, delay, if begins_with_tap { tap } else { shake.full_lean(-1.0) }, steps)
+}
+
+test "grains on their way back catch up with a hard shaking" {
+  compare_with_fresh(:from_a_swing, 8, shake.full_lean(-1.0), List.filled(7, Step.tap(0, 0)))
+  compare_with_fresh(:new_letters, 0, shake.full_lean(-1.0), List.filled(6, Step.tap(0, 0)))
 }
 
 test "the clock starts at the first gesture, and keeps a pause of any length" {
@@ -136,12 +145,10 @@ test "taps after the last one are left out" {
   expect reel.is_finished() and reel.timing.tap_count() == 9
 }
 
-test "a tap made while the grains gather lands once they have" {
+test "a tap made while the grains gather lands at the next tick" {
   var reel = Reel(polite)
   reel.start_over(Joke { said: "Fine", meant: "Not fine" }, Timing {})
   reel.record(tap)
-  _ = watch(edit reel, 20)
-  expect reel.sifting.stage == :waiting
   reel.advance()
   expect reel.sifting.stage == :shaking
 }

@@ -2,7 +2,7 @@
 import ./crumbs { Crumbs }
 import ./flour { Flour }
 import ./frame { Frame }
-import ./gathering
+import ./gathering { Gathering, GatheringTicks }
 import ./joke { Joke, ending_with }
 import ./shake { Gesture, Shake }
 
@@ -11,10 +11,8 @@ pub const ticks_per_second = 25
 // Everything has come to rest this long after a gesture.
 pub const settling_ticks = 3 * ticks_per_second
 
-// It takes 20 steps to cross the poster.
-pub type GatheringTicks = u8 where it >= 20
-
-// A sifting is `settling` from the last tap until it's `clear`.
+// A sifting is `settling` from the last tap until it's `clear`. A gesture takes it from `gathering`
+// to `shaking` at once, though the grains may still be on their way back.
 pub type Stage = waiting | shaking | settling | clear | gathering
 
 // The physics, which only proposes frames.
@@ -42,8 +40,7 @@ pub type Sifting {
   opening: Frame,
   ending: Frame,
   meal: Meal,
-  gathered_from: Frame,
-  gathering_ticks: GatheringTicks = 20,
+  gathering: Gathering? = none,
 }
   claim @opening == @joke.opening() and @ending == @joke.ending()
   claim if @stage == :waiting { @frame == @opening }
@@ -55,21 +52,14 @@ pub fn Sifting.new(joke: Joke) -> Sifting {
   claim result.joke == joke and result.stage == :waiting
 
   (opening, flour) = (joke.opening(), joke.flour())
-  Sifting {
-    joke,
-    frame: opening,
-    opening,
-    ending: ending_with(flour),
-    meal: Meal(opening, flour),
-    gathered_from: opening,
-  }
+  Sifting { joke, frame: opening, opening, ending: ending_with(flour), meal: Meal(opening, flour) }
 }
 
 pub fn Sifting.shake(self) -> Shake { @meal.shake }
 
 pub fn Sifting.is_moving(self) -> Bool { @ticks_left > 0 }
 
-pub fn Sifting.can_be_shaken(self) -> Bool { @stage is :waiting | :shaking }
+pub fn Sifting.can_be_shaken(self) -> Bool { @stage is :gathering | :waiting | :shaking }
 
 pub fn Sifting.apply(edit self, gesture: Gesture) {
   claim @frame == old @frame and @joke == old @joke
@@ -92,13 +82,14 @@ pub fn Sifting.gather(edit self, joke: Joke, ticks: GatheringTicks) {
   claim @frame == old @frame
   claim @joke == joke and @stage == :gathering and @ticks_left == ticks
 
+  fresh = Sifting(joke)
+  way_back = Gathering(@frame, fresh.opening, ticks)
   self = Sifting {
-    ..Sifting(joke),
+    ..fresh,
     stage: :gathering,
-    frame: copy @frame,
+    frame: @frame,
     ticks_left: ticks,
-    gathered_from: @frame,
-    gathering_ticks: ticks,
+    gathering: way_back,
   }
 }
 
@@ -118,16 +109,16 @@ pub fn Sifting.advance(edit self) {
 
   if @ticks_left == 0 { return }
   @ticks_left -= 1
+  var wanted = if @stage == :gathering { @opening } else { @meal.advance() }
+  if edit @gathering is some(way_back) { wanted = way_back.advance(wanted) }
   match @stage {
     :waiting | :clear => {}
-    :shaking => @frame = @frame.step_toward(@meal.advance())
+    :shaking => @frame = @frame.step_toward(wanted)
     :settling => {
-      @frame = @frame.step_homeward(@meal.advance(), @ending, @ticks_left)
+      @frame = @frame.step_homeward(wanted, @ending, @ticks_left)
       if @ticks_left == 0 { @stage = :clear }
     }
     :gathering => {
-      share = 1.0 - F64(@ticks_left) / F64(@gathering_ticks)
-      wanted = gathering.partway(@gathered_from, @opening, share)
       @frame = @frame.step_homeward(wanted, @opening, @ticks_left)
       if @ticks_left == 0 { @stage = :waiting }
     }

@@ -21,6 +21,9 @@ pub var is_paused = false
 // The timing of the last poster that was shaken by hand, so that mending a word doesn't lose it.
 pub var last_timing: Timing? = none
 
+// The clock starts afresh with each take, so that its ticks are counted from the first gesture.
+var takes_begun = 0
+
 pub live words = @reel.sifting.joke
 
 pub live is_spellable =
@@ -30,7 +33,10 @@ pub live can_shake = @is_spellable and not @reel.is_finished()
 pub live is_poised = @can_shake and @reel.sifting.shake().is_poised()
 
 pub fn make_gesture(gesture: Gesture) {
-  if @can_shake { @reel.record(gesture) }
+  if not @can_shake { return }
+  had_begun = @reel.has_begun()
+  @reel.record(gesture)
+  if @reel.has_begun() and not had_begun { @takes_begun += 1 }
 }
 
 pub fn tap_rim() { make_gesture(shake.rim_tap(@reel.timing.tap_count())) }
@@ -71,6 +77,7 @@ pub fn play_or_pause() {
 
 task keep_time {
   run while @reel.is_running() and not @is_paused
+  restart on @takes_begun
 
   var previous = @reel.sifting.frame, owed_ms = tick_ms
   var last_frame = await Window.next_frame()

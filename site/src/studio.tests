@@ -86,3 +86,22 @@ test "a ready-made timing waits for the first message to form" {
   wait(9s)
   expect summary_on(tab) == summary
 }
+
+test "the same rocking is recorded on the same ticks, wherever in a tick it begins" {
+  set_time_limit(3m)
+  tab = open_page()
+  tab.set_frame_rate(50)
+  tab.click("Rock")
+  wait(1s)
+  on_a_fresh_page = score(tab, "rocking")
+
+  button = each("Pound again", "Shake it for me")
+  for delay in [100ms, 120ms] {
+    tab.click(button)
+    wait(delay)
+    expect tab.attribute(css(".timeline circle"), "cx") == "0.0"
+    tab.click("Rock")
+    wait(1s)
+    expect score(tab, "rocking") == on_a_fresh_page
+  }
+}

@@ -7,7 +7,7 @@ const width = 400.0
 const shortest_span = 10 * ticks_per_second
 
 pub view Timeline(shaking: Timing, tick: Int, is_finished: Bool) {
-  now = if is_finished { tick.clamp(0, shaking.last_tick()) } else { tick }
+  now = if is_finished { tick.clamp(0, shaking.last_tick()) } else { max(tick, 0) }
   scale = width / F64(max(max(now, shaking.last_tick()), shortest_span))
 
   <svg class="timeline" viewBox="-6 -16 {width + 12.0} 32" role="img" aria-label="Your timing">

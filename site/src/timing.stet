@@ -23,10 +23,10 @@ pub fn Timing.last_pause(self) -> Int {
   last.tick - before.tick
 }
 
-// Where the basket was last held.
-pub fn Timing.last_lean(self) -> Vector {
+// Where the basket is held at this tick.
+pub fn Timing.lean_at(self, tick: Int) -> Vector {
   for cue in reverse @cues {
-    if cue.gesture is :lean(by) { return by }
+    if cue.tick <= tick and cue.gesture is :lean(by) { return by }
   }
 
   Vector {}
@@ -35,7 +35,7 @@ pub fn Timing.last_lean(self) -> Vector {
 // Drops whatever comes after this tick, and lets go of the basket.
 pub fn Timing.break_off(edit self, tick: Int) {
   @cues.retain(cue => cue.tick <= tick)
-  if @last_lean() != Vector(0.0, 0.0) { @cues.push(Cue { tick, gesture: shake.let_go }) }
+  if @lean_at(tick) != Vector(0.0, 0.0) { @cues.push(Cue { tick, gesture: shake.let_go }) }
 }
 
 pub fn Timing.loop_ticks(self) -> Int {
