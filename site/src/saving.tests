@@ -1,8 +1,10 @@
 import test_tabs { BrowserTab, becomes_true, wait }
+import ./basket
 import ./gif_reader { Animation, Still, read_gif }
 import ./helpers { do_the_take, open_finished_page, open_page, tap_times }
 import ./point { Point }
 import ./samples
+import ./vector { Vector }
 
 type Look = dark | golden | white
 
@@ -66,4 +68,28 @@ test "the GIF of a quick retake keeps its timing, and opens on the whole first m
   expect 1416 <= animation.stills.sum(still => still.hundredths) <= 1424
   expect percent(:golden, samples.jokes[0].opening().crumbs, animation.stills[0], animation) == 100
   expect percent(:golden, samples.jokes[0].ending().crumbs, animation.stills[0], animation) == 0
+}
+
+// Whether this pixel is clear of the basket, the oak sprig, the ground and the credit.
+fn is_bare_slate(pixel: Int) -> Bool {
+  place = Vector(F64(pixel % 720), F64(pixel / 720)) * (2000.0 / 720.0)
+  basket.outness(place) > 1.07 and place.y < if place.x < 1580.0 { 1770.0 } else { 1370.0 }
+}
+
+test "the sample's GIF has a clean slate, and hasn't grown" with test_tabs {
+  set_time_limit(5m)
+  tab = open_page()
+  tab.click("Shake it for me")
+  wait(10s)
+  file = saved_file(tab)
+  expect file.size <= 8_543_001
+
+  animation = read_gif(file)
+  var blotted = 0
+  for pixel, shade in animation.stills[0].pixels {
+    color = animation.colors[3 * Int(shade)..][..3]
+    if is_bare_slate(pixel) and color != [35, 42, 46] { blotted += 1 }
+  }
+
+  expect blotted == 0
 }
