@@ -35,6 +35,7 @@ The proofs are about where the grains are at each tick, of which there are 25 a 
 - "Shake it for me" and "Use my last timing" wait for the first message to form. If you shake before it has, the take is all yours. If you shake later, you take over from there.
 - A loop adds 9 seconds to your shaking: it holds the opening, lets the ending settle, holds that, and tosses the crumbs back into the basket.
 - The GIF is 720 pixels square. The sample's is about 9 MB, and took 15 seconds to make on a machine with no GPU. More shaking makes it larger, but a longer pause doesn't.
+- The GIF's slate is clean. The page's wipe marks are too faint for its few colors.
 - Nothing is kept after a reload, and nothing is sent anywhere.
 
 ## The code

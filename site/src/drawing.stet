@@ -7,7 +7,7 @@ import ./scenery
 
 // Each layer is an SVG of its own, so that the browser paints the slate and the weave only once.
 pub view Drawing(picture: Picture) {
-  live slate = scenery.slate()
+  live slate = scenery.smudges() + scenery.slate()
   live weave = scenery.empty_basket()
 
   <Layer class="slate" marks={@slate}/>

@@ -12,7 +12,7 @@ pub const credit = "Sifting acorn meal is skilled, living work of Native Califor
 const coil_count = 22
 const stitch_spacing = 26.0
 
-pub fn slate() -> List<Mark> { smudges() + ground() + oak_sprig() + credit_line() }
+pub fn slate() -> List<Mark> { ground() + oak_sprig() + credit_line() }
 
 // The weave is plain coiling. Every stitch is like the next, so that they make no design.
 pub fn empty_basket() -> List<Mark> {
@@ -59,8 +59,9 @@ fn stitches_between(inner: F64, outer: F64, slant: F64) -> List<Stroke> {
   })
 }
 
-// What a cloth leaves behind when it wipes a slate.
-fn smudges() -> List<Mark> {
+// What a cloth leaves behind when it wipes a slate. Only the page draws these, since they're too
+// faint for a GIF's few shades.
+pub fn smudges() -> List<Mark> {
   var rng = random.new(11)
   List.filled_by(7, wipe => {
     pivot = Vector(rng.float() * 1400.0 + 300.0, 750.0 + 230.0 * F64(wipe))

@@ -5,7 +5,7 @@ import ./gif { Rgb }
 pub const all: List<Rgb> = Tint.all.flat_map(tint => opacities(tint).map(it => on_slate(tint, it)))
 
 // How thickly each chalk can lie on the slate. Every extra shade makes the file larger, so the
-// only faint one is the weave's, and the slate's smudges are lost.
+// only faint one is the weave's.
 table opacities(tint: Tint) -> List<F64> {
   :chalk => [0.27, 0.6]
   :straw => [0.1, 0.45, 0.8]
