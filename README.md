@@ -24,11 +24,13 @@ The proofs are about where the grains are at each tick, of which there are 25 a 
 | The second message can't be read until the shaking starts. | The opening is the same, grain for grain, whatever you mean. A basket that nobody shakes stays on its opening. | The covered field, the poster's label for screen readers and the file's name don't give it away. |
 | It's perfectly clear at the end. | Three seconds after the last tap, however you shook, every speck of flour is exactly on its final place, and every crumb is below the basket. | Those places lie along the message's letters, inside the rim. Tapping and rocking both get you to the last tap. The letters' shapes were judged by eye. |
 | Every grain travels, and none fades. | There are always 1,200 crumbs and 7,200 specks, and their marks are fully opaque. In a tick, none moves more than a twentieth of the poster across or down, even when the words change or the loop comes round. For flour, that's on top of the basket's own move, which has the same limit. | Every grain gets a mark. Crumbs hop, leave a few at a time, and come to rest in the heap by themselves. |
-| Your shaking is the poster's timing. | Rocking never counts as the last tap. From the first recorded shake to the last tap, the take's clock counts every tick, and no recorded shake is kept waiting, even while the meal is coming back. | Each shake is recorded when you make it, and the same shaking gives the same loop, however soon after starting over you begin. A loop repeats what you saw, tick for tick, apart from grains that were still coming back, and ends on its first frame. The GIF keeps your pauses, and loops forever. |
+| Your shaking is the poster's timing. | Rocking never counts as the last tap. From the first recorded shake to the last tap, the take's clock counts every tick, and no recorded shake is kept waiting, even while the meal is coming back. | Each shake is recorded when you make it, and moves the basket. The same shaking gives the same loop, however soon after starting over you begin. A loop repeats what you saw, tick for tick, apart from grains that were still coming back, and ends on its first frame. The GIF keeps your pauses, and loops forever. |
 
 ## What the brief left open
 
 - A message has up to 50 characters: Latin letters with their common accents, digits and punctuation. The page names anything else, and won't sift until it's gone. A word of over 17 letters is broken.
+- A complaint names the characters that can't be spelled even while their field shows dots, so it can give away a short message in another alphabet.
+- When you start over, the flour leaves the last ending by traveling, so that can still be read for a moment.
 - If the last word is over two fifths of the message, only its end waits for the last tap.
 - The clock starts at your first shake. A pause is never shortened, but the clock stops while the tab is hidden.
 - A shake counts at once, even while the meal is on its way back after "Pound again", another joke or typing. The loop and the GIF still open on the whole first message. So in such a take they may differ from what you saw while the grains were still coming back, and only then.

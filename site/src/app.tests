@@ -15,6 +15,10 @@ test "the first screen draws every grain of the opening, and stays that way" {
   expect tab.has_text(css("footer"), "skilled, living work of Native Californian peoples")
 }
 
+test "the page's slate has its seven soft wipe marks" {
+  expect open_page().count(css(".slate [stroke-opacity='0.014']")) == 7
+}
+
 test "nine taps leave the truth in the basket, and the crumbs in a labeled heap" {
   tab = open_page()
   expect tab.attribute(css(".notes path:first-child"), "d") == ""
