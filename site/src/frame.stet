@@ -16,7 +16,11 @@ pub data Frame { basket: Point, crumbs: List<Point>, flour: List<Point> }
 
 // Whether everything could get from this frame to the other in so many ticks.
 pub spec fn Frame.is_within(self, ticks: Int, other: Frame) -> Bool {
-  reach = ticks * longest_step
+  @is_near(other, ticks * longest_step)
+}
+
+// Whether nothing is further than `reach` from its place in the other frame.
+pub spec fn Frame.is_near(self, other: Frame, reach: Int) -> Bool {
   @basket.is_near(other.basket, reach)
     and (every i in 0..crumb_count { @crumbs[i].is_near(other.crumbs[i], reach) })
     and (every i in 0..flour_count { @flour[i].is_near(other.flour[i], reach) })

@@ -3,7 +3,10 @@ import test_tabs { BrowserTab, css, open_tab, wait }
 import ./point { Point }
 
 // Every grain that's drawn in a group, which is "crumbs" or "flour", from left to right.
-pub fn grains(tab: BrowserTab, group: Str) -> List<Point> {
+pub fn grains(tab: BrowserTab, group: Str) -> List<Point> { in_order(grains_as_drawn(tab, group)) }
+
+// The same in the order that they're drawn, so that one can be followed from frame to frame.
+pub fn grains_as_drawn(tab: BrowserTab, group: Str) -> List<Point> {
   var found = List<Point>()
   for layer in 1..=tab.count(css(".{group} path")) {
     path = tab.attribute(css(".{group} path:nth-child({layer})"), "d") else panic("no path")
@@ -13,7 +16,7 @@ pub fn grains(tab: BrowserTab, group: Str) -> List<Point> {
     }
   }
 
-  in_order(found)
+  found
 }
 
 pub fn in_order(points: [Point]) -> List<Point> { points.sorted_by(point => (point.x, point.y)) }

@@ -14,6 +14,7 @@ fn finish(tab: BrowserTab, pause: Duration) {
 }
 
 test "the loop keeps the pause before the last tap, and comes round again" {
+  set_time_limit(2m)
   tab = open_page()
   expect tab.is_disabled("Play the loop")
   finish(tab, 6s)

@@ -20,7 +20,7 @@ pub view Poster() {
       on.pointerup={hand.release(event)}
       on.pointercancel={hand.let_go(event)}
     >
-      <Drawing picture={studio.picture}/>
+      <Drawing picture={studio.screen.picture}/>
     </div>
     if studio.can_shake and not studio.reel.is_running() {
       <p class="invitation">"Tap the basket, or drag it from side to side."</p>

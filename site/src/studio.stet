@@ -1,9 +1,9 @@
 // The page's state, and the clock that moves it.
 import ./joke { Joke }
 import ./message
-import ./picture { Picture }
 import ./reel { Reel }
 import ./samples
+import ./screen { Screen }
 import ./shake { Gesture }
 import ./sifting { ticks_per_second }
 import ./timing { Timing }
@@ -15,7 +15,7 @@ const swing_time = 220ms
 const longest_frame_ms = 400.0
 
 pub var reel = Reel(samples.jokes[0])
-pub var picture = Picture(@reel.sifting.frame, none)
+pub var screen = Screen(@reel.sifting.frame)
 pub var is_paused = false
 
 // The timing of the last poster that was shaken by hand, so that mending a word doesn't lose it.
@@ -31,6 +31,8 @@ pub live is_spellable =
 
 pub live can_shake = @is_spellable and not @reel.is_finished()
 pub live is_poised = @can_shake and @reel.sifting.shake().is_poised()
+
+live is_screen_behind = @screen.frame != @reel.sifting.frame
 
 pub fn make_gesture(gesture: Gesture) {
   if not @can_shake { return }
@@ -76,31 +78,27 @@ pub fn play_or_pause() {
 }
 
 task keep_time {
-  run while @reel.is_running() and not @is_paused
+  run while (@reel.is_running() or @is_screen_behind) and not @is_paused
   restart on @takes_begun
 
-  var previous = @reel.sifting.frame, owed_ms = tick_ms
-  var last_frame = await Window.next_frame()
+  var previous = @reel.sifting.frame, owed_ms = tick_ms, last_frame: F64? = none
   loop {
-    var has_moved = false
+    now = await Window.next_frame()
+    elapsed_ms = min(now - (last_frame else now), longest_frame_ms)
+    last_frame = now
+    owed_ms += elapsed_ms
     while owed_ms >= tick_ms {
       owed_ms -= tick_ms
-      has_moved = has_moved or @reel.sifting.is_moving()
       previous = @reel.sifting.frame
       @reel.advance()
     }
 
+    whole_ms = u16(elapsed_ms.ceil().to_int_clamped(0, u16.max_value()))
     if @reel.sifting.is_moving() {
-      @picture = Picture(
-        previous.blended(@reel.sifting.frame, owed_ms / tick_ms),
-        @reel.sifting.shake().knock,
-      )
-    } else if has_moved {
-      @picture = Picture(@reel.sifting.frame, none)
+      between = previous.blended(@reel.sifting.frame, owed_ms / tick_ms)
+      @screen.show(between, @reel.sifting.shake().knock, whole_ms)
+    } else if @is_screen_behind {
+      @screen.show(@reel.sifting.frame, none, whole_ms)
     }
-
-    now = await Window.next_frame()
-    owed_ms += min(now - last_frame, longest_frame_ms)
-    last_frame = now
   }
 }
