@@ -4,19 +4,29 @@ import ./heap
 import ./joke { Joke }
 import ./shake { Gesture }
 import ./sifting { Sifting, Stage, settling_ticks }
-import ./timing { Cue, Timing, ending_ticks, gathering_ticks, opening_ticks }
+import ./timing { Cue, Timing, ending_ticks, gathering_ticks, opening_ticks, shaken_by }
 
 // Grains that are still in the basket get to new letters sooner than those in the heap.
 const respelling_ticks = 20
 
 pub type Reel {
   pub readonly sifting: Sifting,
-  pub readonly timing: Timing = Timing {},
+  pub readonly timing: Timing = Timing([]),
   // This is negative while a loop or a ready-made timing counts down to its first cue.
   pub readonly tick: Int = 0,
   pub readonly is_looping: Bool = false,
   cues_played: Size = 0,
 }
+  // A cue has been played just when its tick has passed, so none is early and none is late.
+  claim @cues_played <= @timing.cues.size
+  claim every i, cue in @timing.cues { (i < @cues_played) == (cue.tick < @tick) }
+  // The basket got each of those once, on its own tick, and it got nothing else.
+  claim identical(@sifting.shake(), shaken_by(@timing.cues[..@cues_played], @tick))
+  claim (@cues_played == 0) == (@sifting.stage is :waiting | :gathering)
+  claim if @sifting.shake().had_last_tap { @cues_played == @timing.cues.size }
+  claim if @cues_played > 0 {
+    @sifting.ticks_left == max(@timing.cues[@cues_played - 1].tick + settling_ticks - @tick, 0)
+  }
 
 // A basket that's waiting to be shaken.
 pub fn Reel.new(joke: Joke) -> Reel { Reel { sifting: Sifting(joke) } }
@@ -44,13 +54,31 @@ pub fn Reel.is_running(self) -> Bool {
 // The gesture takes effect at the next tick, even if the grains are still gathering. If a
 // ready-made timing is playing, or waiting to, the hand takes over from it.
 pub fn Reel.record(edit self, gesture: Gesture) {
-  claim @sifting.frame == old @sifting.frame
-  claim if old @is_finished() { identical(self, old self) }
+  claim identical(@sifting, old @sifting)
+
+  // Up to the last tap, all that's ignored is a lean to where the basket is already held.
+  spec is_ignored = old @is_finished() or gesture == :lean(old @timing.lean_at(@tick))
+  claim if is_ignored { identical(self, old self) }
+
+  // Any other gesture is kept at the tick when it was made, and the first starts the clock.
+  spec made = Cue { tick: if old @has_begun() { old @tick } else { 0 }, gesture }
+  claim if not is_ignored {
+    @tick == made.tick and identical(@timing.cues.last(), some(made))
+  }
+
+  claim if not is_ignored and old @timing.last_tick() <= old @tick {
+    identical(@timing.cues, old @timing.cues + [made])
+  }
+
+  // Taking over from a ready-made timing loses nothing that has come due.
+  claim every i, cue in old @timing.cues {
+    if cue.tick <= old @tick { identical(@timing.cues.get(i), some(cue)) }
+  }
 
   if @is_finished() or gesture == :lean(@timing.lean_at(@tick)) { return }
   if @timing.last_tick() > @tick { @timing.break_off(@tick) }
   if @timing.cues.is_empty() { @tick = 0 }
-  @timing.cues.push(Cue { tick: @tick, gesture })
+  @timing.add(Cue { tick: @tick, gesture })
 }
 
 // Gathers the grains for a joke, and then plays the timing once. An empty one waits for a hand.
@@ -92,6 +120,11 @@ pub fn Reel.advance(edit self) {
       and (@cues_played >= @timing.cues.size or @timing.cues[@cues_played].tick >= @tick)
   }
 
+  // No cue is changed, and only those that come after the last tap are dropped.
+  claim @timing.cues.size <= old @timing.cues.size
+  claim identical(@timing.cues[..], (old @timing.cues)[..@timing.cues.size])
+  claim if @timing.cues.size < old @timing.cues.size { @sifting.shake().had_last_tap }
+
   // Nothing holds up the ending, once the maker has given the last tap.
   claim if old @sifting.stage == :settling and not old @is_looping {
     @sifting.ticks_left == old @sifting.ticks_left - 1
@@ -100,7 +133,7 @@ pub fn Reel.advance(edit self) {
 
   if not @is_running() { return }
   if not @timing.cues.is_empty() {
-    @play_cues()
+    play_cues(edit @sifting, edit @timing, edit @cues_played, @tick)
     @tick += 1
   }
 
@@ -108,14 +141,31 @@ pub fn Reel.advance(edit self) {
   if @is_looping and @tick == @timing.last_tick() + settling_ticks + ending_ticks { @start_loop() }
 }
 
-fn Reel.play_cues(edit self) {
-  claim @sifting.frame == old @sifting.frame
+// Plays the cues that are due. It's given a reel's parts, since it leaves them partway through a
+// tick.
+fn play_cues(edit sifting: Sifting, edit timing: Timing, edit played: Size, tick: Int) {
+  proved require played <= timing.cues.size
+  proved require every i, cue in timing.cues { (i < played) == (cue.tick < tick) }
+  proved require identical(sifting.shake(), shaken_by(timing.cues[..played], tick))
+  proved require if sifting.shake().had_last_tap { played == timing.cues.size }
 
-  while @cues_played < @timing.cues.size and @timing.cues[@cues_played].tick <= @tick {
-    @sifting.apply(@timing.cues[@cues_played].gesture)
-    @cues_played += 1
+  claim sifting.frame == old sifting.frame and sifting.joke == old sifting.joke
+  claim old played <= played <= timing.cues.size <= old timing.cues.size
+  claim identical(timing.cues[..], (old timing.cues)[..timing.cues.size])
+  claim every i, cue in timing.cues { (i < played) == (cue.tick <= tick) }
+  claim identical(sifting.shake(), shaken_by(timing.cues[..played], tick))
+  claim timing.cues.size == if sifting.shake().had_last_tap { played } else { old timing.cues.size }
+  claim if played == old played {
+    identical(sifting, old sifting)
+  } else {
+    sifting.stage is :shaking | :settling and sifting.ticks_left == settling_ticks
+  }
+
+  while played < timing.cues.size and timing.cues[played].tick <= tick {
+    sifting.apply(timing.cues[played].gesture)
+    played += 1
 
     // Nothing comes after the last tap.
-    if @sifting.stage == :settling { @timing.cues.truncate(@cues_played) }
+    if sifting.stage == :settling { timing.keep_first(played) }
   }
 }

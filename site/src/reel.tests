@@ -73,7 +73,7 @@ fn restarted(how: Restart) -> Reel {
   }
 
   ready = [Cue { tick: 0, gesture: tap }, Cue { tick: 9, gesture: shake.full_lean(-1.0) }]
-  reel.start_over(joke, if how == :ready_made { Timing { cues: ready.list() } } else { Timing {} })
+  reel.start_over(joke, if how == :ready_made { Timing(ready.list()) } else { Timing([]) })
   reel
 }
 
@@ -147,7 +147,7 @@ test "taps after the last one are left out" {
 
 test "a tap made while the grains gather lands at the next tick" {
   var reel = Reel(polite)
-  reel.start_over(Joke { said: "Fine", meant: "Not fine" }, Timing {})
+  reel.start_over(Joke { said: "Fine", meant: "Not fine" }, Timing([]))
   reel.record(tap)
   reel.advance()
   expect reel.sifting.stage == :shaking
@@ -155,7 +155,7 @@ test "a tap made while the grains gather lands at the next tick" {
 
 test "a hand takes over from a ready-made timing" {
   var reel = Reel(polite)
-  reel.start_over(polite, Timing { cues: [0, 10, 50].map(tick => Cue { tick, gesture: tap }) })
+  reel.start_over(polite, Timing([0, 10, 50].map(tick => Cue { tick, gesture: tap })))
   _ = watch(edit reel, 20 + 30)
   reel.record(tap)
   expect reel.timing.cues.map(cue => cue.tick) == [0, 10, 30]
@@ -164,7 +164,7 @@ test "a hand takes over from a ready-made timing" {
 test "taking over in the middle of a swing doesn't leave the basket tipped" {
   var reel = Reel(polite)
   swing = [Cue { tick: 0, gesture: shake.full_lean(1.0) }, Cue { tick: 50, gesture: shake.let_go }]
-  reel.start_over(polite, Timing { cues: swing.list() })
+  reel.start_over(polite, Timing(swing.list()))
   _ = watch(edit reel, 20 + 30)
   reel.record(tap)
   _ = watch(edit reel, 75)

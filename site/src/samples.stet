@@ -31,5 +31,5 @@ pub fn practiced_timing() -> Timing {
     cues.push(Cue { tick: 32 + 6 * swing, gesture: shake.full_lean(side) })
   }
 
-  Timing { cues: cues.sorted_by(cue => cue.tick) }
+  Timing(cues.sorted_by(cue => cue.tick))
 }

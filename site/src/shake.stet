@@ -35,6 +35,7 @@ pub type Shake {
   lean: Vector = Vector {},
   effort: F64 = 0.0,
 }
+  claim if @knock is some(knock) { 0 <= knock.age < knock_ticks }
 
 // A recent tap. Its age is 1 on the tick that it lands.
 pub data Knock { at: Vector, age: Int = 0 }
@@ -77,6 +78,19 @@ pub fn Shake.advance(edit self) {
 
   if edit @knock is some(knock) { knock.age += 1 }
   if @knock?.age == knock_ticks { @knock = none }
+}
+
+// A claim can't make a call that edits, so claims use these two in place of the two above.
+pub fn Shake.after(self, gesture: Gesture) -> Shake {
+  var next = self
+  next.apply(gesture)
+  next
+}
+
+pub fn Shake.a_tick_later(self) -> Shake {
+  var next = self
+  next.advance()
+  next
 }
 
 fn Shake.follow_hand(edit self) {

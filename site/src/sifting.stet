@@ -23,6 +23,8 @@ fn Meal.new(opening: Frame, take flour: Flour) -> Meal {
 }
 
 fn Meal.advance(edit self) -> Frame {
+  claim identical(@shake, (old @shake).a_tick_later())
+
   @shake.advance()
   Frame {
     basket: @shake.basket_at(),
@@ -47,6 +49,9 @@ pub type Sifting {
   claim if @stage == :clear { @frame == @ending }
   claim if @stage == :settling { @ticks_left > 0 and @frame.is_within(@ticks_left, @ending) }
   claim if @stage == :gathering { @ticks_left > 0 and @frame.is_within(@ticks_left, @opening) }
+  claim if @stage is :waiting | :gathering { identical(@meal.shake, Shake()) }
+  claim (@stage is :settling | :clear) == @meal.shake.had_last_tap
+  claim if @stage is :waiting | :clear { @ticks_left == 0 }
 
 pub fn Sifting.new(joke: Joke) -> Sifting {
   claim result.joke == joke and result.stage == :waiting
@@ -69,6 +74,10 @@ pub fn Sifting.apply(edit self, gesture: Gesture) {
     @ticks_left == settling_ticks and (@stage == :settling) == @shake().had_last_tap
   } else {
     identical(self, old self)
+  }
+
+  claim if old @stage is not :settling | :clear {
+    @stage is :shaking | :settling and identical(@shake(), (old @shake()).after(gesture))
   }
 
   if not @can_be_shaken() { return }
@@ -105,7 +114,14 @@ pub fn Sifting.advance(edit self) {
     else => old @stage
   }
 
-  claim if old @stage is :settling | :gathering { @ticks_left == old @ticks_left - 1 }
+  claim @ticks_left == max(old @ticks_left - 1, 0)
+
+  // The shaking dies down, until the grains are at rest.
+  spec is_dying_down = old @stage is :shaking | :settling and old @ticks_left > 0
+  claim identical(
+    @shake(),
+    if is_dying_down { (old @shake()).a_tick_later() } else { old @shake() },
+  )
 
   if @ticks_left == 0 { return }
   @ticks_left -= 1

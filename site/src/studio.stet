@@ -55,9 +55,9 @@ pub action swing(sides: List<F64>) {
   make_gesture(shake.let_go)
 }
 
-pub fn reword(joke: Joke) { start_over(joke, Timing {}) }
+pub fn reword(joke: Joke) { start_over(joke, Timing([])) }
 
-pub fn pound_again() { start_over(@words, Timing {}) }
+pub fn pound_again() { start_over(@words, Timing([])) }
 
 pub fn perform(take timing: Timing) {
   if @is_spellable { start_over(@words, timing) }

@@ -1,5 +1,5 @@
 // A record of someone's shaking, which is all that a poster needs besides its words.
-import ./shake { Gesture }
+import ./shake { Gesture, Shake }
 import ./sifting { settling_ticks, ticks_per_second }
 import ./vector { Vector }
 
@@ -8,10 +8,44 @@ pub const opening_ticks = 55
 pub const ending_ticks = 55
 pub const gathering_ticks = 40
 
-// The first gesture is at tick 0.
 pub data Cue { tick: Int, gesture: Gesture }
 
-pub data Timing { cues: List<Cue> = [] }
+pub type Timing { pub readonly cues: List<Cue> }
+  claim are_in_order(@cues)
+
+// The first gesture is at tick 0, and time never runs backward.
+pub spec fn are_in_order(cues: [Cue]) -> Bool {
+  (cues.is_empty() or cues[0].tick == 0) and every later in 0..cues.size {
+    every earlier in 0..later { cues[earlier].tick <= cues[later].tick }
+  }
+}
+
+// How a basket is shaking at a tick, if it got each of these cues once, on the cue's own tick.
+pub spec fn shaken_by(cues: [Cue], tick: Int) -> Shake {
+  decreases (cues.size, max(tick - (cues.last()?.tick else 0), 0))
+
+  last = cues.last() else return Shake()
+  if tick <= last.tick {
+    return shaken_by(cues[..cues.size - 1], last.tick).after(last.gesture)
+  }
+
+  before = shaken_by(cues, tick - 1)
+  if tick <= last.tick + settling_ticks { before.a_tick_later() } else { before }
+}
+
+pub fn Timing.new(take cues: List<Cue>) -> Timing {
+  proved require are_in_order(cues)
+
+  Timing { cues }
+}
+
+pub fn Timing.add(edit self, cue: Cue) {
+  proved require if @cues.is_empty() { cue.tick == 0 } else { cue.tick >= @last_tick() }
+
+  @cues.push(cue)
+}
+
+pub fn Timing.keep_first(edit self, count: Size) { @cues.truncate(count) }
 
 pub fn Timing.last_tick(self) -> Int { @cues.last()?.tick else 0 }
 
@@ -25,6 +59,9 @@ pub fn Timing.last_pause(self) -> Int {
 
 // Where the basket is held at this tick.
 pub fn Timing.lean_at(self, tick: Int) -> Vector {
+  spec latest = @cues.last_where(cue => cue.tick <= tick and cue.gesture is :lean(_))
+  claim identical(Gesture.lean(result), latest?.gesture else shake.let_go)
+
   for cue in reverse @cues {
     if cue.tick <= tick and cue.gesture is :lean(by) { return by }
   }
@@ -34,7 +71,20 @@ pub fn Timing.lean_at(self, tick: Int) -> Vector {
 
 // Drops whatever comes after this tick, and lets go of the basket.
 pub fn Timing.break_off(edit self, tick: Int) {
-  @cues.retain(cue => cue.tick <= tick)
+  claim every i, cue in old @cues {
+    if cue.tick <= tick { i < @cues.size and identical(@cues[i], cue) }
+  }
+
+  claim every i, cue in @cues {
+    cue.tick <= tick
+      and (identical(some(cue), (old @cues).get(i))
+        or identical(cue, Cue { tick, gesture: shake.let_go }))
+  }
+
+  if @cues.find_where(cue => cue.tick > tick) is some(first_dropped) {
+    @cues.truncate(first_dropped)
+  }
+
   if @lean_at(tick) != Vector(0.0, 0.0) { @cues.push(Cue { tick, gesture: shake.let_go }) }
 }
 
