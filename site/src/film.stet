@@ -1,16 +1,16 @@
 // One turn of a poster's loop, as a run of still pictures.
-import ./joke { Joke }
 import ./picture { Picture }
 import ./reel { Reel }
 import ./sifting { ticks_per_second }
-import ./timing { Timing }
 
 pub data Shot { picture: Picture, time: Duration }
 
 pub type Film { reel: Reel, length: Int, ticks_shot: Int = 0 }
 
-pub fn Film.new(joke: Joke, timing: Timing) -> Film {
-  Film { reel: Reel.looping(joke, timing), length: timing.loop_ticks() }
+pub fn Film.new(poster: Reel) -> Film {
+  require poster.is_finished()
+
+  Film { reel: poster.rewound(), length: poster.timing.loop_ticks() }
 }
 
 pub fn Film.percent_shot(self) -> Int { 100 * @ticks_shot / @length }

@@ -1,11 +1,15 @@
 import ./samples
 import ./shake
-import ./timing { Cue }
+import ./timing { Cue, Timing }
 
 test "a film starts on the opening, holds the pause and the ending, and lasts as long as the loop" {
   joke = samples.jokes[0]
   cues = [0, 5, 10, 15, 20, 25, 30, 35, 535].map(tick => Cue { tick, gesture: shake.rim_tap(0) })
-  var film = Film(joke, Timing(cues)), shots = List<Shot>()
+  var poster = Reel(joke)
+  poster.start_over(joke, Timing(cues))
+  while not poster.is_finished() { poster.advance() }
+
+  var film = Film(poster), shots = List<Shot>()
   while film.next_shot() is some(shot) { shots.push(shot) }
 
   expect shots.sum(shot => shot.time.ms()) == 2200 + 21_400 + 3000 + 2200 + 1600

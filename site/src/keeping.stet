@@ -17,7 +17,7 @@ pub view Keeping() {
     <button
       class="primary save"
       disabled={not @is_finished or saving.save.running}
-      on.click={saving.save(studio.words, studio.reel.timing)}
+      on.click={saving.save(studio.reel)}
     >
       <Icon name={icons.download}/>
       if saving.save.running { "Saving… {saving.percent_saved}%" } else { "Save as a looping GIF" }

@@ -4,7 +4,10 @@ import ./heap
 import ./joke { Joke }
 import ./shake { Gesture }
 import ./sifting { Sifting, Stage, settling_ticks }
-import ./timing { Cue, Timing, ending_ticks, gathering_ticks, opening_ticks, shaken_by }
+import ./timing {
+  Cue, Timing, ending_ticks, gathering_ticks, opening_ticks, reach_last_tap, shaken_by,
+  stop_by_last_tap,
+}
 
 // Grains that are still in the basket get to new letters sooner than those in the heap.
 const respelling_ticks = 20
@@ -27,13 +30,53 @@ pub type Reel {
   claim if @cues_played > 0 {
     @sifting.ticks_left == max(@timing.cues[@cues_played - 1].tick + settling_ticks - @tick, 0)
   }
+  // A finished timing ends with the last tap, so it gets there whenever it's played.
+  claim @sifting.shake().had_last_tap == reach_last_tap(@timing.cues[..@cues_played])
+  claim stop_by_last_tap(@timing.cues[..@cues_played])
+  claim if @is_looping { @timing.ends_with_last_tap() }
+  // A loop gathers the grains, holds the opening, plays the shaking and holds the ending.
+  claim if @is_looping {
+    loop_start <= @tick < loop_end(@timing)
+      and @sifting.stage == stage_in_loop(@tick, @timing.last_tick())
+      and if @sifting.stage == :gathering { @sifting.ticks_left == -opening_ticks - @tick }
+  }
+
+const loop_start = -(gathering_ticks + opening_ticks)
+
+spec fn loop_end(shaking: Timing) -> Int { shaking.last_tick() + settling_ticks + ending_ticks }
+
+// What a loop is doing at each tick. Its first gesture is at tick 0.
+pub spec fn stage_in_loop(tick: Int, last_tap: Int) -> Stage {
+  if tick < -opening_ticks { return :gathering }
+  if tick <= 0 { return :waiting }
+  if tick <= last_tap { return :shaking }
+  if tick < last_tap + settling_ticks { :settling } else { :clear }
+}
+
+// Every time round, a loop shows the whole opening for the 2.2 seconds up to its first shake. Three
+// seconds after its last tap it shows the whole ending, for as long. The ticks are written out, so
+// that a change to a constant can't shorten these unnoticed.
+pub proof fn loop_holds_both_messages(reel: Reel) {
+  require reel.is_looping
+
+  claim if -55 <= reel.tick <= 0 { reel.sifting.frame == reel.sifting.joke.opening() }
+  claim if reel.tick >= reel.timing.last_tick() + 75 {
+    reel.sifting.frame == reel.sifting.joke.ending()
+  }
+
+  claim loop_start <= -55 and loop_end(reel.timing) == reel.timing.last_tick() + 75 + 55
+}
 
 // A basket that's waiting to be shaken.
 pub fn Reel.new(joke: Joke) -> Reel { Reel { sifting: Sifting(joke) } }
 
-// A finished poster, at the first frame of its loop.
-pub fn Reel.looping(joke: Joke, timing: Timing) -> Reel {
-  Reel { sifting: Sifting(joke), timing, tick: -opening_ticks, is_looping: true }
+// The same finished poster, at the first frame of its loop.
+pub fn Reel.rewound(self) -> Reel {
+  require @is_finished()
+  claim result.is_looping and result.tick == -opening_ticks
+  claim result.sifting.joke == @sifting.joke and identical(result.timing, @timing)
+
+  Reel { sifting: Sifting(@sifting.joke), timing: @timing, tick: -opening_ticks, is_looping: true }
 }
 
 // Whether the timing has come to its first gesture.
@@ -96,11 +139,16 @@ pub fn Reel.start_over(edit self, joke: Joke, take timing: Timing) {
 // Goes back to the top of a finished poster, and plays it over and over.
 pub fn Reel.start_loop(edit self) {
   claim @sifting.frame == old @sifting.frame
-  claim identical(@timing, old @timing)
+  claim identical(@timing, old @timing) and @sifting.joke == old @sifting.joke
+  claim if old @is_finished() {
+    @is_looping and @tick == loop_start
+  } else {
+    identical(self, old self)
+  }
 
   if not @is_finished() { return }
   @sifting.gather(@sifting.joke, gathering_ticks)
-  @tick = -(gathering_ticks + opening_ticks)
+  @tick = loop_start
   @cues_played = 0
   @is_looping = true
 }
@@ -125,20 +173,33 @@ pub fn Reel.advance(edit self) {
   claim identical(@timing.cues[..], (old @timing.cues)[..@timing.cues.size])
   claim if @timing.cues.size < old @timing.cues.size { @sifting.shake().had_last_tap }
 
-  // Nothing holds up the ending, once the maker has given the last tap.
-  claim if old @sifting.stage == :settling and not old @is_looping {
+  // Playing a finished poster leaves it as it was.
+  claim @sifting.joke == old @sifting.joke and @is_looping == old @is_looping
+  claim if old @is_finished() { @is_finished() and identical(@timing, old @timing) }
+
+  // A loop goes through every one of its ticks, and then comes round.
+  claim if @is_looping {
+    @tick == if old @tick + 1 == loop_end(@timing) { loop_start } else { old @tick + 1 }
+  }
+
+  // Nothing holds up the ending after the last tap.
+  claim if old @sifting.stage == :settling {
     @sifting.ticks_left == old @sifting.ticks_left - 1
       and @sifting.stage == if @sifting.ticks_left == 0 { Stage.clear } else { Stage.settling }
   }
 
   if not @is_running() { return }
+  if @is_looping and @tick + 1 == @timing.last_tick() + settling_ticks + ending_ticks {
+    @start_loop()
+    return
+  }
+
   if not @timing.cues.is_empty() {
     play_cues(edit @sifting, edit @timing, edit @cues_played, @tick)
     @tick += 1
   }
 
   @sifting.advance()
-  if @is_looping and @tick == @timing.last_tick() + settling_ticks + ending_ticks { @start_loop() }
 }
 
 // Plays the cues that are due. It's given a reel's parts, since it leaves them partway through a
@@ -148,12 +209,16 @@ fn play_cues(edit sifting: Sifting, edit timing: Timing, edit played: Size, tick
   proved require every i, cue in timing.cues { (i < played) == (cue.tick < tick) }
   proved require identical(sifting.shake(), shaken_by(timing.cues[..played], tick))
   proved require if sifting.shake().had_last_tap { played == timing.cues.size }
+  proved require sifting.shake().had_last_tap == reach_last_tap(timing.cues[..played])
+  proved require stop_by_last_tap(timing.cues[..played])
 
   claim sifting.frame == old sifting.frame and sifting.joke == old sifting.joke
   claim old played <= played <= timing.cues.size <= old timing.cues.size
   claim identical(timing.cues[..], (old timing.cues)[..timing.cues.size])
   claim every i, cue in timing.cues { (i < played) == (cue.tick <= tick) }
   claim identical(sifting.shake(), shaken_by(timing.cues[..played], tick))
+  claim sifting.shake().had_last_tap == reach_last_tap(timing.cues[..played])
+  claim stop_by_last_tap(timing.cues[..played])
   claim timing.cues.size == if sifting.shake().had_last_tap { played } else { old timing.cues.size }
   claim if played == old played {
     identical(sifting, old sifting)

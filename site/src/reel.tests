@@ -45,7 +45,7 @@ test "a loop shows just what its maker saw, tick for tick, each time round" (ste
   expect reel.sifting.stage == :clear
   seen.truncate(reel.tick)
 
-  var replay = Reel.looping(polite, reel.timing)
+  var replay = reel.rewound()
   opening = fingerprint(replay.sifting.frame)
   first = watch(edit replay, reel.timing.loop_ticks())
   expect first[..55].all(it => it == opening)

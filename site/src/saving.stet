@@ -4,14 +4,13 @@ import widgets/toasts
 import ./camera { Camera }
 import ./film { Film }
 import ./gif { Gif }
-import ./joke { Joke }
+import ./reel { Reel }
 import ./shades { Matcher }
-import ./timing { Timing }
 
 pub var percent_saved = 0
 
 // This works on its own copy, so the maker can get on with the next poster.
-pub action save(joke: Joke, timing: Timing) {
+pub action save(poster: Reel) {
   skip if running
 
   lens = Camera.set_up() else {
@@ -19,14 +18,14 @@ pub action save(joke: Joke, timing: Timing) {
     return
   }
 
-  var film = Film(joke, timing), matcher = Matcher(), gif = Gif(camera.pixels_across, shades.all)
+  var film = Film(poster), matcher = Matcher(), gif = Gif(camera.pixels_across, shades.all)
   while film.next_shot() is some(shot) {
     gif.add_frame(matcher.shades_of(lens.photograph(shot.picture)), shot.time)
     @percent_saved = film.percent_shot()
     await sleep(1ms)
   }
 
-  name = file_name(joke.said)
+  name = file_name(poster.sifting.joke.said)
   Files.download(Files.from_bytes(name, "image/gif", gif.finish()))
   toasts.show("Saved as {name}", kind: :success)
 }

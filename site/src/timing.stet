@@ -33,6 +33,20 @@ pub spec fn shaken_by(cues: [Cue], tick: Int) -> Shake {
   if tick <= last.tick + settling_ticks { before.a_tick_later() } else { before }
 }
 
+// Whether these cues take a basket as far as the last tap.
+pub spec fn reach_last_tap(cues: [Cue]) -> Bool {
+  cues.last() is some(last) and shaken_by(cues, last.tick).had_last_tap
+}
+
+// Whether none of these cues comes after the last tap.
+pub spec fn stop_by_last_tap(cues: [Cue]) -> Bool {
+  every count in 0..cues.size { not reach_last_tap(cues[..count]) }
+}
+
+pub spec fn Timing.ends_with_last_tap(self) -> Bool {
+  reach_last_tap(@cues) and stop_by_last_tap(@cues)
+}
+
 pub fn Timing.new(take cues: List<Cue>) -> Timing {
   proved require are_in_order(cues)
 
