@@ -30,6 +30,8 @@ pub type Reel {
   claim if @cues_played > 0 {
     @sifting.ticks_left == max(@timing.cues[@cues_played - 1].tick + settling_ticks - @tick, 0)
   }
+  // The first message forms before a loop or a ready-made timing comes to its first cue.
+  claim if @tick < 0 { @sifting.ticks_left <= -@tick }
   // A finished timing ends with the last tap, so it gets there whenever it's played.
   claim @sifting.shake().had_last_tap == reach_last_tap(@timing.cues[..@cues_played])
   claim stop_by_last_tap(@timing.cues[..@cues_played])
@@ -127,6 +129,8 @@ pub fn Reel.record(edit self, gesture: Gesture) {
 // Gathers the grains for a joke, and then plays the timing once. An empty one waits for a hand.
 pub fn Reel.start_over(edit self, joke: Joke, take timing: Timing) {
   claim @sifting.frame == old @sifting.frame
+  claim @sifting.joke == joke and identical(@timing, timing)
+  claim @sifting.stage == :gathering and not @has_begun() and not @is_finished()
 
   is_in_basket = @sifting.frame.crumbs.all(crumb => crumb.y < heap.top)
   @sifting.gather(joke, if is_in_basket { respelling_ticks } else { gathering_ticks })

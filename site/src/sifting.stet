@@ -140,3 +140,30 @@ pub fn Sifting.advance(edit self) {
     }
   }
 }
+
+// Nobody can read the second message in the grains' way to the opening either, since they would
+// take the same way for any other. This is only here to be proved, as a claim can't edit.
+pub fn gathering_keeps_the_secret(
+  from: Sifting,
+  joke: Joke,
+  other: Joke,
+  ticks: GatheringTicks,
+  ticks_watched: Size,
+) -> Bool {
+  proved require joke.said == other.said
+  claim result
+
+  var ours = from, theirs = from
+  ours.gather(joke, ticks)
+  theirs.gather(other, ticks)
+  for _ in 0..ticks_watched {
+    invariant ours.stage is :gathering | :waiting and ours.stage == theirs.stage
+    invariant ours.frame == theirs.frame and ours.opening == theirs.opening
+    invariant ours.ticks_left == theirs.ticks_left and ours.gathering == theirs.gathering
+
+    ours.advance()
+    theirs.advance()
+  }
+
+  ours.frame == theirs.frame
+}
