@@ -1,6 +1,7 @@
 import test_tabs { css, wait }
 import ./helpers { advice, grains, in_order, open_page, poster_label, tap_times }
 import ./joke { Joke }
+import ./letter_reader { read_letters }
 
 with test_tabs
 
@@ -35,6 +36,7 @@ test "nine taps leave the truth in the basket, and the crumbs in a labeled heap"
   expect poster_label(tab) == "The flour that stays in the basket reads: THIS TOOK THREE DAYS"
   expect grains(tab, "flour") == in_order(polite.ending().flour)
   expect grains(tab, "crumbs") == in_order(polite.ending().crumbs)
+  expect read_letters(grains(tab, "flour")) == "THIS TOOK THREE DAYS"
   expect tab.is_disabled("Tap") and not tab.is_visible(css(".last-tap"))
 
   // The arrow has 2 strokes, and "pound again" has 19.

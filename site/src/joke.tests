@@ -1,0 +1,52 @@
+import ./letter_reader { read_letters }
+import ./point { Point }
+import ./samples
+
+fn read_ending(meant: Str) -> Text { read_letters(Joke { said: "Fine", meant }.ending().flour) }
+
+// A crumb is drawn at least 9 wide, which closes the gaps between them.
+fn edges_of(crumb: Point) -> List<Point> {
+  [(-4, 0), (4, 0), (0, -4), (0, 4)].map(((x, y)) => Point { x: crumb.x + x, y: crumb.y + y })
+}
+
+test "each sample's crumbs read as what's said, and its flour ends up reading as what's meant" {
+  joke = samples.jokes[each(0..8)]
+  expect read_letters(joke.opening().crumbs.flat_map(edges_of)) == joke.said.upper_ascii()
+  expect read_letters(joke.ending().flour) == joke.meant.upper_ascii()
+}
+
+test "every letter and digit can be read, even in the longest messages" {
+  message = each(
+    "THE QUICK BROWN FOX JUMPS OVER THE LAZY DOG AGAIN!",
+    "CALL 555-0123, OR 467-8901. ISN'T THAT EASY, BOB?",
+    "NO",
+    "MQQ",
+    "MLL MQ BY",
+  )
+  expect read_ending(message) == message
+}
+
+test "a word of over 17 letters is broken, and loses none" {
+  expect read_ending("Incomprehensibilities") == "INCOMPREHENSIBILI TIES"
+}
+
+type Letter = u8 where 'A' <= it <= 'Z'
+type Word = List<Letter> where 1 <= it.size <= 9
+type Words = List<Word> where 1 <= it.size <= 5
+
+test "any words can be read in the ending" (words: Words) {
+  set_time_limit(2m)
+  message = words.map(word => word.map(letter => "{Char(letter)}").join("")).join(" ")
+  expect read_ending(message) == message
+}
+
+test "the reader can't read flour that's mirrored, blurred or still in the opening" {
+  joke = samples.jokes[0]
+  clear = joke.ending().flour
+  mirrored = clear.map(speck => Point { x: 2000 - speck.x, y: speck.y })
+  blurred =
+    List.filled_by(clear.size, i => Point { x: clear[i].x + i % 61, y: clear[i].y + i % 59 })
+  for specks in [mirrored, blurred, joke.opening().flour] {
+    expect read_letters(specks).contains("~")
+  }
+}
