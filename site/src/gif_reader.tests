@@ -11,6 +11,17 @@ pub data Animation {
   stills: List<Still> = [],
 }
 
+// What shows this long after the start.
+pub fn Animation.still_at(self, hundredths: Int) -> Still {
+  var ends_at = 0
+  for still in @stills {
+    ends_at += still.hundredths
+    if ends_at > hundredths { return still }
+  }
+
+  panic("the animation is over by then")
+}
+
 pub fn read_gif(file: [u8]) -> Animation {
   expect file.starts_with("GIF89a") and number_at(file, 6) == number_at(file, 8)
   var at = 13 + 3 * (2 << Int(file[10] & 7))

@@ -1,17 +1,14 @@
-import ./letter_reader { read_letters }
+import ./letter_reader { read_letters, thickened }
 import ./point { Point }
 import ./samples
 
 fn read_ending(meant: Str) -> Text { read_letters(Joke { said: "Fine", meant }.ending().flour) }
 
-// A crumb is drawn at least 9 wide, which closes the gaps between them.
-fn edges_of(crumb: Point) -> List<Point> {
-  [(-4, 0), (4, 0), (0, -4), (0, 4)].map(((x, y)) => Point { x: crumb.x + x, y: crumb.y + y })
-}
-
 test "each sample's crumbs read as what's said, and its flour ends up reading as what's meant" {
   joke = samples.jokes[each(0..8)]
-  expect read_letters(joke.opening().crumbs.flat_map(edges_of)) == joke.said.upper_ascii()
+
+  // A crumb is drawn at least 9 wide, which closes the gaps between them.
+  expect read_letters(thickened(joke.opening().crumbs, 4)) == joke.said.upper_ascii()
   expect read_letters(joke.ending().flour) == joke.meant.upper_ascii()
 }
 

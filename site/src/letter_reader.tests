@@ -33,6 +33,18 @@ const font = """
   ....  ...  .....  .....  .....  .....  .....  .....  .....  .....  .  #  .  .  ....  ...
   """
 
+// The note by the heap is in small letters. Each of these is stretched to fill its 7 rows.
+const note_font = """
+  a      d     g     i  n      o      p     u      ↙
+  .####  ...#  .###  #  ####.  .###.  ###.  #...#  ..........#
+  #...#  ...#  #..#  .  ##..#  #...#  #..#  #...#  .........#.
+  #...#  .###  #..#  #  #...#  #...#  #..#  #...#  ........#..
+  #...#  #..#  #..#  #  #...#  #...#  #..#  #...#  ..#...##...
+  #...#  #..#  .###  #  #...#  #...#  ###.  #...#  .#.###.....
+  #..##  #..#  ...#  #  #...#  #...#  #...  #..##  ###........
+  .####  .###  ###.  #  #...#  .###.  #...  .####  ..#........
+  """
+
 // Lines are further apart than this, and the thinning specks at the tip of a large Q are closer.
 const line_gap = 15
 
@@ -46,6 +58,21 @@ pub fn read_letters(ink: [Point]) -> Text {
   pieces(ink, line_gap, point => point.y).map(line => read_line(line, known)).join(" ")
 }
 
+// One line of the note, without its spaces. Chalk skips, so a gap of one pixel doesn't end a
+// letter.
+pub fn read_note(ink: [Point]) -> Text {
+  known = glyphs_in(note_font)
+  pieces(ink, 6, point => point.x)
+    .map(letter => read_letter(letter, box_of(letter), known))
+    .join("")
+}
+
+// The edges of the marks that are drawn at these places.
+pub fn thickened(places: [Point], by: Int) -> List<Point> {
+  edges = [(-by, 0), (by, 0), (0, -by), (0, by)]
+  places.flat_map(place => edges.map(((x, y)) => Point { x: place.x + x, y: place.y + y }))
+}
+
 fn read_line(ink: [Point], known: [Glyph]) -> Text {
   line = box_of(ink)
   letters = pieces(ink, line.height / 9, point => point.x)
@@ -57,7 +84,10 @@ fn read_line(ink: [Point], known: [Glyph]) -> Text {
 
   var text = ""
   for i, box in boxes {
-    if i > 0 and box.left - (boxes[i - 1].left + boxes[i - 1].width) > plainest.height / 2 { text.add(" ") }
+    if i > 0 and box.left - (boxes[i - 1].left + boxes[i - 1].width) > plainest.height / 2 {
+      text.add(" ")
+    }
+
     text.add(read_letter(letters[i], plainest, known))
   }
 
@@ -70,11 +100,15 @@ fn read_letter(ink: [Point], capital: Bounds, known: [Glyph]) -> Text {
   var best = "~", least = 0.65
   for glyph in known {
     column = F64(max(box.width, 1)) / (glyph.width + 0.5)
-    dots = ink.map(it => Dot { x: F64(it.x - box.left) / column - 0.25, y: F64(it.y - capital.top) / row - 0.25 })
+    dots = ink.map(it => Dot {
+      x: F64(it.x - box.left) / column - 0.25,
+      y: F64(it.y - capital.top) / row - 0.25,
+    })
 
     // Stray ink counts against a letter, as do a missing stroke and the wrong width.
     too_wide = F64(box.width) / row - (glyph.width + 0.5)
-    unlikeness = straying(dots, glyph.dots) + straying(glyph.dots, dots) + 0.05 * too_wide * too_wide
+    unlikeness =
+      straying(dots, glyph.dots) + straying(glyph.dots, dots) + 0.05 * too_wide * too_wide
     if unlikeness < least { (best, least) = (glyph.name, unlikeness) }
   }
 
@@ -97,7 +131,12 @@ data Bounds { left: Int, top: Int, width: Int, height: Int }
 
 fn box_of(ink: [Point]) -> Bounds {
   (xs, ys) = (ink.map(point => point.x).sorted(), ink.map(point => point.y).sorted())
-  Bounds { left: xs[0], top: ys[0], width: xs[xs.size - 1] - xs[0], height: ys[ys.size - 1] - ys[0] }
+  Bounds {
+    left: xs[0],
+    top: ys[0],
+    width: xs[xs.size - 1] - xs[0],
+    height: ys[ys.size - 1] - ys[0],
+  }
 }
 
 // How far the dots are from the nearest of the others. The furthest count for much the most, since

@@ -1,9 +1,11 @@
-import test_tabs { BrowserTab, becomes_true, wait }
+import test_tabs { BrowserTab, becomes_true, css, wait }
 import ./basket
 import ./gif_reader { Animation, Still, read_gif }
 import ./helpers { do_the_take, open_finished_page, open_page, tap_times }
+import ./letter_reader { read_letters, read_note, thickened }
 import ./point { Point }
 import ./samples
+import ./scenery
 import ./vector { Vector }
 
 type Look = dark | golden | white
@@ -17,6 +19,48 @@ fn percent(look: Look, places: [Point], still: Still, animation: Animation) -> I
   })
 
   100 * matching / places.size
+}
+
+// Where things are in the file, in pixels.
+table Part | left: Int | right: Int | top: Int | bottom: Int {
+  message  | 90        | 630        | 150      | 350
+  note     | 390       | 580        | 495      | 535
+  arrow    | 390       | 480        | 536      | 586
+  credit   | 0         | 720        | 675      | 720
+}
+
+// The places on the poster of a part's pixels that aren't dark.
+fn ink(part: Part, still: Still, animation: Animation) -> List<Point> {
+  var places = List<Point>()
+  for row in part.top..part.bottom {
+    for column in part.left..part.right {
+      shade = Int(still.pixels[row * 720 + column])
+      if animation.colors[3 * shade] < 110 { continue }
+      places.push(Point { x: column * 2000 / 720, y: row * 2000 / 720 })
+    }
+  }
+
+  places
+}
+
+// Places close together along a path of straight lines.
+fn places_along(path: Str) -> List<Point> {
+  var places = List<Point>()
+  for stroke in path[1..].split('M') {
+    corners = stroke.split('L').list().map(corner => {
+      [x, y] = corner.words().list().filter_map(it => it.to_float()) else panic("not a corner")
+      Vector(x, y)
+    })
+
+    for i in 1..corners.size {
+      steps = (corners[i] - corners[i - 1]).length().to_int_clamped(1, 2000)
+      for step in 0..steps {
+        places.push(corners[i - 1].toward(corners[i], F64(step) / F64(steps)).rounded())
+      }
+    }
+  }
+
+  places
 }
 
 test "the saved GIF loops from what's said to what's meant, though the maker has moved on"
@@ -47,6 +91,21 @@ test "the saved GIF loops from what's said to what's meant, though the maker has
   expect percent(:golden, ending.crumbs, first, animation) == 0
   expect percent(:golden, ending.crumbs, last, animation) == 100
   expect percent(:white, ending.flour, last, animation) > 80
+  expect read_letters(ink(:message, last, animation)) == "THIS TOOK THREE DAYS"
+
+  expect ink(:note, first, animation).is_empty() and ink(:arrow, first, animation).is_empty()
+  expect read_note(ink(:note, last, animation)) == "poundagain"
+  expect read_note(ink(:arrow, last, animation)) == "↙"
+
+  // The credit is too small for the reader to make out from its pixels. So it reads the chalk line,
+  // and the pixels have to trace that line, with nothing left out and nothing added.
+  line = scenery.slate().flat_map(mark => places_along(mark.path)).filter(place => place.y > 1875)
+  expect read_letters(thickened(line, 1))
+    == "SIFTING ACORN MEAL IS SKILLED, LIVING WORK OF NATIVE CALIFORNIAN PEOPLES."
+  credit = ink(:credit, first, animation)
+  expect line.all(place => credit.any(pixel => pixel.is_near(place, 5)))
+  expect credit.all(pixel => line.any(place => pixel.is_near(place, 5)))
+  expect animation.stills.all(still => ink(:credit, still, animation) == credit)
 }
 
 fn saved_file(tab: BrowserTab) -> List<u8> {
@@ -92,4 +151,44 @@ test "the sample's GIF has a clean slate, and hasn't grown" with test_tabs {
   }
 
   expect blotted == 0
+}
+
+// Where these places in the basket go, when it's moved across and turned clockwise about its
+// middle.
+fn posed(places: [Point], shift: F64, angle: F64) -> List<Point> {
+  places.map(place => {
+    (x, y) = (F64(place.x - 1000), F64(place.y - 700))
+    turned = Vector(x * angle.cos() - y * angle.sin(), x * angle.sin() + y * angle.cos())
+    (Vector(1000.0 + shift, 700.0) + turned).rounded()
+  })
+}
+
+test "the GIF's basket dips to the side that it's rocked to, and its flour goes with it"
+    with test_tabs {
+  set_time_limit(5m)
+  tab = open_page()
+  tap_times(tab, 8)
+  tab.point_at(css(".poster"), 360.0, 250.0)
+  tab.pointer_down()
+  tab.point_at(css(".poster"), 700.0, 250.0)
+  wait(2s)
+  tab.point_at(css(".poster"), 20.0, 250.0)
+  wait(1s)
+  tab.pointer_up()
+  tap_times(tab, 1)
+  wait(400ms)
+  animation = read_gif(saved_file(tab))
+
+  // Eight taps have cleared the top line of the message.
+  top_line = samples.jokes[0].ending().flour.filter(speck => speck.y < 700)
+  rim = List.filled_by(628, i => basket.place_at(F64(i) / 100.0, 1.04).rounded())
+
+  // The opening takes 2.2 s. These are 0.2 s before the end of each lean.
+  for (hundredths, side) in [(220 + 180, 1.0), (220 + 280, -1.0)] {
+    still = animation.still_at(hundredths)
+    for places in [rim, top_line] {
+      expect percent(:white, posed(places, 70.0 * side, 0.056 * side), still, animation) > 75
+      expect percent(:white, posed(places, 70.0 * side, 0.0), still, animation) < 40
+    }
+  }
 }

@@ -1,0 +1,78 @@
+#!/usr/bin/env node
+// Looks at what Chromium paints. A page test sees only the markup, so it would miss a style sheet
+// that showed the second message, or faded the grains.
+import assert from "node:assert/strict";
+import { withPage } from "./support/chromium.mjs";
+
+await withPage(async (page) => {
+  const select = (field) => page.run((it) => document.querySelectorAll("input")[it].select(), field);
+
+  await page.waitFor(".crumbs path");
+  assert.equal(await page.look(secondField), "20 dots");
+  assert.ok((await page.look(percentPainted)).crumbs > 95);
+
+  await select(1);
+  await page.type("You owe me lunch");
+  assert.equal(await page.look(secondField), "letters");
+
+  await select(0);
+  await page.type("a".repeat(51));
+  await page.waitFor(".complaint");
+  assert.equal(await page.look(secondField), "16 dots");
+  await select(0);
+  await page.type("Happy to help");
+  await page.waitFor("[aria-label=Tap]:enabled");
+
+  const tap = () => page.run(() => document.querySelector("[aria-label=Tap]").click());
+  for (let taps = 0; taps < 8; taps++) await tap();
+  await page.waitFor(".last-tap");
+  assert.equal(await page.look(secondField), "16 dots");
+
+  await tap();
+  await page.waitFor(".poster[aria-label$='YOU OWE ME LUNCH']");
+  assert.equal(await page.look(secondField), "letters");
+  const ending = await page.look(percentPainted);
+  assert.ok(ending.crumbs > 95 && ending.flour > 95, JSON.stringify(ending));
+});
+
+// A mark is a run of columns that have ink. A capital is over half an em tall, and a dot is less.
+function secondField(colorAt) {
+  const field = document.querySelectorAll("input")[1];
+  const box = field.getBoundingClientRect();
+  const border = 5;
+  const marks = [new Set()];
+  for (let x = box.left + border; x < box.right - border; x += 0.5) {
+    const rows = [];
+    for (let y = box.top + border; y < box.bottom - border; y += 0.5) {
+      if (colorAt(x, y).blue > 128) rows.push(y);
+    }
+
+    for (const row of rows) marks.at(-1).add(row);
+    if (rows.length === 0) marks.push(new Set());
+  }
+
+  const heights = marks.map((rows) => rows.size / 2).filter((height) => height > 0);
+  const em = parseFloat(getComputedStyle(field).fontSize);
+  const tall = heights.filter((height) => height > em / 2);
+  if (tall.length === 0) return `${heights.length} dots`;
+  return tall.length === heights.length ? "letters" : "some of each";
+}
+
+// How many of the grains have their full color at the place where the markup puts them.
+function percentPainted(colorAt) {
+  const box = document.querySelector(".poster").getBoundingClientRect();
+  const scale = box.width / 2000;
+  function percent(group, hasColor) {
+    const paths = [...document.querySelectorAll(`.${group} path`)];
+    const grains = paths.flatMap((path) => [...path.getAttribute("d").matchAll(/M(\d+) (\d+)/g)]);
+
+    // A speck reaches 3 to the right of its place.
+    const colors = grains.map(([, x, y]) => colorAt(box.left + (+x + 1.5) * scale, box.top + y * scale));
+    return (100 * colors.filter(hasColor).length) / colors.length;
+  }
+
+  return {
+    crumbs: percent("crumbs", ({ red, blue }) => red > 195 && red - blue > 100),
+    flour: percent("flour", ({ blue }) => blue > 215),
+  };
+}

@@ -1,0 +1,113 @@
+// Just enough to open the built site in Chromium, use it and look at its pixels.
+import { spawn } from "node:child_process";
+import { once } from "node:events";
+import { existsSync, mkdtempSync, readFileSync, rmSync } from "node:fs";
+import { createServer } from "node:http";
+import { tmpdir } from "node:os";
+import { delimiter, extname, join } from "node:path";
+
+const { CHROME, CHROME_PATH, PATH, SITE, STET_NO_BROWSER_SANDBOX } = process.env;
+const types = { ".html": "text/html", ".css": "text/css", ".js": "text/javascript" };
+const timeLimitMs = 180_000;
+
+export async function withPage(steps) {
+  const server = serveSite();
+  await once(server, "listening");
+  const profile = mkdtempSync(join(tmpdir(), "basket-"));
+  const flags = ["--headless", "--remote-debugging-pipe", `--user-data-dir=${profile}`];
+  if (STET_NO_BROWSER_SANDBOX) flags.push("--no-sandbox");
+  const stdio = ["ignore", "ignore", "ignore", "pipe", "pipe"];
+  const browser = spawn(findChromium(), flags, { stdio, timeout: timeLimitMs });
+  const ended = once(browser, "exit");
+  try {
+    await Promise.race([
+      openPage(connect(browser), server.address().port).then(steps),
+      ended.then(() => Promise.reject(new Error("Chromium ended, or ran out of time"))),
+    ]);
+  } finally {
+    browser.kill();
+    await ended;
+    server.close();
+    rmSync(profile, { recursive: true, force: true, maxRetries: 10 });
+  }
+}
+
+function findChromium() {
+  const names = ["chromium", "chromium-browser", "google-chrome", "chrome-headless-shell"];
+  const onPath = PATH.split(delimiter).flatMap((folder) => names.map((name) => join(folder, name)));
+  const found = CHROME_PATH ?? CHROME ?? onPath.find(existsSync);
+  if (!found) throw new Error("Chromium isn't on the PATH, and CHROME_PATH isn't set");
+  return found;
+}
+
+function serveSite() {
+  return createServer((request, response) => {
+    const { pathname } = new URL(request.url, "http://127.0.0.1");
+    const file = join(SITE, pathname === "/" ? "index.html" : pathname);
+    if (!existsSync(file)) return response.writeHead(404).end();
+    response.writeHead(200, { "content-type": types[extname(file)] ?? "application/octet-stream" });
+    response.end(readFileSync(file));
+  }).listen(0, "127.0.0.1");
+}
+
+// Returns a function that sends a DevTools command. Each message is JSON, and ends in a zero byte.
+function connect(browser) {
+  const waiting = [];
+  let unread = "";
+  browser.stdio[4].setEncoding("utf8").on("data", (text) => {
+    const messages = (unread + text).split("\0");
+    unread = messages.pop();
+    for (const reply of messages.map((message) => JSON.parse(message))) waiting[reply.id]?.(reply);
+  });
+
+  return async (method, params, sessionId) => {
+    browser.stdio[3].write(JSON.stringify({ id: waiting.length, method, params, sessionId }) + "\0");
+    const { result, error } = await new Promise((resolve) => waiting.push(resolve));
+    const problem = error ?? result.exceptionDetails;
+    if (problem) throw new Error(`${method}: ${JSON.stringify(problem)}`);
+    return result;
+  };
+}
+
+async function openPage(sendToBrowser, port) {
+  const { targetId } = await sendToBrowser("Target.createTarget", { url: "about:blank" });
+  const { sessionId } = await sendToBrowser("Target.attachToTarget", { targetId, flatten: true });
+  const send = (method, params) => sendToBrowser(method, params, sessionId);
+  const device = { width: 1280, height: 900, deviceScaleFactor: 2, mobile: false };
+  await send("Emulation.setDeviceMetricsOverride", device);
+  await send("Emulation.setFocusEmulationEnabled", { enabled: true });
+  await send("Page.navigate", { url: `http://127.0.0.1:${port}/` });
+
+  // The function runs in the page, so it sees only its arguments.
+  async function run(code, ...values) {
+    const expression = `(${code})(...${JSON.stringify(values)})`;
+    const options = { expression, awaitPromise: true, returnByValue: true };
+    return (await send("Runtime.evaluate", options)).result.value;
+  }
+
+  async function waitFor(selector) {
+    while (!(await run((it) => document.querySelector(it) !== null, selector))) {
+      await new Promise((resolve) => setTimeout(resolve, 50));
+    }
+  }
+
+  // Runs the function in the page, and gives it a way to ask what color is painted at a place.
+  async function look(code) {
+    await run(keepPicture, (await send("Page.captureScreenshot")).data);
+    return run(`() => (${code})(window.colorAt)`);
+  }
+
+  return { run, waitFor, look, type: (text) => send("Input.insertText", { text }) };
+}
+
+async function keepPicture(base64) {
+  const bytes = Uint8Array.from(atob(base64), (letter) => letter.charCodeAt(0));
+  const picture = await createImageBitmap(new Blob([bytes]));
+  const pen = new OffscreenCanvas(picture.width, picture.height).getContext("2d");
+  pen.drawImage(picture, 0, 0);
+  const { data, width } = pen.getImageData(0, 0, picture.width, picture.height);
+  window.colorAt = (x, y) => {
+    const at = 4 * (Math.floor(y * devicePixelRatio) * width + Math.floor(x * devicePixelRatio));
+    return { red: data[at], green: data[at + 1], blue: data[at + 2] };
+  };
+}
