@@ -51,6 +51,12 @@ pub fn Shake.apply(edit self, gesture: Gesture) {
   // No amount of rocking gives the punchline away.
   claim @had_last_tap == (old @had_last_tap or (gesture is :tap(_) and old @is_poised()))
 
+  // No gesture goes unfelt.
+  claim match gesture {
+    :lean(by) => identical(@lean, basket.limited_lean(by))
+    :tap(at) => identical(@knock, some(Knock { at, age: 0 })) and @agitation == 1.0
+  }
+
   match gesture {
     :lean(by) => @lean = basket.limited_lean(by)
     :tap(at) => {

@@ -1,15 +1,23 @@
 // One basket of meal, from the opening to the ending and back. The poster's rules are claimed here.
 import ./crumbs { Crumbs }
 import ./flour { Flour }
-import ./frame { Frame }
+import ./frame { Frame, longest_step }
 import ./gathering { Gathering, GatheringTicks }
 import ./joke { Joke, ending_with }
+import ./point { poster_size }
 import ./shake { Gesture, Shake }
 
 pub const ticks_per_second = 25
 
 // Everything has come to rest this long after a gesture.
 pub const settling_ticks = 3 * ticks_per_second
+
+// The claims here use the code's own constants, so this ties those to the figures in README.md.
+pub proof fn figures_are_as_promised(shown: Frame) {
+  claim shown.crumbs.size == 1200 and shown.flour.size == 7200
+  claim ticks_per_second == 25 and settling_ticks == 75
+  claim 20 * longest_step <= poster_size
+}
 
 // A sifting is `settling` from the last tap until it's `clear`. A gesture takes it from `gathering`
 // to `shaking` at once, though the grains may still be on their way back.
@@ -49,6 +57,7 @@ pub type Sifting {
   claim if @stage == :clear { @frame == @ending }
   claim if @stage == :settling { @ticks_left > 0 and @frame.is_within(@ticks_left, @ending) }
   claim if @stage == :gathering { @ticks_left > 0 and @frame.is_within(@ticks_left, @opening) }
+  // The stage goes by the shaking.
   claim if @stage is :waiting | :gathering { identical(@meal.shake, Shake()) }
   claim (@stage is :settling | :clear) == @meal.shake.had_last_tap
   claim if @stage is :waiting | :clear { @ticks_left == 0 }
@@ -71,13 +80,11 @@ pub fn Sifting.apply(edit self, gesture: Gesture) {
 
   // Every gesture counts, up to the last tap.
   claim if old @stage is not :settling | :clear {
-    @ticks_left == settling_ticks and (@stage == :settling) == @shake().had_last_tap
+    identical(@shake(), (old @shake()).after(gesture))
+      and @ticks_left == settling_ticks
+      and @stage == if @shake().had_last_tap { Stage.settling } else { Stage.shaking }
   } else {
     identical(self, old self)
-  }
-
-  claim if old @stage is not :settling | :clear {
-    @stage is :shaking | :settling and identical(@shake(), (old @shake()).after(gesture))
   }
 
   if not @can_be_shaken() { return }
