@@ -10,21 +10,31 @@ Sifting acorn meal is skilled, living work of Native Californian peoples. Every 
 
 It's written in Stet, whose pages are experimental, and it has only been tried in Chromium.
 
-    stet run --watch    # serves the page, and needs Node 22.15 or later
-    stet prove          # proves the claims
-    stet test           # runs the tests, some of them in Chromium
-    stet release        # writes the site to site/dist
+    stet run --watch       # serves the page, and needs Node 22.15 or later
+    stet prove             # proves the claims
+    stet test              # runs the tests, some of them in Chromium
+    stet test --scripts    # also looks at the built page's pixels
+    stet release           # writes the site to site/dist
 
 ## The rules that it keeps
 
-The proofs are about where the grains are at each tick, of which there are 25 a second. They assume that the code returns without a panic. That the page and the GIF draw the grains in those places is only tested.
+The proofs are about where the grains are at each tick, of which there are 25 a second, and in each frame on the screen.
 
 | Rule | Proved | Only tested |
 |-|-|-|
-| The second message can't be read until the shaking starts. | The opening is the same, grain for grain, whatever you mean. A basket that nobody shakes stays on its opening. | The covered field, the poster's label for screen readers and the file's name don't give it away. |
-| It's perfectly clear at the end. | Three seconds after the last tap, however you shook, every speck of flour is exactly on its final place, and every crumb is below the basket. | Those places lie along the message's letters, inside the rim. Tapping and rocking both get you to the last tap. The letters' shapes were judged by eye. |
-| Every grain travels, and none fades. | There are always 1,200 crumbs and 7,200 specks, and their marks are fully opaque. In a tick, none moves more than a twentieth of the poster across or down, even when the words change or the loop comes round. For flour, that's on top of the basket's own move, which has the same limit. | Every grain gets a mark. Crumbs hop, leave a few at a time, and come to rest in the heap by themselves. |
-| Your shaking is the poster's timing. | Rocking never counts as the last tap. From the first recorded shake to the last tap, the take's clock counts every tick, and no recorded shake is kept waiting, even while the meal is coming back. | Each shake is recorded when you make it, and moves the basket. The same shaking gives the same loop, however soon after starting over you begin. A loop repeats what you saw, tick for tick, apart from grains that were still coming back, and ends on its first frame. The GIF keeps your pauses, and loops forever. |
+| The second message can't be read until the shaking starts. | The opening is the same, grain for grain, whatever you mean, and so is the grains' way back to it. A basket that nobody shakes stays on its opening. Every time round, a loop holds the opening for the 2.2 seconds up to its first shake. | The covered field is painted as dots. The poster's label for screen readers and the file's name don't give it away. |
+| It's perfectly clear at the end. | Three seconds after the last tap, however you shook, every speck of flour is exactly on its final place, and every crumb is below the basket. Every loop gets there too, and holds that for 2.2 seconds. | Those places spell the message, inside the rim: a reader with a font of its own reads them back, also from the page and from the GIF's pixels. It knows A to Z, the digits and `.,'!?-`. Tapping and rocking both get you to the last tap. |
+| Every grain travels, and none fades. | There are always 1,200 crumbs and 7,200 specks, and their marks are fully opaque. In a tick, or from one of the GIF's pictures to the next, none moves more than a twentieth of the poster across or down, even when the words change or the loop comes round. The screen keeps to the same speed, apart from rounding, and catches up if it's behind. For flour, that's on top of the basket's own move, which has the same limit, and its tilt. | Every grain gets a mark, which the page paints in full color. Followed one by one on the page, no grain jumps during a retake, a change of joke, a pause or the last tap. Crumbs hop, leave a few at a time, and come to rest in the heap by themselves. |
+| Your shaking is the poster's timing. | Rocking never counts as the last tap. From the first shake to the last tap, the clock counts every tick, and each shake is kept at the tick when it was made, unless it leans the basket to where it's already held. In a take or a loop, the basket gets each shake in the timing once, on its own tick, and gets no other. Playing a loop leaves the timing as it was. The GIF's pictures last as long as the loop, and it ends on its first frame. | A shake moves the basket. The same shaking gives the same grains, however soon after starting over you begin. A loop repeats what you saw, tick for tick, apart from grains that were still coming back. The saved file keeps your pauses, and loops forever. |
+| The poster has its credit and its note. | Nothing. | The credit is in every frame of the GIF. Its ending has "pound again" and the arrow, and its opening doesn't. |
+
+Where the proofs stop:
+
+- They assume that the code returns without a panic.
+- They begin where a gesture reaches the reel. Turning the pointer, keys and buttons into gestures, and real time into ticks and frames, is only tested.
+- They end at each frame's places. Drawing those as SVG, tilting the basket, and painting and writing the GIF are only tested.
+- That only a finished poster is saved is checked on every call.
+- The shapes of accents and of the characters that the reader doesn't know, and the plainness of the weave, were only judged by eye.
 
 ## What the brief left open
 
@@ -34,6 +44,7 @@ The proofs are about where the grains are at each tick, of which there are 25 a 
 - If the last word is over two fifths of the message, only its end waits for the last tap.
 - The clock starts at your first shake. A pause is never shortened, but the clock stops while the tab is hidden.
 - A shake counts at once, even while the meal is on its way back after "Pound again", another joke or typing. The loop and the GIF still open on the whole first message. So in such a take they may differ from what you saw while the grains were still coming back, and only then.
+- The clock skips ahead by a tick or so when a take begins or a paused loop goes on. A fast grain doesn't skip with it, and is drawn that much late until it has caught up.
 - "Shake it for me" and "Use my last timing" wait for the first message to form. If you shake before it has, the take is all yours. If you shake later, you take over from there.
 - A loop adds 9 seconds to your shaking: it holds the opening, lets the ending settle, holds that, and tosses the crumbs back into the basket.
 - The GIF is 720 pixels square. The sample's is about 9 MB, and took 15 seconds to make on a machine with no GPU. More shaking makes it larger, but a longer pause doesn't.
@@ -42,11 +53,11 @@ The proofs are about where the grains are at each tick, of which there are 25 a 
 
 ## The code
 
-It's all in site/src.
+It's all in site/src, apart from the script in test/.
 
 | Part | Files |
 |-|-|
-| The rules and their claims | point, frame, joke, sifting, reel, timing |
+| The rules and their claims | point, frame, joke, sifting, reel, timing, screen |
 | Letters | alphabet, message, lettering |
 | The physics, which only proposes each frame | vector, basket, shake, crumbs, flour, heap, gathering |
 | Chalk marks | chalk, scenery, picture |
