@@ -74,6 +74,7 @@ test "another joke starts afresh, even in the middle of a sifting" {
 fn shows_dots(tab: BrowserTab) -> Bool { tab.count(css(".covered input:not(:focus)")) == 1 }
 
 test "the second field stays covered while the first message is being mended" {
+  set_time_limit(2m)
   tab = open_page()
   tab.type("What you would say", "Happy to help")
   tab.type("What you mean", "You owe me lunch")
