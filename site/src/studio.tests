@@ -105,3 +105,13 @@ test "the same rocking is recorded on the same ticks, wherever in a tick it begi
     expect score(tab, "rocking") == on_a_fresh_page
   }
 }
+
+test "straight after a second take, my last timing is that take and not the first" {
+  set_time_limit(2m)
+  tab = open_finished_page()
+  tab.click("Pound again")
+  do_the_take(() => tab.click("Tap"))
+  second = score(tab, "taps")
+  tab.click("Use my last timing")
+  expect score(tab, "taps") == second
+}
