@@ -115,3 +115,48 @@ test "straight after a second take, my last timing is that take and not the firs
   tab.click("Use my last timing")
   expect score(tab, "taps") == second
 }
+
+type Step = whole_take | half_take | retype | another_joke | shake_for_me | watch_loop
+
+// `turn` makes each take and each message unlike those before it.
+fn do_step(tab: BrowserTab, step: Step, turn: Int) {
+  if step is :whole_take | :half_take and tab.is_enabled("Pound again") { tab.click("Pound again") }
+  match step {
+    :whole_take => {
+      tap_times(tab, 8)
+      wait(200ms * turn)
+      tap_times(tab, 1)
+      wait(400ms)
+    }
+    :half_take => tap_times(tab, 3)
+    :retype => tab.type("What you mean", "Take {turn}")
+    :another_joke => tab.click("Try another joke")
+    :shake_for_me => {
+      tab.click("Shake it for me")
+      wait(10200ms)
+    }
+    :watch_loop => {
+      wait(4s)
+      if tab.is_visible("Play the loop") and tab.is_enabled("Play the loop") {
+        tab.click("Play the loop")
+      }
+    }
+  }
+}
+
+test "after any two steps, what the maker last made can be had back" {
+  set_time_limit(5m)
+  tab = open_finished_page()
+  first = Step.all[each(0..6)]
+  var last_take = score(tab, "taps"), turn = 0
+  for second in Step.all {
+    for step in [first, second] {
+      turn += 1
+      do_step(tab, step, turn)
+      if step == :whole_take { last_take = score(tab, "taps") }
+    }
+
+    tab.click("Use my last timing")
+    expect score(tab, "taps") == last_take
+  }
+}
