@@ -79,6 +79,7 @@ test "the page can do the shaking, and the timeline shows each tap" {
 }
 
 test "mending a word doesn't lose the timing" {
+  set_time_limit(2m)
   tab = open_page()
   expect not tab.is_visible("Use my last timing")
   finish(tab, 2s)

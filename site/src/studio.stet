@@ -19,7 +19,9 @@ pub var screen = Screen(@reel.sifting.frame)
 pub var is_paused = false
 
 // The timing of the last poster that was shaken by hand, so that mending a word doesn't lose it.
-pub var last_timing: Timing? = none
+pub live last_timing: Timing? = if @is_own_poster { @reel.timing } else { @kept_timing }
+live is_own_poster = @reel.is_finished() and @reel.timing != samples.practiced_timing()
+var kept_timing: Timing? = none
 
 // The clock starts afresh with each take, so that its ticks are counted from the first gesture.
 var takes_begun = 0
@@ -64,10 +66,7 @@ pub fn perform(take timing: Timing) {
 }
 
 fn start_over(joke: Joke, take timing: Timing) {
-  if @reel.is_finished() and @reel.timing != samples.practiced_timing() {
-    @last_timing = @reel.timing
-  }
-
+  @kept_timing = @last_timing
   swing.stop()
   @reel.start_over(joke, timing)
   @is_paused = false
