@@ -135,3 +135,17 @@ test "whatever is typed, only the last tap or the focus uncovers the second fiel
   tab.click("Try another joke")
   expect shows_dots(tab)
 }
+
+test "a look at the samples doesn't lose someone's own words" {
+  set_time_limit(2m)
+  tab = open_page()
+  tab.click("Try another joke")
+  expect not tab.is_visible("Back to my words")
+  tab.type("What you would say", "Happy to help")
+  tab.type("What you mean", "You owe me lunch")
+  for _ in 0..2 { tab.click("Try another joke") }
+  tab.click("Back to my words")
+  expect tab.value("What you would say") == "Happy to help"
+  expect tab.value("What you mean") == "You owe me lunch" and shows_dots(tab)
+  expect not tab.is_visible("Back to my words")
+}
