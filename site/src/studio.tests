@@ -148,15 +148,18 @@ test "after any two steps, what the maker last made can be had back" {
   set_time_limit(5m)
   tab = open_finished_page()
   first = Step.all[each(0..6)]
-  var last_take = score(tab, "taps"), turn = 0
+  var last_take = score(tab, "taps"), last_typed: Text? = none, turn = 0
   for second in Step.all {
     for step in [first, second] {
       turn += 1
       do_step(tab, step, turn)
       if step == :whole_take { last_take = score(tab, "taps") }
+      if step == :retype { last_typed = tab.value("What you mean") }
     }
 
     tab.click("Use my last timing")
     expect score(tab, "taps") == last_take
+    if tab.is_visible("Back to my words") { tab.click("Back to my words") }
+    if last_typed is some(typed) { expect tab.value("What you mean") == typed }
   }
 }
