@@ -3,10 +3,9 @@ import widgets/toasts
 import ./controls { Controls, ReadyTimings }
 import ./keeping { Keeping }
 import ./poster { Poster }
-import ./samples
 import ./scenery
 import ./studio
-import ./words { Words }
+import ./words { ReadyWords, Words }
 
 view Page() {
   <main class="dark" on.keydown={controls.press_key(event)}>
@@ -17,9 +16,7 @@ view Page() {
     <section aria-labelledby="write-heading">
       <div class="row">
         <h2 id="write-heading">"Write it"</h2>
-        <button class="link end" on.click={studio.reword(samples.after(studio.words))}>
-          "Try another joke"
-        </button>
+        <ReadyWords/>
       </div>
       <Words/>
     </section>

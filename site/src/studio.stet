@@ -23,6 +23,9 @@ pub live last_timing: Timing? = if @is_own_poster { @reel.timing } else { @kept_
 live is_own_poster = @reel.is_finished() and @reel.timing != samples.practiced_timing()
 var kept_timing: Timing? = none
 
+// The words as they were last typed, so that a look at the samples doesn't lose them.
+pub var own_words: Joke? = none
+
 // The clock starts afresh with each take, so that its ticks are counted from the first gesture.
 var takes_begun = 0
 
@@ -58,6 +61,11 @@ pub action swing(sides: List<F64>) {
 }
 
 pub fn reword(joke: Joke) { start_over(joke, Timing([])) }
+
+pub fn retype(joke: Joke) {
+  @own_words = joke
+  reword(joke)
+}
 
 pub fn pound_again() { start_over(@words, Timing([])) }
 

@@ -1,6 +1,7 @@
 // The two fields.
 import ./joke { Joke }
 import ./message { Problem }
+import ./samples
 import ./studio
 
 pub view Words() {
@@ -11,7 +12,7 @@ pub view Words() {
     "What you would say"
     <Field
       text={studio.words.said}
-      on.retype={studio.reword(Joke { ..studio.words, said: value })}
+      on.retype={studio.retype(Joke { ..studio.words, said: value })}
     />
   </label>
   <Complaint text={studio.words.said}/>
@@ -22,10 +23,22 @@ pub view Words() {
     }
     <Field
       text={studio.words.meant}
-      on.retype={studio.reword(Joke { ..studio.words, meant: value })}
+      on.retype={studio.retype(Joke { ..studio.words, meant: value })}
     />
   </label>
   <Complaint text={studio.words.meant}/>
+}
+
+// Words that needn't be typed.
+pub view ReadyWords() {
+  <div class="row end">
+    if studio.own_words is some(own) and own != studio.words {
+      <button class="link" on.click={studio.reword(own)}>"Back to my words"</button>
+    }
+    <button class="link" on.click={studio.reword(samples.after(studio.words))}>
+      "Try another joke"
+    </button>
+  </div>
 }
 
 view Field(text: Text, on.retype: Text) {
