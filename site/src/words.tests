@@ -149,3 +149,13 @@ test "a look at the samples doesn't lose someone's own words" {
   expect tab.value("What you mean") == "You owe me lunch" and shows_dots(tab)
   expect not tab.is_visible("Back to my words")
 }
+
+test "rocking the basket with a finger leaves the second field, which is covered again" {
+  set_time_limit(2m)
+  tab = open_page()
+  tab.type("What you mean", "You owe me lunch")
+  tab.finger_down(css(".poster"), 360.0, 250.0)
+  tab.finger_move(css(".poster"), 540.0, 250.0)
+  expect advice(tab) == "Keep going. The last word waits for the last tap."
+  expect shows_dots(tab)
+}
