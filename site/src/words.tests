@@ -150,12 +150,29 @@ test "a look at the samples doesn't lose someone's own words" {
   expect not tab.is_visible("Back to my words")
 }
 
-test "rocking the basket with a finger leaves the second field, which is covered again" {
+type Means = click | drag | finger_tap | finger_drag | second_finger | tap_button | rock_button
+
+test "however the basket is shaken, that leaves the second field, which is covered again" {
   set_time_limit(2m)
-  tab = open_page()
+  (tab, slate) = (open_page(), css(".poster"))
   tab.type("What you mean", "You owe me lunch")
-  tab.finger_down(css(".poster"), 360.0, 250.0)
-  tab.finger_move(css(".poster"), 540.0, 250.0)
+  expect not shows_dots(tab)
+  match Means.all[each(0..7)] {
+    :click => tab.click(slate)
+    :drag => tab.drag(slate, css("h1"))
+    :finger_tap => tab.tap(slate)
+    :finger_drag => {
+      tab.finger_down(slate, 360.0, 250.0)
+      tab.finger_move(slate, 540.0, 250.0)
+    }
+    :second_finger => {
+      tab.finger_down(slate, 360.0, 250.0)
+      tab.finger_down(slate, 150.0, 250.0, finger: 2)
+    }
+    :tap_button => tab.tap("Tap")
+    :rock_button => tab.tap("Rock")
+  }
+
   expect advice(tab) == "Keep going. The last word waits for the last tap."
   expect shows_dots(tab)
 }
