@@ -1,7 +1,8 @@
 // Turns presses and drags on the poster into gestures.
+import browser
 import ./basket
 import ./point { poster_size }
-import ./shake
+import ./shake { Gesture }
 import ./studio
 import ./vector { Vector }
 
@@ -40,7 +41,7 @@ pub fn drag(event: PointerEvent) {
   distance = if event.touch { pull.x.abs() } else { pull.length() }
   if held.is_dragging or distance > drag_threshold {
     @grip = Grip { ..held, is_dragging: true }
-    studio.make_gesture(:lean(basket.limited_lean(on_poster(pull, event) * 0.4)))
+    shake_basket(:lean(basket.limited_lean(on_poster(pull, event) * 0.4)))
   }
 }
 
@@ -56,5 +57,11 @@ pub fn let_go(event: PointerEvent) {
 }
 
 fn tap_under(event: PointerEvent) {
-  studio.make_gesture(:tap(basket.kept_inside(on_poster(Vector(event.x, event.y), event), 1.0)))
+  shake_basket(:tap(basket.kept_inside(on_poster(Vector(event.x, event.y), event), 1.0)))
+}
+
+// Unlike a mouse, a finger can leave the focus in the second field, which would stay uncovered.
+fn shake_basket(gesture: Gesture) {
+  if document.active_element is some(focused) { focused.blur() }
+  studio.make_gesture(gesture)
 }
