@@ -1,3 +1,5 @@
+import ./letter_reader { read_letters }
+
 fn tap(edit flour: Flour, edit shake: Shake) -> List<Point> {
   shake.apply(:tap(basket.middle))
   for _ in 0..30 { shake.advance() }
@@ -27,4 +29,28 @@ test "the flour catches a little at a time, and the last word waits for the last
 
 test "a message of one word holds back only its end" {
   expect Flour(Lettering("Fine"), Lettering("Never")).punchline().size == 2880
+}
+
+// The specks that are on their final places after eight taps.
+fn arrived(said: Str, meant: Str) -> List<Point> {
+  var flour = Flour(Lettering(said), Lettering(meant)), shake = Shake(), found = List<Point>()
+  goals = flour.caught()
+  for _ in 0..7 { _ = tap(edit flour, edit shake) }
+  for i, place in tap(edit flour, edit shake) {
+    if place == goals[i] { found.push(place) }
+  }
+
+  found
+}
+
+// A stray speck may be on its place by chance, but hardly under two different first messages.
+fn read_before_last_tap(meant: Str) -> Text {
+  again = Set.of(arrived("No trouble at all", meant))
+  read_letters(arrived("Fine", meant).filter(place => again.has(place)))
+}
+
+test "the last word waits even if it's long, or has punctuation after it" {
+  last = each("quit", "quit :)", "quit !", "lied ...", "passive-aggressive")
+  expect read_before_last_tap("We had been meaning to say we {last}")
+    == "WE HAD BEEN MEANING TO SAY WE"
 }
