@@ -54,3 +54,21 @@ test "the last word waits even if it's long, or has punctuation after it" {
   expect read_before_last_tap("We had been meaning to say we {last}")
     == "WE HAD BEEN MEANING TO SAY WE"
 }
+
+type Letter = u8 where 'A' <= it <= 'Z'
+type LastWord = List<Letter> where 1 <= it.size <= 24
+type Sign = Int where 0 <= it < 8
+type Signs = List<Sign> where it.size <= 4
+
+test "before the last tap, all but the last word can be read, or else three fifths of the message" (
+  word: LastWord,
+  signs: Signs,
+) {
+  set_time_limit(2m)
+  lead = "WE WERE MEMBERS WHEN"
+  last = word.map(letter => "{Char(letter)}").join("")
+  after = signs.map(sign => "{Char("  .!?:)-"[sign])}").join("")
+  meant = "{lead} {last}{after}"
+  read = read_before_last_tap(meant)
+  expect read == lead or (read.starts_with(lead) and 4320 <= arrived("Fine", meant).size < 4330)
+}
