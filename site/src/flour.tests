@@ -31,27 +31,26 @@ test "a message of one word holds back only its end" {
   expect Flour(Lettering("Fine"), Lettering("Never")).punchline().size == 2880
 }
 
-// The specks that are on their final places after eight taps.
-fn arrived(said: Str, meant: Str) -> List<Point> {
-  var flour = Flour(Lettering(said), Lettering(meant)), shake = Shake(), found = List<Point>()
+// The specks that are on their final places after eight taps. A stray may be there by chance, so
+// this then rocks the basket, and keeps those that stay.
+fn caught_before_last_tap(meant: Str) -> List<Point> {
+  var flour = Flour(Lettering("Fine"), Lettering(meant)), shake = Shake()
+  var staying = List.filled_by(flour_count, i => Int(i))
   goals = flour.caught()
-  for _ in 0..7 { _ = tap(edit flour, edit shake) }
-  for i, place in tap(edit flour, edit shake) {
-    if place == goals[i] { found.push(place) }
+  for _ in 0..8 { _ = tap(edit flour, edit shake) }
+  shake.apply(:lean(basket.furthest_lean))
+  for _ in 0..4 {
+    places = flour.advance(shake)
+    staying.retain(i => places[i] == goals[i])
+    shake.advance()
   }
 
-  found
-}
-
-// A stray speck may be on its place by chance, but hardly under two different first messages.
-fn read_before_last_tap(meant: Str) -> Text {
-  again = Set.of(arrived("No trouble at all", meant))
-  read_letters(arrived("Fine", meant).filter(place => again.has(place)))
+  staying.map(i => goals[i])
 }
 
 test "the last word waits even if it's long, or has punctuation after it" {
   last = each("quit", "quit :)", "quit !", "lied ...", "passive-aggressive")
-  expect read_before_last_tap("We had been meaning to say we {last}")
+  expect read_letters(caught_before_last_tap("We had been meaning to say we {last}"))
     == "WE HAD BEEN MEANING TO SAY WE"
 }
 
@@ -68,7 +67,7 @@ test "before the last tap, all but the last word can be read, or else three fift
   lead = "WE WERE MEMBERS WHEN"
   last = word.map(letter => "{Char(letter)}").join("")
   after = signs.map(sign => "{Char("  .!?:)-"[sign])}").join("")
-  meant = "{lead} {last}{after}"
-  read = read_before_last_tap(meant)
-  expect read == lead or (read.starts_with(lead) and 4320 <= arrived("Fine", meant).size < 4330)
+  caught = caught_before_last_tap("{lead} {last}{after}")
+  read = read_letters(caught)
+  expect read == lead or (read.starts_with(lead) and caught.size == 4320)
 }

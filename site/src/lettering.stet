@@ -1,5 +1,6 @@
 // Lays a message out as large as the basket allows, and finds places for grains along its letters.
 import random
+import unicode
 import ./alphabet { Stroke, Writing, letter_height }
 import ./basket
 import ./message
@@ -19,12 +20,15 @@ pub type Lettering {
   pub readonly strokes: List<Stroke>,
   // How many of the poster's units there are to one of the alphabet's.
   pub readonly scale: F64,
+  // The length of the last word's strokes, in the alphabet's units.
+  last_word_ink: F64,
 }
 
 data Line { text: Text, width: F64 }
 
 pub fn Lettering.new(typed: Str) -> Lettering {
-  lines = best_wrapping(words_of(message.spelled(typed)))
+  text = message.spelled(typed)
+  lines = best_wrapping(words_of(text))
   var centered = Writing {}
   for row, line in lines {
     corner = Vector(-line.width / 2.0, top_of(row, lines.size))
@@ -41,6 +45,7 @@ pub fn Lettering.new(typed: Str) -> Lettering {
     lines: lines.map(line => line.text),
     strokes: centered.placed(basket.middle, scale),
     scale,
+    last_word_ink: words_of(last_word(text)).sum(it => ink_in(alphabet.write(it.text).strokes)),
   }
 }
 
@@ -58,10 +63,16 @@ pub fn Lettering.places(self, count: Size, spread: F64) -> List<Vector> {
 }
 
 // The share of all the grains that goes to the last word.
-pub fn Lettering.last_word_share(self) -> F64 {
-  (first, rest) = @lines[@lines.size - 1].cut_last(' ')
-  ink_in(alphabet.write(rest else first).strokes) * @scale / ink_in(@strokes)
+pub fn Lettering.last_word_share(self) -> F64 { @last_word_ink * @scale / ink_in(@strokes) }
+
+// Punctuation that stands alone, such as a smiley, goes with the word before it.
+fn last_word(text: Str) -> Text {
+  words = text.words().list()
+  from = words.find_last_where(word => word.chars.any(is_letter_or_digit)) else 0
+  words[from..].join(" ")
 }
+
+fn is_letter_or_digit(letter: Char) -> Bool { unicode.is_letter(letter) or letter.is_digit() }
 
 fn words_of(text: Str) -> List<Line> {
   var words = List<Text>()
