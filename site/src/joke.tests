@@ -23,8 +23,14 @@ test "every letter and digit can be read, even in the longest messages" {
   expect read_ending(message) == message
 }
 
-test "a word of over 17 letters is broken, and loses none" {
-  expect read_ending("Incomprehensibilities") == "INCOMPREHENSIBILI TIES"
+test "a long word stays whole" {
+  message = each(
+    "DISPROPORTIONATELY",
+    "INCOMPREHENSIBILITIES",
+    "YOU ARE PASSIVE-AGGRESSIVE",
+    "IT WAS A MISUNDERSTANDING...",
+  )
+  expect read_ending(message) == message
 }
 
 type Letter = u8 where 'A' <= it <= 'Z'
