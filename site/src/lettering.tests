@@ -36,3 +36,20 @@ fn expect_to_fit(typed: Str) {
   // On a poster of 720 pixels, that's letters 21 pixels tall.
   expect lettering.scale >= 6.0
 }
+
+type Letter = u8 where 'A' <= it <= 'Z'
+type Length = Int where 1 <= it <= 50
+
+test "the only gaps are those that were typed, and a word that's broken has a hyphen" (
+  runs: List<(Letter, Length, Bool)>,
+) {
+  var typed = ""
+  for (letter, length, ends_word) in runs {
+    typed.add("{Char(letter)}".repeat(length))
+    if ends_word { typed.add(" ") }
+  }
+
+  rejoined = Lettering(typed).lines.join("\n").replace("-\n", "").replace("\n", " ")
+  expect rejoined == message.spelled(typed)
+  expect_to_fit(typed)
+}
