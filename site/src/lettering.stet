@@ -9,8 +9,8 @@ import ./vector { Vector }
 const line_pitch = 15.5
 const largest_scale = 34.0
 
-// A longer word is broken, since it would be too small to read on one line.
-const longest_word = 17
+// About 22 letters. A wider word is broken, since it would be too small to read on one line.
+const widest_word = 200.0
 
 // The letters stay within this share of the way to the rim.
 const margin = 0.87
@@ -24,7 +24,7 @@ pub type Lettering {
   last_word_ink: F64,
 }
 
-data Line { text: Text, width: F64 }
+data Line { text: Text, width: F64, ends_mid_word: Bool = false }
 
 pub fn Lettering.new(typed: Str) -> Lettering {
   text = message.spelled(typed)
@@ -74,18 +74,33 @@ fn last_word(text: Str) -> Text {
 
 fn is_letter_or_digit(letter: Char) -> Bool { unicode.is_letter(letter) or letter.is_digit() }
 
-fn words_of(text: Str) -> List<Line> {
-  var words = List<Text>()
-  for word in text.words() {
-    words.push("")
-    for letter in word.chars {
-      if words[words.size - 1].char_count() == longest_word { words.push("") }
-      words[words.size - 1].push_char(letter)
+fn words_of(text: Str) -> List<Line> { text.words().list().flat_map(parts_of) }
+
+fn parts_of(word: Str) -> List<Line> {
+  width = alphabet.write(word).width
+  if width <= widest_word { return [Line { text: word, width }] }
+
+  (head, tail) = halves_of(word)
+  parts_of(head).map(part => Line { ..part, ends_mid_word: true }) + parts_of(tail)
+}
+
+// Breaks a word after punctuation of its own if it can, and otherwise in the middle.
+fn halves_of(word: Str) -> (Text, Text) {
+  letters = word.chars.list()
+  middle = letters.size / 2
+  var joints = List<Int>()
+  for at in 3..letters.size {
+    if letters[at - 1] is '-' | '–' | '—' | '/' | '.' | ',' and is_letter_or_digit(letters[at]) {
+      joints.push(at)
     }
   }
 
-  words.map(word => Line { text: word, width: alphabet.write(word).width })
+  cut = joints.min_by(at => (at - middle).abs()) else middle
+  hyphen = if letters[cut - 1..cut + 1].all(is_letter_or_digit) { "-" } else { "" }
+  (text_of(letters[..cut]) + hyphen, text_of(letters[cut..]))
 }
+
+fn text_of(letters: [Char]) -> Text { letters.map(letter => "{letter}").join("") }
 
 // Tries lines of every width, the widest first, and keeps the best.
 fn best_wrapping(words: [Line]) -> List<Line> {
@@ -104,9 +119,12 @@ fn merit(lines: [Line]) -> F64 { fitting_scale(lines) * 0.92.powi(lines.size) }
 fn wrapped(words: [Line], widest: F64) -> List<Line> {
   var lines = List<Line>()
   for word in words {
-    if edit lines.last() is some(line) and line.width + alphabet.word_gap + word.width <= widest {
+    if edit lines.last() is some(line)
+        and not line.ends_mid_word
+        and line.width + alphabet.word_gap + word.width <= widest {
       line.text.add(" {word.text}")
       line.width += alphabet.word_gap + word.width
+      line.ends_mid_word = word.ends_mid_word
     } else {
       lines.push(word)
     }

@@ -6,6 +6,11 @@ test "a message is broken between its words, to fill a wide basket" {
   expect Lettering("I do").lines == ["I DO"]
 }
 
+test "a word that's too wide is broken at its own punctuation, or else in the middle" {
+  expect Lettering("great-great-great-grandmother").lines == ["GREAT-GREAT-", "GREAT-GRANDMOTHER"]
+  expect Lettering("Antidisestablishmentarianism").lines == ["ANTIDISESTABLI-", "SHMENTARIANISM"]
+}
+
 test "grains are shared evenly along the strokes, in the order that they're drawn" {
   // At the largest scale a T is 238 wide and 340 tall, so its bar gets 7 of 17 grains.
   places = Lettering("T").places(17, 0.0).map(place => place.rounded())
@@ -26,11 +31,25 @@ test "so do the widest and the tallest" {
   expect_to_fit(each("W".repeat(50), "ŒŒŒŒŒŒŒŒŒ ".repeat(5), "ÅÇ ".repeat(16), "Å", ".", "_ _ _"))
 }
 
+test "so does a long run of any two characters" {
+  signs = ["W", "É", "8", "-", "—", ".", "%"].list()
+  expect_to_fit("{signs[each(0..7)].repeat(3)}{signs[each(0..7)]}".repeat(13))
+}
+
 test "an accent in a corner stays off the rim" { expect_to_fit("aaé aa") }
 
 fn expect_to_fit(typed: Str) {
   lettering = Lettering(typed)
-  expect lettering.lines.join("").replace(" ", "") == message.spelled(typed).replace(" ", "")
+  var rest = message.spelled(typed)
+  for line in lettering.lines {
+    // A line may add a hyphen, but only in the middle of a word.
+    own = if rest.starts_with(line) { line[..] } else { line.strip_suffix("-") else line[..] }
+    expect rest.starts_with(own)
+    expect own == line or (rest.size > own.size and rest[own.size] != ' ')
+    rest = rest[own.size..].trim()
+  }
+
+  expect rest.is_empty()
   expect lettering.places(300, 1.0).all(place => basket.outness(place) < 0.97)
 
   // On a poster of 720 pixels, that's letters 21 pixels tall.
