@@ -24,3 +24,7 @@ test "nothing is left out unless a problem is reported" (typed: Text) {
   expect problem_with(typed) is not none or spelled(typed) == tidied(typed)
   expect problem_with(spelled(typed)) is none
 }
+
+test "a letter with two accents on top is named, since they'd be drawn over each other" {
+  expect problem_with("Hết tiền") == :unwritable("ẾỀ")
+}
