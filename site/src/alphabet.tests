@@ -28,3 +28,21 @@ test "an accent is added to its letter" {
   expect write("É").strokes.size == write("E").strokes.size + 1
   expect can_write('Ñ') and not can_write('你') and not can_write('\u{301}')
 }
+
+test "in whatever can be written, each accent has a height to itself" {
+  for code in 0..0xd800 {
+    parts = unicode.nfd("{Char(code)}").chars.list()
+    if parts.size == 1 or not can_write(Char(code)) { continue }
+
+    // The strokes come in the order of the parts.
+    var strokes = write("{Char(code)}").strokes, taken = List<(F64, F64)>()
+    for part in parts {
+      count = strokes_of(outline(part) else accent(part) else panic("no shape")).size
+      heights = strokes[..count].flatten().map(place => place.y).sorted()
+      (top, bottom) = (heights[0], heights[heights.size - 1])
+      expect taken.all(((other_top, other_bottom)) => bottom <= other_top or top >= other_bottom)
+      taken.push((top, bottom))
+      strokes.remove_range(0, count)
+    }
+  }
+}
