@@ -37,8 +37,12 @@ pub fn Writing.placed(self, corner: Vector, scale: F64) -> List<Stroke> {
 fn write_letter(letter: Char) -> Writing? {
   if letter == ' ' { return Writing { width: space_width } }
 
+  // There's room for only one accent.
+  parts = unicode.nfd("{letter}")
+  if parts.char_count() > 2 { return none }
+
   var written = Writing {}
-  for part in unicode.nfd("{letter}").chars {
+  for part in parts.chars {
     if written.strokes.is_empty() {
       written.strokes = strokes_of(try outline(part))
       written.width = try written.strokes.flatten().map(place => place.x).max()
