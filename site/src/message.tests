@@ -28,3 +28,11 @@ test "nothing is left out unless a problem is reported" (typed: Text) {
 test "a letter with two accents on top is named, since they'd be drawn over each other" {
   expect problem_with("Hết tiền") == :unwritable("ẾỀ")
 }
+
+test "a character that doesn't show in the field is no problem" {
+  // A soft hyphen, a zero-width space, a mark of direction, an emoji's leftover and a BOM.
+  unseen = each("\u{ad}", "\u{200b}", "\u{200e}", "\u{fe0f}", "\u{feff}")
+  typed = "{unseen}No trou{unseen}ble {unseen}"
+  expect problem_with(typed) is none and spelled(typed) == "NO TROUBLE"
+  expect problem_with(unseen) == :empty
+}
