@@ -7,9 +7,14 @@ pub const most_characters = 50
 
 pub type Problem = empty | too_long(extra: Int) | unwritable(characters: Text)
 
-// The message in capitals, with single spaces.
+// What can be seen of the message, in capitals, with single spaces.
 fn tidied(typed: Str) -> Text {
-  capitals = unicode.nfc(unicode.upper(typed.replace("…", "...")))
+  var visible = ""
+  for letter in typed.chars {
+    if not unicode.is_default_ignorable(letter) { visible.push_char(letter) }
+  }
+
+  capitals = unicode.nfc(unicode.upper(visible.replace("…", "...")))
   unicode.words(capitals).join(" ")
 }
 
