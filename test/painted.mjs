@@ -33,7 +33,15 @@ await withPage(async (page) => {
   assert.equal(await page.look(secondField), "letters");
   const ending = await page.look(percentPainted);
   assert.ok(ending.crumbs > 95 && ending.flour > 95, JSON.stringify(ending));
+
+  await page.prefer({ "forced-colors": "active" });
+  assert.deepEqual(await page.look(bareSlate), { red: 35, green: 42, blue: 46 });
 });
+
+function bareSlate(colorAt) {
+  const box = document.querySelector(".poster").getBoundingClientRect();
+  return colorAt(box.right - 10, box.top + 10);
+}
 
 // A mark is a run of columns that have ink. A capital is over half an em tall, and a dot is less.
 function secondField(colorAt) {

@@ -97,7 +97,13 @@ async function openPage(sendToBrowser, port) {
     return run(`() => (${code})(window.colorAt)`);
   }
 
-  return { run, waitFor, look, type: (text) => send("Input.insertText", { text }) };
+  // Takes the visitor's settings as media features, such as { "forced-colors": "active" }.
+  function prefer(settings) {
+    const features = Object.entries(settings).map(([name, value]) => ({ name, value }));
+    return send("Emulation.setEmulatedMedia", { features });
+  }
+
+  return { run, waitFor, look, prefer, type: (text) => send("Input.insertText", { text }) };
 }
 
 async function keepPicture(base64) {
