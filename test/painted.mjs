@@ -34,13 +34,33 @@ await withPage(async (page) => {
   const ending = await page.look(percentPainted);
   assert.ok(ending.crumbs > 95 && ending.flour > 95, JSON.stringify(ending));
 
-  await page.prefer({ "forced-colors": "active" });
-  assert.deepEqual(await page.look(bareSlate), { red: 35, green: 42, blue: 46 });
+  // This is the slate's color, as a PDF fills with it.
+  assert.ok((await page.print()).includes(".1373 .1647 .1804 rg"), "the slate isn't printed");
+
+  const usual = await page.look(brightness);
+  assert.ok(usual.poster < 70 && usual.timeline < 70, JSON.stringify(usual));
+  for (const scheme of ["light", "dark"]) {
+    for (const setting of [{}, { "forced-colors": "active" }, { "prefers-contrast": "more" }]) {
+      await page.prefer({ "prefers-color-scheme": scheme, ...setting });
+      assert.deepEqual(await page.look(brightness), usual, `${scheme} ${JSON.stringify(setting)}`);
+      assert.ok((await page.look(percentPainted)).flour > 95);
+    }
+  }
 });
 
-function bareSlate(colorAt) {
-  const box = document.querySelector(".poster").getBoundingClientRect();
-  return colorAt(box.right - 10, box.top + 10);
+// The median pixel of each drawing is its ground. They're drawn in pale chalk, so it has to be dark.
+function brightness(colorAt) {
+  function median(selector) {
+    const box = document.querySelector(selector).getBoundingClientRect();
+    const greens = [];
+    for (let x = box.left; x < box.right; x += 2) {
+      for (let y = box.top; y < box.bottom; y += 2) greens.push(colorAt(x, y).green);
+    }
+
+    return greens.sort((a, b) => a - b)[greens.length >> 1];
+  }
+
+  return { poster: median(".poster"), timeline: median(".timeline") };
 }
 
 // A mark is a run of columns that have ink. A capital is over half an em tall, and a dot is less.

@@ -5,6 +5,7 @@ import { existsSync, mkdtempSync, readFileSync, rmSync } from "node:fs";
 import { createServer } from "node:http";
 import { tmpdir } from "node:os";
 import { delimiter, extname, join } from "node:path";
+import { inflateSync } from "node:zlib";
 
 const { CHROME, CHROME_PATH, PATH, SITE, STET_NO_BROWSER_SANDBOX } = process.env;
 const types = { ".html": "text/html", ".css": "text/css", ".js": "text/javascript" };
@@ -103,7 +104,14 @@ async function openPage(sendToBrowser, port) {
     return send("Emulation.setEmulatedMedia", { features });
   }
 
-  return { run, waitFor, look, prefer, type: (text) => send("Input.insertText", { text }) };
+  // Prints the page with the usual options, and returns the drawing commands in the PDF.
+  async function print() {
+    const pdf = Buffer.from((await send("Page.printToPDF")).data, "base64").toString("latin1");
+    const streams = [...pdf.matchAll(/\/FlateDecode.*?stream\n(.*?)\nendstream/gs)];
+    return streams.map(([, packed]) => inflateSync(Buffer.from(packed, "latin1"))).join("\n");
+  }
+
+  return { run, waitFor, look, prefer, print, type: (text) => send("Input.insertText", { text }) };
 }
 
 async function keepPicture(base64) {
