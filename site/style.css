@@ -5,12 +5,13 @@
 :root {
   --font-heading: "Iowan Old Style", "Palatino Linotype", Palatino, Georgia, "Liberation Serif", serif;
   --font-size: 15px;
+  --wall: #16140f;
   --slate: rgb(35 42 46);
   --meal: rgb(240 180 98);
   --flour: rgb(255 250 236);
 }
 
-body { background: #16140f }
+body { background: var(--wall) }
 
 main {
   display: grid;
@@ -32,6 +33,9 @@ section {
   padding-top: 0.9rem;
   border-top: 1px dashed #ffffff26;
 }
+
+/* Chalk needs its dark ground, which a high-contrast theme or a printer would take away. */
+.slate-frame, .timeline { forced-color-adjust: none; print-color-adjust: exact }
 
 /* The poster is a school slate in a wooden frame. */
 .slate-frame {
@@ -104,7 +108,7 @@ label:first-of-type input { color: var(--meal) }
 
 .row.end { --gap: 1rem }
 
-.timeline { width: 100%; fill: none; stroke-linecap: round; stroke-linejoin: round }
+.timeline { width: 100%; background: var(--wall); fill: none; stroke-linecap: round; stroke-linejoin: round }
 .timeline .staff { stroke: #ffffff50; stroke-width: 1.5; stroke-dasharray: 0 5 }
 .timeline .rocking { stroke: rgb(206 190 150); stroke-width: 1.5 }
 .timeline .taps { stroke: var(--meal); stroke-width: 3 }
