@@ -192,3 +192,15 @@ test "the GIF's basket dips to the side that it's rocked to, and its flour goes 
     }
   }
 }
+
+// A browser holds a hidden tab's timers back, so the file mustn't wait for the clock.
+test "the GIF is saved while the maker is in another tab" with test_tabs {
+  set_time_limit(5m)
+  tab = open_finished_page()
+  tab.click("Save as a looping GIF")
+  tab.hide()
+  expect tab.downloads().is_empty()
+  wait(10ms)
+  [file] = tab.downloads() else panic("not one file")
+  expect read_gif(file.body).stills.sum(still => still.hundredths) == 904
+}
