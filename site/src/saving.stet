@@ -1,4 +1,5 @@
 // Saves a poster as a GIF.
+import browser
 import unicode
 import widgets/toasts
 import ./camera { Camera }
@@ -22,12 +23,25 @@ pub action save(poster: Reel) {
   while film.next_shot() is some(shot) {
     gif.add_frame(matcher.shades_of(lens.photograph(shot.picture)), shot.time)
     @percent_saved = film.percent_shot()
-    await sleep(1ms)
+    await let_page_run()
   }
 
   name = file_name(poster.sifting.joke.said)
   Files.download(Files.from_bytes(name, "image/gif", gif.finish()))
   toasts.show("Saved as {name}", kind: :success)
+}
+
+// A hidden tab's timers wait for a second or even a minute, but its messages don't.
+fn let_page_run() {
+  if Window.is_visible() {
+    await sleep(1ms)
+  } else {
+    channel = MessageChannel()
+    channel.port2.post_message(none)
+    channel.port1.start()
+    _ = await channel.port1.next_message()
+    channel.port1.close()
+  }
 }
 
 // It's named for what's said, since what's meant would be a spoiler.
