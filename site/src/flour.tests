@@ -64,10 +64,26 @@ test "before the last tap, all but the last word can be read, or else three fift
   signs: Signs,
 ) {
   set_time_limit(2m)
-  lead = "WE WERE MEMBERS WHEN"
   last = word.map(letter => "{Char(letter)}").join("")
-  after = signs.map(sign => "{Char("  .!?:)-"[sign])}").join("")
-  caught = caught_before_last_tap("{lead} {last}{after}")
-  read = read_letters(caught)
-  expect read == lead or (read.starts_with(lead) and caught.size == 4320)
+  expect_to_wait(last + signs.map(sign => "{Char("  .!?:)-"[sign])}").join(""))
+}
+
+test "the three fifths may end in the middle of a letter" {
+  expect_to_wait("EQBMAQDBBMWWBNNKQGOGG")
+}
+
+fn expect_to_wait(last: Str) {
+  lead = "WE WERE MEMBERS WHEN"
+  (lettering, caught) = (Lettering("{lead} {last}"), caught_before_last_tap("{lead} {last}"))
+  lengths = lettering.strokes.map(stroke => {
+    List.filled_by(stroke.size - 1, i => (stroke[i + 1] - stroke[i]).length()).sum()
+  })
+
+  if lengths[..alphabet.write(lead).strokes.size].sum() >= 0.6 * lengths.sum() {
+    expect read_letters(caught) == lead
+  } else {
+    // Half a letter would throw the reader off.
+    places = lettering.places(flour_count, stroke_spread).map(place => place.rounded())
+    expect in_order(caught) == in_order(places[..4320])
+  }
 }
