@@ -5,13 +5,12 @@
 :root {
   --font-heading: "Iowan Old Style", "Palatino Linotype", Palatino, Georgia, "Liberation Serif", serif;
   --font-size: 15px;
-  --wall: #16140f;
   --slate: rgb(35 42 46);
   --meal: rgb(240 180 98);
   --flour: rgb(255 250 236);
 }
 
-body { background: var(--wall) }
+body { background: #16140f }
 
 main {
   display: grid;
@@ -108,7 +107,7 @@ label:first-of-type input { color: var(--meal) }
 
 .row.end { --gap: 1rem }
 
-.timeline { width: 100%; background: var(--wall); fill: none; stroke-linecap: round; stroke-linejoin: round }
+.timeline { width: 100%; background: var(--background); fill: none; stroke-linecap: round; stroke-linejoin: round }
 .timeline .staff { stroke: #ffffff50; stroke-width: 1.5; stroke-dasharray: 0 5 }
 .timeline .rocking { stroke: rgb(206 190 150); stroke-width: 1.5 }
 .timeline .taps { stroke: var(--meal); stroke-width: 3 }
