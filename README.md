@@ -4,9 +4,9 @@ A poster maker that sifts a polite announcement until only the finer truth is le
 
 Sifting acorn meal is skilled, living work of Native Californian peoples. Every poster says so, and its basket is plain coiling that borrows no tribe's design.
 
-1. **Write it.** Type what you would say and what you mean, or try a sample. The second field shows dots until the last tap unless you're in it, whatever is wrong with either message.
+1. **Write it.** Type what you would say and what you mean, or try a sample. "Back to my words" returns to what you last typed. The second field shows dots until the last tap unless you're in it, whatever is wrong with either message. Shaking the basket takes you out of it.
 2. **Sift it.** Tap the basket, or drag it from side to side. The buttons do the same, as do T, ← and →. Eight taps, or as much rocking, uncover all but the last word. That waits for one more tap, for as long as you dare.
-3. **Keep it.** Play the loop, or save it as a GIF. If you then mend a word, "Use my last timing" shakes the new words in the same way.
+3. **Keep it.** Play the loop, or save it as a GIF. If you then mend a word, "Use my last timing" shakes the new words as in the last take that you finished.
 
 It's written in Stet, whose pages are experimental, and it has only been tried in Chromium.
 
@@ -16,6 +16,16 @@ It's written in Stet, whose pages are experimental, and it has only been tried i
     stet test --scripts    # also looks at the built page's pixels
     stet release           # writes the site to site/dist
 
+## Questions for the owner
+
+1. **Should a reload keep the poster?** Today it loses the words, the timing and a GIF that's being made, with no warning. The page could ask first, or keep them in the browser, where the next person could read what you meant.
+2. **Should a complaint hide its letters while its field shows dots?** It names what can't be spelled, so a covered "Уходи" is given away whole. It could name only emoji and signs until you're in the field.
+3. **Should a screen reader get the dots too?** Today it's given the covered field's words. A password field would hide them, but browsers may then offer to save them.
+4. **Should a long last word wait whole?** Only the last two fifths of a message can wait, so "You are passive-aggressive" shows YOU ARE PASSIVE-A during the pause. If it all waited, a message of one word would show nothing until the last tap.
+5. **May the last ending be read just after you start over?** Its flour has to travel away, which blurs it in about a fifth of a second. To hide it sooner, grains would have to jump or be covered.
+6. **Is the keyboard's shaking enough?** It can finish and save any poster, but only a pointer can aim a tap, or hold the basket tilted.
+7. **Should the GIF's size have a limit?** Half a minute of rocking makes 43 MB. A smaller picture would blur the credit, which is 11 pixels tall.
+
 ## The rules that it keeps
 
 The proofs are about where the grains are at each tick, of which there are 25 a second, and in each frame on the screen.
@@ -23,9 +33,10 @@ The proofs are about where the grains are at each tick, of which there are 25 a 
 | Rule | Proved | Only tested |
 |-|-|-|
 | The second message can't be read until the shaking starts. | The opening is the same, grain for grain, whatever you mean, and so is the grains' way back to it. A basket that nobody shakes stays on its opening. Every time round, a loop holds the opening for the 2.2 seconds up to its first shake. | The covered field is painted as dots. The poster's label for screen readers and the file's name don't give it away. |
-| It's perfectly clear at the end. | Three seconds after the last tap, however you shook, every speck of flour is exactly on its final place, and every crumb is below the basket. Every loop gets there too, and holds that for 2.2 seconds. | Those places spell the message, inside the rim: a reader with a font of its own reads them back, also from the page and from the GIF's pixels. It knows A to Z, the digits and `.,'!?-`. Tapping and rocking both get you to the last tap. |
+| It's perfectly clear at the end. | Three seconds after the last tap, however you shook, every speck of flour is exactly on its final place, and every crumb is below the basket. Every loop gets there too, and holds that for 2.2 seconds. | Those places spell the message, inside the rim: a reader with a font of its own reads them back, also from the page and from the GIF's pixels. It knows A to Z, the digits and `.,'!?-`. Tapping and rocking both get you to the last tap. The slate stays dark in a high-contrast theme, and in print. |
 | Every grain travels, and none fades. | There are always 1,200 crumbs and 7,200 specks, and their marks are fully opaque. In a tick, or from one of the GIF's pictures to the next, none moves more than a twentieth of the poster across or down, even when the words change or the loop comes round. The screen keeps to the same speed, apart from rounding, and catches up if it's behind. For flour, that's on top of the basket's own move, which has the same limit, and its tilt. | Every grain gets a mark, which the page paints in full color. Followed one by one on the page, no grain jumps during a retake, a change of joke, a pause or the last tap. Crumbs hop, leave a few at a time, and come to rest in the heap by themselves. |
-| Your shaking is the poster's timing. | Rocking never counts as the last tap. From the first shake to the last tap, the clock counts every tick, and each shake is kept at the tick when it was made, unless it leans the basket to where it's already held. In a take or a loop, the basket gets each shake in the timing once, on its own tick, and gets no other. Playing a loop leaves the timing as it was. The GIF's pictures last as long as the loop, and it ends on its first frame. | A shake moves the basket. The same shaking gives the same grains, however soon after starting over you begin. A loop repeats what you saw, tick for tick, apart from grains that were still coming back. The saved file keeps your pauses, and loops forever. |
+| Your shaking is the poster's timing. | Rocking never counts as the last tap. From the first shake to the last tap, the clock counts every tick, and each shake is kept at the tick when it was made, unless it leans the basket to where it's already held. In a take or a loop, the basket gets each shake in the timing once, on its own tick, and gets no other. Playing a loop leaves the timing as it was. The GIF's pictures last as long as the loop, and it ends on its first frame. | A shake moves the basket. The same shaking gives the same grains, however soon after starting over you begin. A loop repeats what you saw, tick for tick, apart from grains that were still coming back. The saved file keeps your pauses, and loops forever. Your last timing and your own words can be had back. |
+| The last word waits for the last tap. | Nothing. The claims would let it form at the first shake. | After eight taps, the flour that has caught spells just the words before it, or the first three fifths of the message. |
 | The poster has its credit and its note. | Nothing. | The credit is in every frame of the GIF. Its ending has "pound again" and the arrow, and its opening doesn't. |
 
 Where the proofs stop:
@@ -38,18 +49,17 @@ Where the proofs stop:
 
 ## What the brief left open
 
-- A message has up to 50 characters: Latin letters with their common accents, digits and punctuation. The page names anything else, and won't sift until it's gone. A word of over 17 letters is broken.
-- A complaint names the characters that can't be spelled even while their field shows dots, so it can give away a short message in another alphabet.
-- When you start over, the flour leaves the last ending by traveling, so that can still be read for a moment.
-- If the last word is over two fifths of the message, only its end waits for the last tap.
-- The clock starts at your first shake. A pause is never shortened, but the clock stops while the tab is hidden.
+- A message has up to 50 characters: Latin letters, each with at most one of the common accents, digits and common punctuation. Invisible characters, such as a soft hyphen, are passed over. The page names anything else, and won't sift until it's gone.
+- A word that's wider than about 22 letters is broken, at its own punctuation or else with a hyphen.
+- Punctuation after the last word waits with it, even after a space, as in "I quit :)".
+- The clock starts at your first shake. A pause has no limit, but a spell in which the tab is hidden or frozen counts for at most 0.4 seconds.
 - A shake counts at once, even while the meal is on its way back after "Pound again", another joke or typing. The loop and the GIF still open on the whole first message. So in such a take they may differ from what you saw while the grains were still coming back, and only then.
 - The clock skips ahead by a tick or so when a take begins or a paused loop goes on. A fast grain doesn't skip with it, and is drawn that much late until it has caught up.
 - "Shake it for me" and "Use my last timing" wait for the first message to form. If you shake before it has, the take is all yours. If you shake later, you take over from there.
 - A loop adds 9 seconds to your shaking: it holds the opening, lets the ending settle, holds that, and tosses the crumbs back into the basket.
-- The GIF is 720 pixels square. The sample's is about 9 MB, and took 15 seconds to make on a machine with no GPU. More shaking makes it larger, but a longer pause doesn't.
+- The GIF is 720 pixels square. The sample's is about 9 MB, and took 15 seconds to make on a machine with no GPU. More shaking makes it larger, but a longer pause doesn't. Saving goes on while you're in another tab.
 - The GIF's slate is clean. The page's wipe marks are too faint for its few colors.
-- Nothing is kept after a reload, and nothing is sent anywhere.
+- Nothing is sent anywhere.
 
 ## The code
 

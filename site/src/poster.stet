@@ -30,7 +30,7 @@ pub view Poster() {
   </div>
 }
 
-// A screen reader learns the second message no sooner than anyone else.
+// The poster's label gives the second message no sooner than its flour does.
 fn described(sifting: Sifting) -> Text {
   match sifting.stage {
     :waiting => "A basket of coarse acorn meal, which reads: {message.spelled(sifting.joke.said)}"
