@@ -27,10 +27,6 @@ test "the flour catches a little at a time, and the last word waits for the last
   expect counts[8] == 7200
 }
 
-test "a message of one word holds back only its end" {
-  expect Flour(Lettering("Fine"), Lettering("Never")).punchline().size == 2880
-}
-
 // The specks that are on their final places after eight taps. A stray may be there by chance, so
 // this then rocks the basket, and keeps those that stay.
 fn caught_before_last_tap(meant: Str) -> List<Point> {
@@ -46,6 +42,18 @@ fn caught_before_last_tap(meant: Str) -> List<Point> {
   }
 
   staying.map(i => goals[i])
+}
+
+fn read_caught(meant: Str) -> Text { read_letters(caught_before_last_tap(meant)) }
+
+test "the last word waits whole, however much of the message it is" {
+  expect read_caught("I quit") == "I"
+  expect read_caught("I hate camping") == "I HATE"
+  expect read_caught("You are passive-aggressive") == "YOU ARE"
+}
+
+test "none of a message of one word catches, or of punctuation alone" {
+  expect caught_before_last_tap(each("Never", "I", "... never !", "?!", ". . .")).size == 0
 }
 
 test "the last word waits even if it's long, or has punctuation after it" {
