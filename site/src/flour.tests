@@ -66,32 +66,20 @@ type Letter = u8 where 'A' <= it <= 'Z'
 type LastWord = List<Letter> where 1 <= it.size <= 24
 type Sign = Int where 0 <= it < 8
 type Signs = List<Sign> where it.size <= 4
+type Lead = Int where 0 <= it <= 4
 
-test "before the last tap, all but the last word can be read, or else three fifths of the message" (
+test "before the last tap, the words before the last have caught, and nothing else has" (
+  words_before: Lead,
   word: LastWord,
   signs: Signs,
 ) {
   set_time_limit(2m)
+  lead = ["WE", "WERE", "MEMBERS", "WHEN"][..words_before].join(" ")
   last = word.map(letter => "{Char(letter)}").join("")
-  expect_to_wait(last + signs.map(sign => "{Char("  .!?:)-"[sign])}").join(""))
+  after = signs.map(sign => "{Char("  .!?:)-"[sign])}").join("")
+  expect read_caught("{lead} {last}{after}") == lead
 }
 
-test "the three fifths may end in the middle of a letter" {
-  expect_to_wait("EQBMAQDBBMWWBNNKQGOGG")
-}
-
-fn expect_to_wait(last: Str) {
-  lead = "WE WERE MEMBERS WHEN"
-  (lettering, caught) = (Lettering("{lead} {last}"), caught_before_last_tap("{lead} {last}"))
-  lengths = lettering.strokes.map(stroke => {
-    List.filled_by(stroke.size - 1, i => (stroke[i + 1] - stroke[i]).length()).sum()
-  })
-
-  if lengths[..alphabet.write(lead).strokes.size].sum() >= 0.6 * lengths.sum() {
-    expect read_letters(caught) == lead
-  } else {
-    // Half a letter would throw the reader off.
-    places = lettering.places(flour_count, stroke_spread).map(place => place.rounded())
-    expect in_order(caught) == in_order(places[..4320])
-  }
+test "a last word that's over half of a long message waits too" {
+  expect read_caught("WE WERE MEMBERS WHEN EQBMAQDBBMWWBNNKQGOGG") == "WE WERE MEMBERS WHEN"
 }
