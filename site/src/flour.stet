@@ -12,8 +12,9 @@ const stroke_spread = 0.5
 const specks_per_column = 80
 const loose_count = 2400
 
-// The last word waits for the last tap, but never more of the message than this.
-const longest_punchline = 0.4
+// The words before the last catch by the eighth tap, or sooner if they're less of the message than
+// this.
+const shortest_lead = 0.6
 
 // The flour before any shaking. Some lies among the crumbs, and the rest is dusted evenly.
 pub fn dusting(said: Lettering) -> List<Point> {
@@ -44,7 +45,7 @@ pub fn Flour.new(said: Lettering, meant: Lettering) -> Flour {
   starts = dusting(said).map(Vector.at)
   goals = meant.places(flour_count, stroke_spread)
   partners = paired(starts, goals)
-  punchline_from = 1.0 - min(meant.last_word_share(), longest_punchline)
+  punchline_from = 1.0 - meant.last_word_share()
   var rng = random.new(3)
   specks = List.filled_by(flour_count, i => Speck {
     start: starts[i],
@@ -92,7 +93,7 @@ fn Speck.place(self, progress: F64) -> Vector {
 // Letters catch in the order that they're read. `share` is how far through the message a speck is.
 fn catching_time(share: F64, punchline_from: F64, luck: F64) -> F64 {
   if share >= punchline_from { return final_progress - 0.25 * luck }
-  (0.55 + 0.45 * share / punchline_from) * (1.0 - 0.2 * luck)
+  (0.55 + 0.45 * share / max(punchline_from, shortest_lead)) * (1.0 - 0.2 * luck)
 }
 
 // For each start, the index of a goal in the same part of the basket. Each goal is used once.

@@ -65,12 +65,15 @@ pub fn Lettering.places(self, count: Size, spread: F64) -> List<Vector> {
 // The share of all the grains that goes to the last word.
 pub fn Lettering.last_word_share(self) -> F64 { @last_word_ink * @scale / ink_in(@strokes) }
 
-// Punctuation that stands alone, such as a smiley, goes with the word before it.
+// Punctuation that stands alone, such as a smiley, goes with the word before it. A message of one
+// word has all of its punctuation.
 fn last_word(text: Str) -> Text {
   words = text.words().list()
-  from = words.find_last_where(word => word.chars.any(is_letter_or_digit)) else 0
-  words[from..].join(" ")
+  from = words.find_last_where(is_word) else 0
+  if words[..from].any(is_word) { words[from..].join(" ") } else { text }
 }
+
+fn is_word(text: Str) -> Bool { text.chars.any(is_letter_or_digit) }
 
 fn is_letter_or_digit(letter: Char) -> Bool { unicode.is_letter(letter) or letter.is_digit() }
 
