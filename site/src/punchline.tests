@@ -1,0 +1,91 @@
+// No part of the last word can be read before the last tap. These look at all that's in the basket,
+// and not just at the specks that have caught.
+import random
+import test_tabs { css, wait }
+import ./alphabet
+import ./frame { flour_count }
+import ./haze_reader { is_haze, read_through_haze }
+import ./helpers { grains_as_drawn, in_order, open_page, tap_times }
+import ./joke { Joke }
+import ./lettering { Lettering }
+import ./point { Point }
+import ./vector { Vector }
+
+const polite = Joke { said: "No trouble at all", meant: "This took three days" }
+
+// `specks` has the indexes of the flour that ends up on `places`.
+data LastWord { places: List<Point>, specks: List<Int>, height: F64 }
+
+// It's told what comes before the last word, so that it needn't trust the lettering for that.
+fn LastWord.new(meant: Str, lead: Str, ending: [Point]) -> LastWord {
+  lettering = Lettering(meant)
+  lengths = lettering.strokes.map(stroke => {
+    List.filled_by(stroke.size - 1, i => (stroke[i + 1] - stroke[i]).length()).sum()
+  })
+
+  share = lengths[..alphabet.write(lead).strokes.size].sum() / lengths.sum()
+  first = (share * F64(flour_count)).round().to_int_clamped(0, flour_count)
+  places = lettering.places(flour_count, 0.5)[first..].map(place => place.rounded())
+  own = Set.of(places)
+  specks = List.filled_by(flour_count, i => Int(i)).filter(i => own.has(ending[i]))
+  expect specks.size == places.size
+  LastWord { places, specks, height: lettering.scale * alphabet.letter_height }
+}
+
+fn LastWord.is_hidden_in(self, flour: [Point]) -> Bool {
+  is_haze(@specks.map(i => flour[i]), @places, @height)
+}
+
+test "the pause shows the words before the last and a haze, and the last tap clears it"
+    with test_tabs {
+  set_time_limit(3m)
+  (joke, lead) = each(
+    (polite, "THIS TOOK THREE"),
+    (Joke { said: "Happy to stay", meant: "I quit :)" }, "I"),
+    (Joke { said: "Happy to stay", meant: "You are passive-aggressive" }, "YOU ARE"),
+    (Joke { said: "I will think about it", meant: "Never" }, ""),
+  )
+  tab = open_page()
+  tab.type("What you would say", joke.said)
+  tab.type("What you mean", joke.meant)
+  wait(1s)
+  tap_times(tab, 8)
+  wait(3s)
+  expect tab.texts(css(".last-tap")) == ["One tap left"]
+  pause = grains_as_drawn(tab, "flour")
+
+  // The next frame, at which the tap lands, is up to 0.2 s away.
+  tap_times(tab, 1)
+  wait(3200ms)
+  ending = grains_as_drawn(tab, "flour")
+  expect in_order(ending) == in_order(joke.ending().flour)
+
+  word = LastWord(joke.meant, lead, ending)
+  expect read_through_haze(pause, ending, word.height) == lead
+  expect word.is_hidden_in(pause) and not word.is_hidden_in(ending)
+}
+
+type Slip = nudged | moved | shrunk | slanted | blurred | mixed_with_haze | one_letter
+
+test "a word isn't taken for a haze just because it's off its place, or partly hidden" {
+  ending = polite.ending().flour
+  word = LastWord(polite.meant, "THIS TOOK THREE", ending)
+  (slip, middle) = (Slip.all[each(0..7)], Vector(1400.0, 830.0))
+  var rng = random.new(1)
+  flour = ending.map(speck => {
+    (place, stray) = (Vector.at(speck), Vector.scattered(edit rng) * word.height)
+    shown = match slip {
+      :nudged => place + Vector(0.0, 3.0)
+      :moved => place + Vector(-0.7, 1.0) * word.height
+      :shrunk => middle.toward(place, 0.6)
+      :slanted => place + Vector(0.0, 0.3 * (place.x - middle.x))
+      :blurred => place + stray * 0.25
+      :mixed_with_haze => if rng.chance(0.25) { place } else { place + stray }
+      :one_letter => if place.x > 1580.0 { place } else { place + stray }
+    }
+
+    shown.rounded()
+  })
+
+  expect not word.is_hidden_in(flour)
+}
