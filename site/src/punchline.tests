@@ -9,6 +9,9 @@ import ./helpers { grains_as_drawn, in_order, open_page, tap_times }
 import ./joke { Joke }
 import ./lettering { Lettering }
 import ./point { Point }
+import ./samples
+import ./shake { Gesture }
+import ./sifting { Sifting }
 import ./vector { Vector }
 
 const polite = Joke { said: "No trouble at all", meant: "This took three days" }
@@ -88,4 +91,72 @@ test "a word isn't taken for a haze just because it's off its place, or partly h
   })
 
   expect not word.is_hidden_in(flour)
+}
+
+// Makes the gesture and lets time pass. Once the shaking has come as far as `from`, the word has to
+// be hidden at every tick.
+fn watch(edit sifting: Sifting, gesture: Gesture, ticks: Int, word: LastWord, from: F64) {
+  sifting.apply(gesture)
+  for _ in 0..ticks {
+    sifting.advance()
+    if sifting.shake().progress >= from { expect word.is_hidden_in(sifting.frame.flour) }
+  }
+}
+
+// The first message's flour is sharp too, until about half of the shaking is done.
+const half_done = 0.5
+
+test "the last word is a haze from the first shake, where the first message is out of its way" {
+  set_time_limit(2m)
+  joke = Joke { said: ".", meant: "We had been meaning to say that you can all go" }
+  word = LastWord(joke.meant, "WE HAD BEEN MEANING TO SAY THAT YOU CAN ALL", joke.ending().flour)
+  var sifting = Sifting(joke)
+  for tap in 0..8 { watch(edit sifting, shake.rim_tap(tap), 10, word, 0.0) }
+  watch(edit sifting, shake.let_go, 75, word, 0.0)
+}
+
+test "half a minute of rocking leaves a message of one word a haze" {
+  set_time_limit(2m)
+  joke = Joke { said: "I will think about it", meant: "Never" }
+  word = LastWord(joke.meant, "", joke.ending().flour)
+  var sifting = Sifting(joke)
+  for swing in 0..150 {
+    watch(
+      edit sifting,
+      shake.full_lean(if swing % 2 == 0 { 1.0 } else { -1.0 }),
+      5,
+      word,
+      half_done,
+    )
+  }
+
+  watch(edit sifting, shake.let_go, 75, word, half_done)
+  expect sifting.shake().is_poised()
+  expect read_through_haze(sifting.frame.flour, joke.ending().flour, word.height) == ""
+}
+
+type Letter = u8 where 'A' <= it <= 'Z'
+type Word = List<Letter> where 1 <= it.size <= 24
+type Lead = Int where 0 <= it <= 4
+type Sample = Int where 0 <= it < 8
+
+fn text_of(word: [Letter]) -> Text { word.map(letter => "{Char(letter)}").join("") }
+
+test "any last word is a haze while the basket waits for the last tap" (
+  sample: Sample,
+  words_before: Lead,
+  last: Word,
+  lean: (i8, i8),
+) {
+  set_time_limit(3m)
+  lead = ["WE", "WERE", "MEMBERS", "WHEN"][..words_before].join(" ")
+  joke = Joke { said: samples.jokes[sample].said, meant: "{lead} {text_of(last)}" }
+  word = LastWord(joke.meant, lead, joke.ending().flour)
+  var sifting = Sifting(joke)
+  for tap in 0..8 { sifting.apply(shake.rim_tap(tap)) }
+  for gesture in [Gesture.lean(Vector(F64(lean.0), F64(lean.1))), shake.let_go] {
+    sifting.apply(gesture)
+    for _ in 0..15 { sifting.advance() }
+    expect word.is_hidden_in(sifting.frame.flour)
+  }
 }

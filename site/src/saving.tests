@@ -1,7 +1,9 @@
 import test_tabs { BrowserTab, becomes_true, css, wait }
 import ./basket
 import ./gif_reader { Animation, Still, read_gif }
+import ./haze_reader { is_haze }
 import ./helpers { do_the_take, open_finished_page, open_page, tap_times }
+import ./joke { Joke }
 import ./letter_reader { read_letters, read_note, thickened }
 import ./point { Point }
 import ./samples
@@ -127,6 +129,37 @@ test "the GIF of a quick retake keeps its timing, and opens on the whole first m
   expect 1416 <= animation.stills.sum(still => still.hundredths) <= 1424
   expect percent(:golden, samples.jokes[0].opening().crumbs, animation.stills[0], animation) == 100
   expect percent(:golden, samples.jokes[0].ending().crumbs, animation.stills[0], animation) == 0
+}
+
+test "the GIF's pause shows no letter of a message of one word" with test_tabs {
+  set_time_limit(5m)
+  joke = Joke { ..samples.jokes[0], meant: "Never" }
+  tab = open_page()
+  tab.type("What you mean", joke.meant)
+  tap_times(tab, 8)
+  wait(6s)
+  tap_times(tab, 1)
+  wait(400ms)
+  animation = read_gif(saved_file(tab))
+  [_, pause, last] =
+    animation.stills.filter(still => still.hundredths > 200) else panic("not three holds")
+
+  places = joke.ending().flour
+  heights = places.map(place => place.y).sorted()
+  height = F64(heights[heights.size - 1] - heights[0])
+  expect is_haze(flour_in(pause, animation), places, height)
+  expect not is_haze(flour_in(last, animation), places, height)
+}
+
+// The places of the pixels that are paler than the weave.
+fn flour_in(still: Still, animation: Animation) -> List<Point> {
+  var places = List<Point>()
+  for pixel, shade in still.pixels {
+    if animation.colors[3 * Int(shade) + 2] < 160 { continue }
+    places.push(Point { x: pixel % 720 * 2000 / 720, y: pixel / 720 * 2000 / 720 })
+  }
+
+  places
 }
 
 // Whether this pixel is clear of the basket, the oak sprig, the ground and the credit.
