@@ -160,3 +160,23 @@ test "any last word is a haze while the basket waits for the last tap" (
     expect word.is_hidden_in(sifting.frame.flour)
   }
 }
+
+// The crumbs that are still in the basket, three seconds after eight steady taps.
+fn crumbs_in_pause(meant: Str) -> List<Point> {
+  var sifting = Sifting(Joke { said: "Fine", meant })
+  for tap in 0..8 {
+    sifting.apply(shake.rim_tap(tap))
+    for _ in 0..10 { sifting.advance() }
+  }
+
+  for _ in 0..65 { sifting.advance() }
+  sifting.frame.crumbs.filter(crumb => crumb.y < 1300)
+}
+
+fn spread(lengths: [Int]) -> Int { (lengths.max() else 0) - (lengths.min() else 0) }
+
+test "the crumbs that wait on a narrow letter lie in a round patch, and not in its shape" {
+  crumbs = crumbs_in_pause(each("I", "?", "1", "!", "-"))
+  (width, height) = (spread(crumbs.map(crumb => crumb.x)), spread(crumbs.map(crumb => crumb.y)))
+  expect crumbs.size == 170 and 0.8 < F64(width) / F64(height) < 1.5
+}
