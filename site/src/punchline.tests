@@ -180,3 +180,16 @@ test "the crumbs that wait on a narrow letter lie in a round patch, and not in i
   (width, height) = (spread(crumbs.map(crumb => crumb.x)), spread(crumbs.map(crumb => crumb.y)))
   expect crumbs.size == 170 and 0.8 < F64(width) / F64(height) < 1.5
 }
+
+type Middle = List<Letter> where 2 <= it.size <= 6
+
+// The ends stay as they are, since a letter in a corner can change the size of them all.
+test "the crumbs lie just the same if the last word's letters are in another order" (
+  has_lead: Bool,
+  middle: Middle,
+) {
+  set_time_limit(3m)
+  lead = if has_lead { "WE" } else { "" }
+  expect crumbs_in_pause("{lead} N{text_of(middle)}O")
+    == crumbs_in_pause("{lead} N{text_of(middle.reversed())}O")
+}
