@@ -12,7 +12,7 @@ import ./vector { Vector }
 const stroke_spread = 0.6
 const gravity = 5.0
 
-// So many crumbs won't go until the last tap. They settle on the punchline.
+// So many crumbs won't go until the last tap. They settle in a patch over the punchline.
 const stubborn_count = 170
 const early_count = crumb_count - stubborn_count
 
@@ -54,7 +54,7 @@ pub fn Crumbs.new(starts: [Point], punchline: [Vector]) -> Crumbs {
     waypoint = if i < early_count {
       start.toward(way_out(landing), 0.3 * leaving_time(i))
     } else {
-      (rng.choice(punchline) else start) + Vector.scattered(edit rng) * 70.0
+      rng.choice(punchline) else start
     }
 
     Crumb { place: start, start, waypoint, leaves_at: leaving_time(i), landing }

@@ -39,7 +39,12 @@ data Speck {
   drift: Vector = Vector {},
 }
 
-pub type Flour { specks: List<Speck>, rng: Rng } where specks.size == flour_count
+pub type Flour {
+  specks: List<Speck>,
+  rng: Rng,
+  // Places about the word that waits for the last tap, which show nothing of its letters.
+  pub readonly punchline: List<Vector>,
+} where specks.size == flour_count
 
 pub fn Flour.new(said: Lettering, meant: Lettering) -> Flour {
   starts = dusting(said).map(Vector.at)
@@ -58,16 +63,11 @@ pub fn Flour.new(said: Lettering, meant: Lettering) -> Flour {
     ),
   })
 
-  Flour { specks, rng }
+  Flour { specks, rng, punchline: meant.last_word_patch() }
 }
 
 // Where each speck ends up.
 pub fn Flour.caught(self) -> List<Point> { @specks.map(speck => speck.goal.rounded()) }
-
-// The places of the letters that wait for the last tap.
-pub fn Flour.punchline(self) -> List<Vector> {
-  @specks.filter(speck => speck.caught_at > 1.0).map(speck => speck.goal)
-}
 
 // Moves the flour on by a tick, and returns where it would like to be.
 pub fn Flour.advance(edit self, shake: Shake) -> List<Point> {

@@ -22,6 +22,8 @@ pub type Lettering {
   pub readonly scale: F64,
   // The length of the last word's strokes, in the alphabet's units.
   last_word_ink: F64,
+  // The strokes that would strike the last word out.
+  last_word_strike: List<Stroke>,
 }
 
 data Line { text: Text, width: F64, ends_mid_word: Bool = false }
@@ -41,11 +43,13 @@ pub fn Lettering.new(typed: Str) -> Lettering {
     scale = min(scale, margin / basket.outness(basket.middle + place))
   }
 
+  last_parts = words_of(last_word(text))
   Lettering {
     lines: lines.map(line => line.text),
     strokes: centered.placed(basket.middle, scale),
     scale,
-    last_word_ink: words_of(last_word(text)).sum(it => ink_in(alphabet.write(it.text).strokes)),
+    last_word_ink: last_parts.sum(it => ink_in(alphabet.write(it.text).strokes)),
+    last_word_strike: strike_through(lines, last_parts.size).placed(basket.middle, scale),
   }
 }
 
@@ -54,12 +58,12 @@ pub fn Lettering.new(typed: Str) -> Lettering {
 pub fn Lettering.places(self, count: Size, spread: F64) -> List<Vector> {
   claim result.size == count
 
-  pieces = pieces_of(@strokes)
-  spacing = ink_in(@strokes) / F64(count)
-  var rng = random.new(1)
-  List.filled_by(count, i => {
-    place_along(pieces, (F64(i) + 0.5) * spacing) + Vector.scattered(edit rng) * (spread * @scale)
-  })
+  places_along(@strokes, count, spread * @scale)
+}
+
+// Places all over the last word, which depend on its width and not on its letters.
+pub fn Lettering.last_word_patch(self) -> List<Vector> {
+  places_along(@last_word_strike, 1000, 0.5 * letter_height * @scale)
 }
 
 // The share of all the grains that goes to the last word.
@@ -76,6 +80,20 @@ fn last_word(text: Str) -> Text {
 fn is_word(text: Str) -> Bool { text.chars.any(is_letter_or_digit) }
 
 fn is_letter_or_digit(letter: Char) -> Bool { unicode.is_letter(letter) or letter.is_digit() }
+
+// A stroke through the middle of so many words at the end, for each line that they're on.
+fn strike_through(lines: [Line], word_count: Int) -> Writing {
+  var strike = Writing {}, words_left = word_count
+  for row, line in reverse lines {
+    words = line.text.words().list().last_items(words_left).list()
+    if words.is_empty() { break }
+    words_left -= words.size
+    end = Vector(line.width / 2.0, top_of(row, lines.size) + letter_height / 2.0)
+    strike.strokes.push([end - Vector(alphabet.write(words.join(" ")).width, 0.0), end])
+  }
+
+  strike
+}
 
 fn words_of(text: Str) -> List<Line> { text.words().list().flat_map(parts_of) }
 
@@ -168,6 +186,15 @@ fn pieces_of(strokes: [Stroke]) -> List<Piece> {
 
 fn ink_in(strokes: [Stroke]) -> F64 {
   pieces_of(strokes).sum(piece => (piece.to - piece.from).length())
+}
+
+fn places_along(strokes: [Stroke], count: Size, reach: F64) -> List<Vector> {
+  pieces = pieces_of(strokes)
+  spacing = ink_in(strokes) / F64(count)
+  var rng = random.new(1)
+  List.filled_by(count, i => {
+    place_along(pieces, (F64(i) + 0.5) * spacing) + Vector.scattered(edit rng) * reach
+  })
 }
 
 fn place_along(pieces: [Piece], ink: F64) -> Vector {

@@ -27,7 +27,7 @@ pub type Stage = waiting | shaking | settling | clear | gathering
 data Meal { shake: Shake, crumbs: Crumbs, flour: Flour }
 
 fn Meal.new(opening: Frame, take flour: Flour) -> Meal {
-  Meal { shake: Shake(), crumbs: Crumbs(opening.crumbs, flour.punchline()), flour }
+  Meal { shake: Shake(), crumbs: Crumbs(opening.crumbs, flour.punchline), flour }
 }
 
 fn Meal.advance(edit self) -> Frame {
