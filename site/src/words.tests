@@ -3,6 +3,8 @@ import ./helpers { advice, grains, in_order, open_page, poster_label, tap_times 
 
 with test_tabs
 
+const discreet_complaint = "The meal can’t spell some of this. Click the field to see what."
+
 test "someone's own words are the ones that are sifted, and typing a T isn't a tap" {
   own = Joke { said: "It's a treat", meant: "Let's not" }
   tab = open_page()
@@ -51,8 +53,10 @@ test "a message that can't be spelled is explained, and can't be shaken until it
   field = each("What you would say", "What you mean")
   tab = open_page()
   tab.type(field, typed)
-  tab.press_in("Try another joke", "t")
   expect tab.texts(role(:alert)) == [complaint]
+  tab.press_in("Try another joke", "t")
+  is_secret = field == "What you mean" and typed == "ok 🙂"
+  expect tab.texts(role(:alert)) == [if is_secret { discreet_complaint } else { complaint }]
   expect tab.is_disabled("Tap") and tab.is_disabled("Pound again")
 
   tab.type(field, "ok")
@@ -90,13 +94,15 @@ test "the second field stays covered while the first message is being mended" {
 }
 
 test "a second message that can't be spelled is covered, except from inside its field" {
+  (typed, named) = each(("Уходи", "УХОДИ"), ("You owe me lunch 🙂", "🙂"))
   tab = open_page()
-  tab.type("What you mean", "You owe me lunch 🙂")
+  tab.type("What you mean", typed)
   tab.click("What you would say")
   expect shows_dots(tab)
-  expect tab.texts(role(:alert)) == ["The meal can’t spell “🙂”. Try letters from A to Z."]
+  expect tab.texts(role(:alert)) == [discreet_complaint]
   tab.click("What you mean")
   expect not shows_dots(tab)
+  expect tab.texts(role(:alert)) == ["The meal can’t spell “{named}”. Try letters from A to Z."]
 }
 
 test "emptying the first field of a finished poster covers the second again" {
