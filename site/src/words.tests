@@ -182,3 +182,33 @@ test "however the basket is shaken, that leaves the second field, which is cover
   expect advice(tab) == "Keep going. The last word waits for the last tap."
   expect shows_dots(tab)
 }
+
+type Move = enter | other_field | tab_key | click_basket | touch_basket | away_and_back
+
+fn make_move(tab: BrowserTab, move: Move) {
+  match move {
+    :enter => tab.click(css(".covered input"))
+    :other_field => tab.type("What you would say", "Fine 🙂")
+    :tab_key => tab.press("tab")
+    :click_basket => tab.click(css(".poster"))
+    :touch_basket => tab.tap(css(".poster"))
+    :away_and_back => {
+      tab.click("Try another joke")
+      tab.click("Back to my words")
+    }
+  }
+}
+
+test "after any two moves, the page shows the second field's characters just when the field does" {
+  set_time_limit(3m)
+  first = Move.all[each(0..6)]
+  tab = open_page()
+  tab.type("What you mean", "Жди 好 🙃")
+  for second in Move.all {
+    for move in [first, second] {
+      make_move(tab, move)
+      shown = tab.texts(css("main")).join("") + poster_label(tab)
+      expect shown.chars.any(letter => "ЖДИжди好🙃".contains("{letter}")) == not shows_dots(tab)
+    }
+  }
+}
