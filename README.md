@@ -19,11 +19,10 @@ It's written in Stet, whose pages are experimental, and it has only been tried i
 ## Questions for the owner
 
 1. **Should a reload keep the poster?** Today it loses the words, the timing and a GIF that's being made, with no warning. The page could ask first, or keep them in the browser, where the next person could read what you meant.
-2. **Should a complaint hide its letters while its field shows dots?** It names what can't be spelled, so a covered "Уходи" is given away whole. It could name only emoji and signs until you're in the field.
-3. **Should a screen reader get the dots too?** Today it's given the covered field's words. A password field would hide them, but browsers may then offer to save them.
-4. **May the last ending be read just after you start over?** Its flour has to travel away, which blurs it in about a fifth of a second. To hide it sooner, grains would have to jump or be covered.
-5. **Is the keyboard's shaking enough?** It can finish and save any poster, but only a pointer can aim a tap, or hold the basket tilted.
-6. **Should the GIF's size have a limit?** Half a minute of rocking makes 43 MB. A smaller picture would blur the credit, which is 11 pixels tall.
+2. **Should a screen reader get the dots too?** Today it's given the covered field's words. A password field would hide them, but browsers may then offer to save them.
+3. **May the last ending be read just after you start over?** Its flour has to travel away, which blurs it in about a fifth of a second. To hide it sooner, grains would have to jump or be covered.
+4. **Is the keyboard's shaking enough?** It can finish and save any poster, but only a pointer can aim a tap, or hold the basket tilted.
+5. **Should the GIF's size have a limit?** Half a minute of rocking makes 43 MB. A smaller picture would blur the credit, which is 11 pixels tall.
 
 ## The rules that it keeps
 
@@ -31,7 +30,7 @@ The proofs are about where the grains are at each tick, of which there are 25 a 
 
 | Rule | Proved | Only tested |
 |-|-|-|
-| The second message can't be read until the shaking starts. | The opening is the same, grain for grain, whatever you mean, and so is the grains' way back to it. A basket that nobody shakes stays on its opening. Every time round, a loop holds the opening for the 2.2 seconds up to its first shake. | The covered field is painted as dots. The poster's label for screen readers and the file's name don't give it away. |
+| The second message can't be read until the shaking starts. | The opening is the same, grain for grain, whatever you mean, and so is the grains' way back to it. A basket that nobody shakes stays on its opening. Every time round, a loop holds the opening for the 2.2 seconds up to its first shake. | The covered field is painted as dots, and its complaint then shows none of its characters. The poster's label for screen readers and the file's name don't give it away. |
 | It's perfectly clear at the end. | Three seconds after the last tap, however you shook, every speck of flour is exactly on its final place, and every crumb is below the basket. Every loop gets there too, and holds that for 2.2 seconds. | Those places spell the message, inside the rim: a reader with a font of its own reads them back, also from the page and from the GIF's pixels. It knows A to Z, the digits and `.,'!?-`. Tapping and rocking both get you to the last tap. The slate stays dark in a high-contrast theme, and in print. |
 | Every grain travels, and none fades. | There are always 1,200 crumbs and 7,200 specks, and their marks are fully opaque. In a tick, or from one of the GIF's pictures to the next, none moves more than a twentieth of the poster across or down, even when the words change or the loop comes round. The screen keeps to the same speed, apart from rounding, and catches up if it's behind. For flour, that's on top of the basket's own move, which has the same limit, and its tilt. | Every grain gets a mark, which the page paints in full color. Followed one by one on the page, no grain jumps during a retake, a change of joke, a pause or the last tap. Crumbs hop, leave a few at a time, and come to rest in the heap by themselves. |
 | Your shaking is the poster's timing. | Rocking never counts as the last tap. From the first shake to the last tap, the clock counts every tick, and each shake is kept at the tick when it was made, unless it leans the basket to where it's already held. In a take or a loop, the basket gets each shake in the timing once, on its own tick, and gets no other. Playing a loop leaves the timing as it was. The GIF's pictures last as long as the loop, and it ends on its first frame. | A shake moves the basket. The same shaking gives the same grains, however soon after starting over you begin. A loop repeats what you saw, tick for tick, apart from grains that were still coming back. The saved file keeps your pauses, and loops forever. Your last timing and your own words can be had back. |
@@ -49,6 +48,7 @@ Where the proofs stop:
 ## What the brief left open
 
 - A message has up to 50 characters: Latin letters, each with at most one of the common accents, digits and common punctuation. Invisible characters, such as a soft hyphen, are passed over. The page names anything else, and won't sift until it's gone.
+- While the second field shows dots, its complaint names no character. Click the field to see which it means. The first field's complaint always names its own, even if the second has them too.
 - A word that's wider than about 22 letters is broken, at its own punctuation or else with a hyphen.
 - The whole last word waits, however much of the message it is, and so does any punctuation after it, as in "I quit :)". A message of one word, or of punctuation alone, is all haze until the last tap.
 - The clock starts at your first shake. A pause has no limit, but a spell in which the tab is hidden or frozen counts for at most 0.4 seconds.

@@ -7,6 +7,7 @@ import ./studio
 pub view Words() {
   // The field would give the joke away to anyone looking on, so it's dots until the last tap.
   live is_covered = studio.reel.sifting.stage is not :settling | :clear
+  var is_in_second_field = false
 
   <label>
     "What you would say"
@@ -16,7 +17,11 @@ pub view Words() {
     />
   </label>
   <Complaint text={studio.words.said}/>
-  <label class.covered={@is_covered}>
+  <label
+    class.covered={@is_covered}
+    on.focusin={@is_in_second_field = true}
+    on.focusout={@is_in_second_field = false}
+  >
     "What you mean"
     if @is_covered {
       <small aria-hidden="true">"No spoilers: click to edit"</small>
@@ -26,7 +31,7 @@ pub view Words() {
       on.retype={studio.retype(Joke { ..studio.words, meant: value })}
     />
   </label>
-  <Complaint text={studio.words.meant}/>
+  <Complaint text={studio.words.meant} is_secret={@is_covered and not @is_in_second_field}/>
 }
 
 // Words that needn't be typed.
@@ -50,17 +55,18 @@ view Field(text: Text, on.retype: Text) {
   />
 }
 
-view Complaint(text: Text) {
+view Complaint(text: Text, is_secret: Bool = false) {
   if message.problem_with(text) is some(problem) {
-    <p class="complaint danger" role="alert">{explained(problem)}</p>
+    <p class="complaint danger" role="alert">{explained(problem, is_secret)}</p>
   }
 }
 
-fn explained(problem: Problem) -> Text {
+fn explained(problem: Problem, is_secret: Bool) -> Text {
   match problem {
     :empty => "Type a few words here."
     :too_long(extra) =>
       "That’s {extra.with_noun("character", "characters")} more than the basket holds."
+    :unwritable(_) if is_secret => "The meal can’t spell some of this. Click the field to see what."
     :unwritable(characters) => "The meal can’t spell “{characters}”. Try letters from A to Z."
   }
 }
