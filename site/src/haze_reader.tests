@@ -29,10 +29,12 @@ fn sharpness(grains: [Point], about: [Point], letter_height: F64) -> F64 {
 
   // The two have 9 and 112 squares. What's added keeps a few grains from meeting by chance.
   about
-    .map(place => {
-      (F64(close.around(place, 15)) / 9.0 + 20.0) / (F64(further.around(place, 15)) / 112.0 + 20.0)
-    })
-    .max() else panic("no places")
+      .map(place => {
+        (F64(close.around(place, 15)) / 9.0 + 20.0)
+          / (F64(further.around(place, 15)) / 112.0 + 20.0)
+      })
+      .max()
+    else panic("no places")
 }
 
 // What can be read in flour that's partly a haze. A speck counts if the flour round it is at least

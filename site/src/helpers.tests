@@ -34,6 +34,14 @@ pub fn advice(tab: BrowserTab) -> Text { tab.texts(css(".advice")).join("") }
 
 pub fn summary_on(tab: BrowserTab) -> Text { tab.texts(css(".summary")).join("") }
 
+// This is the selector by which style.css turns a field into dots.
+pub fn shows_dots(tab: BrowserTab) -> Bool { tab.count(css(".covered input:not(:focus)")) == 1 }
+
+// What the timeline draws for the "taps" or the "rocking".
+pub fn score(tab: BrowserTab, part: Str) -> Text {
+  tab.attribute(css(".timeline .{part}"), "d") else panic("no path")
+}
+
 pub fn tap_times(tab: BrowserTab, count: Int) {
   for _ in 0..count { tab.click("Tap") }
 }
@@ -45,6 +53,8 @@ pub fn open_finished_page() -> BrowserTab {
   wait(4s)
   tab
 }
+
+pub const the_take = "A loop of 14.2 s, with a pause of 2.4 s before the last tap."
 
 // Eight taps 0.4 s apart, and the last tap 2.4 s after the eighth.
 pub fn do_the_take(tap: fn()) {

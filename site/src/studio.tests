@@ -1,17 +1,11 @@
 import test_tabs { BrowserTab, css, wait }
 import ./basket
 import ./helpers {
-  do_the_take, grains, in_order, open_finished_page, open_page, poster_label, summary_on, tap_times,
+  do_the_take, grains, in_order, open_finished_page, open_page, poster_label, score, summary_on,
+  tap_times, the_take,
 }
 
 with test_tabs
-
-const the_take = "A loop of 14.2 s, with a pause of 2.4 s before the last tap."
-
-// What the timeline draws for the "taps" or the "rocking".
-fn score(tab: BrowserTab, part: Str) -> Text {
-  tab.attribute(css(".timeline .{part}"), "d") else panic("no path")
-}
 
 test "a take that's begun just after pounding again keeps its timing" {
   set_time_limit(3m)

@@ -1,5 +1,5 @@
 import test_tabs { BrowserTab, css, role, wait }
-import ./helpers { advice, grains, in_order, open_page, poster_label, tap_times }
+import ./helpers { advice, grains, in_order, open_page, poster_label, shows_dots, tap_times }
 
 with test_tabs
 
@@ -73,9 +73,6 @@ test "another joke starts afresh, even in the middle of a sifting" {
   expect poster_label(tab).ends_with("STAY AS LONG AS YOU LIKE")
   expect advice(tab) == "Your timing is recorded from the first shake."
 }
-
-// This is the selector by which style.css turns a field into dots.
-fn shows_dots(tab: BrowserTab) -> Bool { tab.count(css(".covered input:not(:focus)")) == 1 }
 
 test "the second field stays covered while the first message is being mended" {
   set_time_limit(2m)

@@ -1,0 +1,84 @@
+import test_tabs { BrowserTab, css, role, wait }
+import ./helpers {
+  do_the_take, grains, in_order, open_page, poster_label, shows_dots, summary_on, tap_times,
+  the_take,
+}
+import ./joke { Joke }
+
+with test_tabs
+
+const own = Joke { said: "No worries", meant: "You owe me lunch" }
+const sample = Joke { said: "No trouble at all", meant: "This took three days" }
+
+fn fields(tab: BrowserTab) -> Joke {
+  Joke { said: tab.value(css("label:first-of-type input")), meant: tab.value("What you mean") }
+}
+
+fn make_own_poster(tab: BrowserTab) {
+  tab.type("What you would say", own.said)
+  tab.type("What you mean", own.meant)
+  wait(1s)
+  do_the_take(() => tab.click("Tap"))
+}
+
+fn expect_unshaken(tab: BrowserTab, joke: Joke) {
+  expect fields(tab) == joke and shows_dots(tab)
+  expect grains(tab, "crumbs") == in_order(joke.opening().crumbs)
+  expect grains(tab, "flour") == in_order(joke.opening().flour)
+  expect tab.is_disabled("Save as a looping GIF") and tab.is_disabled("Pound again")
+}
+
+fn expect_own_take(tab: BrowserTab) {
+  tab.click("Use my last timing")
+  wait(10s)
+  expect poster_label(tab).ends_with("YOU OWE ME LUNCH") and summary_on(tab) == the_take
+}
+
+test "a reload keeps the words and the timing, and comes back unshaken without asking" {
+  set_time_limit(2m)
+  tab = open_page()
+  make_own_poster(tab)
+  tab.reload()
+  expect_unshaken(tab, own)
+  wait(5s)
+  expect_unshaken(tab, own)
+  expect tab.browser_messages().is_empty() and tab.address() == "/"
+  expect_own_take(tab)
+}
+
+test "two reloads keep a sample, and the way back to my words, but not half a take" {
+  set_time_limit(2m)
+  tab = open_page()
+  make_own_poster(tab)
+  tab.click("Try another joke")
+  tap_times(tab, 3)
+  wait(400ms)
+  for _ in 0..2 { tab.reload() }
+  expect_unshaken(tab, sample)
+  tab.click("Back to my words")
+  expect fields(tab) == own
+  expect_own_take(tab)
+}
+
+test "a reload from inside the second field covers it, and keeps its complaint" {
+  meant = each("Уходи", "You owe me lunch 🙂")
+  tab = open_page()
+  tab.type("What you mean", meant)
+  tab.reload()
+  expect_unshaken(tab, Joke { ..sample, meant })
+  expect tab.texts(role(:alert))
+    == ["The meal can’t spell some of this. Click the field to see what."]
+}
+
+test "a new tab starts on the sample, and its words don't reach the first" {
+  set_time_limit(2m)
+  tab = open_page()
+  make_own_poster(tab)
+  other = open_page()
+  expect_unshaken(other, sample)
+  expect not other.is_visible("Back to my words") and not other.is_visible("Use my last timing")
+  other.type("What you would say", "Lovely")
+  tab.reload()
+  expect_unshaken(tab, own)
+  expect tab.stored_keys(:local).is_empty() and tab.stored_keys(:device).is_empty()
+}
