@@ -1,9 +1,10 @@
 import test_tabs { BrowserTab, css, role, wait }
 import ./helpers {
-  do_the_take, grains, in_order, open_page, poster_label, shows_dots, summary_on, tap_times,
-  the_take,
+  do_the_take, grains, grains_as_drawn, in_order, open_page, poster_label, shows_dots, summary_on,
+  tap_times, the_take,
 }
 import ./joke { Joke }
+import ./point { Point }
 
 with test_tabs
 
@@ -81,4 +82,41 @@ test "a new tab starts on the sample, and its words don't reach the first" {
   tab.reload()
   expect_unshaken(tab, own)
   expect tab.stored_keys(:local).is_empty() and tab.stored_keys(:device).is_empty()
+}
+
+// Every grain of "Use my last timing", five times a second until it's clear.
+fn replay(tab: BrowserTab) -> List<List<Point>> {
+  tab.click("Use my last timing")
+  frames = List.filled_by(35, _ => {
+    wait(200ms)
+    grains_as_drawn(tab, "crumbs") + grains_as_drawn(tab, "flour")
+  })
+
+  expect poster_label(tab).ends_with("THIS TOOK THREE DAYS")
+  frames
+}
+
+test "aimed taps and drags give the same poster after a reload, grain for grain" {
+  set_time_limit(3m)
+  (tab, slate) = (open_page(), css(".poster"))
+  tab.point_at(slate, 301.0, 247.0)
+  tab.pointer_down()
+  for x in [353.0, 277.0, 331.0] {
+    tab.point_at(slate, x, x - 61.0)
+    wait(200ms)
+  }
+
+  tab.pointer_up()
+  for tap in 0..9 {
+    tab.point_at(slate, 7.0 + 67.0 * F64(tap), 11.0 + 43.0 * F64(tap))
+    tab.pointer_down()
+    tab.pointer_up()
+    wait(200ms)
+  }
+
+  tab.click("Pound again")
+  wait(3s)
+  before = replay(tab)
+  tab.reload()
+  expect replay(tab) == before
 }

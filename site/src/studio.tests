@@ -1,8 +1,8 @@
 import test_tabs { BrowserTab, css, wait }
 import ./basket
 import ./helpers {
-  do_the_take, grains, in_order, open_finished_page, open_page, poster_label, score, summary_on,
-  tap_times, the_take,
+  do_the_take, grains, in_order, open_finished_page, open_page, poster_label, score, shows_dots,
+  summary_on, tap_times, the_take,
 }
 
 with test_tabs
@@ -155,5 +155,26 @@ test "after any two steps, what the maker last made can be had back" {
     expect score(tab, "taps") == last_take
     if tab.is_visible("Back to my words") { tab.click("Back to my words") }
     if last_typed is some(typed) { expect tab.value("What you mean") == typed }
+  }
+}
+
+test "after any step, a reload keeps the fields and all that could be had back" {
+  set_time_limit(3m)
+  tab = open_finished_page()
+  var last_take = score(tab, "taps"), last_typed: Text? = none
+  for turn, step in [Step.all[each(0..6)], :retype, :another_joke] {
+    do_step(tab, step, turn + 1)
+    if step == :whole_take { last_take = score(tab, "taps") }
+    if step == :retype { last_typed = tab.value("What you mean") }
+
+    before = (tab.value("What you would say"), tab.value("What you mean"))
+    tab.reload()
+    expect (tab.value("What you would say"), tab.value("What you mean")) == before
+    expect shows_dots(tab) and score(tab, "taps") == ""
+
+    tab.click("Use my last timing")
+    expect score(tab, "taps") == last_take
+    if tab.is_visible("Back to my words") { tab.click("Back to my words") }
+    expect tab.value("What you mean") == (last_typed else before.1)
   }
 }
