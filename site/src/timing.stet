@@ -33,6 +33,16 @@ pub spec fn shaken_by(cues: [Cue], tick: Int) -> Shake {
   if tick <= last.tick + settling_ticks { before.a_tick_later() } else { before }
 }
 
+// However long a pause is, the basket is as it was once it had settled.
+proof fn rests_after_settling(cues: [Cue], tick: Int) {
+  spec settled = (cues.last()?.tick else 0) + settling_ticks
+  claim if tick > settled { identical(shaken_by(cues, tick), shaken_by(cues, settled)) }
+
+  decreases max(tick - settled, 0)
+
+  if tick > settled { rests_after_settling(cues, tick - 1) }
+}
+
 // Whether these cues take a basket as far as the last tap.
 pub spec fn reach_last_tap(cues: [Cue]) -> Bool {
   cues.last() is some(last) and shaken_by(cues, last.tick).had_last_tap
@@ -51,6 +61,36 @@ pub fn Timing.new(take cues: List<Cue>) -> Timing {
   proved require are_in_order(cues)
 
   Timing { cues }
+}
+
+// The timing with these cues, if they're a whole take that ends with its last tap.
+pub fn Timing.of_whole_take(cues: [Cue]) -> Timing? {
+  claim (result is not none)
+    == (are_in_order(cues) and reach_last_tap(cues) and stop_by_last_tap(cues))
+  claim if result is some(timing) { identical(timing.cues[..], cues) }
+
+  if cues.first()?.tick != 0 { return none }
+  var shaken = Shake(), tick = 0
+  for played, cue in cues {
+    invariant tick == (cues[..played].last()?.tick else 0) and tick >= 0
+    invariant are_in_order(cues[..played]) and stop_by_last_tap(cues[..played])
+    invariant identical(shaken, shaken_by(cues[..played], tick))
+
+    if cue.tick < tick or shaken.had_last_tap { return none }
+    for waited in 0..min(cue.tick - tick, settling_ticks) {
+      invariant identical(shaken, shaken_by(cues[..played], tick + waited))
+
+      shaken.advance()
+    }
+
+    proof rests_after_settling(cues[..played], cue.tick)
+    prove identical(shaken, shaken_by(cues[..played], cue.tick))
+    prove identical(cues[..played + 1][..played], cues[..played])
+    shaken.apply(cue.gesture)
+    tick = cue.tick
+  }
+
+  if shaken.had_last_tap { Timing(cues.list()) } else { none }
 }
 
 pub fn Timing.add(edit self, cue: Cue) {
