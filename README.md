@@ -18,11 +18,10 @@ It's written in Stet, whose pages are experimental, and it has only been tried i
 
 ## Questions for the owner
 
-1. **Should a reload keep the poster?** Today it loses the words, the timing and a GIF that's being made, with no warning. The page could ask first, or keep them in the browser, where the next person could read what you meant.
-2. **Should a screen reader get the dots too?** Today it's given the covered field's words. A password field would hide them, but browsers may then offer to save them.
-3. **May the last ending be read just after you start over?** Its flour has to travel away, which blurs it in about a fifth of a second. To hide it sooner, grains would have to jump or be covered.
-4. **Is the keyboard's shaking enough?** It can finish and save any poster, but only a pointer can aim a tap, or hold the basket tilted.
-5. **Should the GIF's size have a limit?** Half a minute of rocking makes 43 MB. A smaller picture would blur the credit, which is 11 pixels tall.
+1. **Should a screen reader get the dots too?** Today it's given the covered field's words. A password field would hide them, but browsers may then offer to save them.
+2. **May the last ending be read just after you start over?** Its flour has to travel away, which blurs it in about a fifth of a second. To hide it sooner, grains would have to jump or be covered.
+3. **Is the keyboard's shaking enough?** It can finish and save any poster, but only a pointer can aim a tap, or hold the basket tilted.
+4. **Should the GIF's size have a limit?** Half a minute of rocking makes 43 MB. A smaller picture would blur the credit, which is 11 pixels tall.
 
 ## The rules that it keeps
 
@@ -58,6 +57,7 @@ Where the proofs stop:
 - A loop adds 9 seconds to your shaking: it holds the opening, lets the ending settle, holds that, and tosses the crumbs back into the basket.
 - The GIF is 720 pixels square. The sample's is about 9 MB, and took 15 seconds to make on a machine with no GPU. More shaking makes it larger, but a longer pause doesn't. Saving goes on while you're in another tab.
 - The GIF's slate is clean. The page's wipe marks are too faint for its few colors.
+- A reload keeps both fields, even with a complaint, and whatever "Back to my words" and "Use my last timing" would have given. The page asks nothing, and comes back unshaken, with the second field covered. A take that hadn't reached its last tap is lost, and so is a GIF that was being made.
 - Nothing is sent anywhere.
 
 ## The code

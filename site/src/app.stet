@@ -2,10 +2,15 @@
 import widgets/toasts
 import ./controls { Controls, ReadyTimings }
 import ./keeping { Keeping }
+import ./memory
 import ./poster { Poster }
 import ./scenery
 import ./studio
 import ./words { ReadyWords, Words }
+
+// The next person at the computer mustn't find what was meant, so nothing outlasts the tab.
+claim before Storage.set(area, _, _) { area == :session }
+claim never uses Storage except [memory.keep, memory.recall]
 
 view Page() {
   <main class="dark" on.keydown={controls.press_key(event)}>

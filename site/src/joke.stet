@@ -1,4 +1,5 @@
 // The two messages, and the pictures that a poster of them starts and ends with.
+import json { Json }
 import ./basket
 import ./crumbs
 import ./flour { Flour }
@@ -6,7 +7,7 @@ import ./frame { Frame }
 import ./heap
 import ./lettering { Lettering }
 
-pub data Joke { said: Text, meant: Text }
+pub data Joke is Json { said: Text, meant: Text }
 
 pub fn Joke.flour(self) -> Flour { Flour(Lettering(@said), Lettering(@meant)) }
 

@@ -1,4 +1,5 @@
 // What a hand does to the basket, and what the grains feel of it.
+import json { Json }
 import ./basket
 import ./point { Point }
 import ./vector { Vector }
@@ -13,6 +14,7 @@ pub const final_progress = 2.0
 
 // A lean is how far the basket is held from its rest.
 pub type Gesture = tap(at: Vector) | lean(by: Vector)
+pub Gesture is Json
 
 pub const let_go = Gesture.lean(Vector {})
 

@@ -1,5 +1,6 @@
 // The page's state, and the clock that moves it.
 import ./joke { Joke }
+import ./memory { Memory }
 import ./message
 import ./reel { Reel }
 import ./samples
@@ -14,17 +15,19 @@ const swing_time = 220ms
 // A hidden tab gets no frames, and the time that it's away shouldn't become a pause.
 const longest_frame_ms = 400.0
 
-pub var reel = Reel(samples.jokes[0])
+var at_load = memory.recall() else Memory { words: samples.jokes[0] }
+
+pub var reel = Reel(@at_load.words)
 pub var screen = Screen(@reel.sifting.frame)
 pub var is_paused = false
 
 // The timing of the last poster that was shaken by hand, so that mending a word doesn't lose it.
 pub live last_timing: Timing? = if @is_own_poster { @reel.timing } else { @kept_timing }
 live is_own_poster = @reel.is_finished() and @reel.timing != samples.practiced_timing()
-var kept_timing: Timing? = none
+var kept_timing: Timing? = @at_load.last_timing
 
 // The words as they were last typed, so that a look at the samples doesn't lose them.
-pub var own_words: Joke? = none
+pub var own_words: Joke? = @at_load.own_words
 
 // The clock starts afresh with each take, so that its ticks are counted from the first gesture.
 var takes_begun = 0
@@ -82,6 +85,12 @@ fn start_over(joke: Joke, take timing: Timing) {
 
 pub fn play_or_pause() {
   if @reel.is_looping { @is_paused = not @is_paused } else { @reel.start_loop() }
+}
+
+task keep_for_reload {
+  restart on @words, @own_words, @last_timing
+
+  memory.keep(Memory { words: @words, own_words: @own_words, last_timing: @last_timing })
 }
 
 task keep_time {

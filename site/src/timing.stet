@@ -1,4 +1,5 @@
 // A record of someone's shaking, which is all that a poster needs besides its words.
+import json { Json }
 import ./shake { Gesture, Shake }
 import ./sifting { settling_ticks, ticks_per_second }
 import ./vector { Vector }
@@ -8,7 +9,7 @@ pub const opening_ticks = 55
 pub const ending_ticks = 55
 pub const gathering_ticks = 40
 
-pub data Cue { tick: Int, gesture: Gesture }
+pub data Cue is Json { tick: Int, gesture: Gesture }
 
 pub type Timing { pub readonly cues: List<Cue> }
   claim are_in_order(@cues)

@@ -1,4 +1,5 @@
 // Smooth geometry, for working out shapes and motion. What's shown is rounded to Points.
+import json { Json }
 import math { tau }
 import random { Rng }
 import ./point { Point, poster_size }
@@ -6,6 +7,7 @@ import ./point { Point, poster_size }
 // A position or a velocity, with y pointing down.
 pub data Vector { x: F64 = 0.0, y: F64 = 0.0 }
 pub Vector is vector
+pub Vector is Json
 
 pub fn Vector.new(x: F64, y: F64) -> Vector { Vector { x, y } }
 pub fn Vector.at(point: Point) -> Vector { Vector(F64(point.x), F64(point.y)) }

@@ -1,0 +1,55 @@
+// What a tab remembers over a reload.
+import json { Json }
+import ./basket
+import ./joke { Joke }
+import ./point { poster_size }
+import ./shake { Gesture }
+import ./timing { Cue, Timing }
+
+const key = "poster"
+
+pub data Memory { words: Joke, own_words: Joke? = none, last_timing: Timing? = none }
+
+// A memory as it's stored, where its cues might be anything.
+data Kept { words: Joke, own_words: Joke?, cues: List<Cue>? }
+Kept is Json { is_saved = true }
+
+pub fn keep(memory: Memory) { _ = Storage.set(:session, key, written(memory)) }
+
+// This is none if nothing was kept, or it can't be used.
+pub fn recall() -> Memory? { read_back(try Storage.get(:session, key)) }
+
+fn written(memory: Memory) -> Text {
+  json.encode(Kept {
+    words: memory.words,
+    own_words: memory.own_words,
+    cues: memory.last_timing?.cues,
+  })
+}
+
+fn read_back(text: Str) -> Memory? {
+  kept = try json.try_decode<Kept>(text)
+  var memory = Memory { words: kept.words, own_words: kept.own_words }
+  if kept.cues is some(cues) {
+    if not cues.all(cue => is_within_reach(cue.gesture)) { return none }
+    memory.last_timing = try Timing.of_whole_take(cues)
+  }
+
+  memory
+}
+
+fn is_within_reach(gesture: Gesture) -> Bool {
+  match gesture {
+    :tap(at) => 0.0 <= at.x <= F64(poster_size) and 0.0 <= at.y <= F64(poster_size)
+    :lean(by) => by.x.abs() <= basket.furthest_lean.x and by.y.abs() <= basket.furthest_lean.y
+  }
+}
+
+// The words and a finished timing come back just as they were, to the last bit of every gesture.
+pub proof fn comes_back_the_same(memory: Memory) {
+  require if memory.last_timing is some(last) {
+    last.ends_with_last_tap() and last.cues.all(cue => is_within_reach(cue.gesture))
+  }
+
+  claim identical(read_back(written(memory)), some(memory))
+}
