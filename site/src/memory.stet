@@ -14,7 +14,10 @@ pub data Memory { words: Joke, own_words: Joke? = none, last_timing: Timing? = n
 data Kept { words: Joke, own_words: Joke?, cues: List<Cue>? }
 Kept is Json { is_saved = true }
 
-pub fn keep(memory: Memory) { _ = Storage.set(:session, key, written(memory)) }
+// If there's no room, what was kept before goes too, since it's out of date.
+pub fn keep(memory: Memory) {
+  if not Storage.set(:session, key, written(memory)) { _ = Storage.set(:session, key, none) }
+}
 
 // This is none if nothing was kept, or it can't be used.
 pub fn recall() -> Memory? { read_back(try Storage.get(:session, key)) }

@@ -1,4 +1,4 @@
-import test_tabs { BrowserTab, css, role, wait }
+import test_tabs { BrowserTab, becomes_true, css, role, wait }
 import ./helpers {
   do_the_take, grains, grains_as_drawn, in_order, open_page, poster_label, shows_dots, summary_on,
   tap_times, the_take,
@@ -119,4 +119,56 @@ test "aimed taps and drags give the same poster after a reload, grain for grain"
   before = replay(tab)
   tab.reload()
   expect replay(tab) == before
+}
+
+test "with the storage full, a take can be made and saved, and no error shows" {
+  set_time_limit(5m)
+  tab = open_page()
+  tab.set_storage_full(true)
+  make_own_poster(tab)
+  expect summary_on(tab) == the_take and tab.count(role(:alert)) == 0
+  tab.click("Save as a looping GIF")
+  expect becomes_true(1m, () => tab.is_visible("Saved as no-worries.gif"))
+  expect tab.downloads().size == 1 and tab.browser_messages().is_empty()
+}
+
+test "once the storage is full, a reload gives the sample, and not words that were replaced" {
+  tab = open_page()
+  tab.type("What you mean", "Oops")
+  tab.set_storage_full(true)
+  tab.type("What you mean", "On second thoughts")
+  tab.reload()
+  expect_unshaken(tab, sample)
+  expect not tab.is_visible("Back to my words")
+}
+
+type Damage = cut_short | emptied | other_shape | out_of_order | unfinished | off_the_poster
+
+fn damaged(damage: Damage, text: Str) -> Text {
+  match damage {
+    :cut_short => text[..text.size / 2]
+    :emptied => ""
+    :other_shape => `{"words":7}`
+    :out_of_order => text.replace(`"tick":0`, `"tick":999`)
+    :unfinished => text.cut_text(`,{"tick"`).0 + "]}"
+    :off_the_poster => text.replace(`"x":`, `"x":-`)
+  }
+}
+
+test "if what was kept is damaged, the page opens on the sample, and nine taps finish it" {
+  set_time_limit(2m)
+  tab = open_page()
+  tab.type("What you would say", "Hi")
+  tap_times(tab, 9)
+  wait(400ms)
+  kept = tab.stored(:session, key) else panic("nothing was kept")
+  tab.store(:session, key, damaged(Damage.all[each(0..6)], kept))
+  tab.reload()
+  expect_unshaken(tab, sample)
+  expect not tab.is_visible("Back to my words") and not tab.is_visible("Use my last timing")
+  expect tab.count(role(:alert)) == 0
+
+  tap_times(tab, 9)
+  wait(4s)
+  expect poster_label(tab).ends_with("THIS TOOK THREE DAYS")
 }
