@@ -14,6 +14,8 @@ await withPage(async (page) => {
   await select(1);
   await page.type("You owe me lunch");
   assert.equal(await page.look(secondField), "letters");
+  await page.reload();
+  assert.equal(await page.look(secondField), "16 dots");
 
   await select(0);
   await page.type("a".repeat(51));

@@ -1,4 +1,5 @@
 // What a tab remembers over a reload.
+import browser
 import json { Json }
 import ./basket
 import ./joke { Joke }
@@ -19,8 +20,17 @@ pub fn keep(memory: Memory) {
   if not Storage.set(:session, key, written(memory)) { _ = Storage.set(:session, key, none) }
 }
 
-// This is none if nothing was kept, or it can't be used.
-pub fn recall() -> Memory? { read_back(try Storage.get(:session, key)) }
+// This is none if nothing was kept, or it can't be used. A browser also gives the storage to a tab
+// that's duplicated or reopened, which may be someone else's, so only a reload counts.
+pub fn recall() -> Memory? {
+  text = try Storage.get(:session, key)
+  if was_reloaded() { read_back(text) } else { none }
+}
+
+fn was_reloaded() -> Bool {
+  entries = window.performance.get_entries_by_type("navigation")
+  entries.first()?.as<PerformanceNavigationTiming>()?.type == :reload
+}
 
 fn written(memory: Memory) -> Text {
   json.encode(Kept {

@@ -82,7 +82,7 @@ async function openPage(sendToBrowser, port) {
   // The function runs in the page, so it sees only its arguments.
   async function run(code, ...values) {
     const expression = `(${code})(...${JSON.stringify(values)})`;
-    const options = { expression, awaitPromise: true, returnByValue: true };
+    const options = { expression, awaitPromise: true, returnByValue: true, userGesture: true };
     return (await send("Runtime.evaluate", options)).result.value;
   }
 
@@ -90,6 +90,13 @@ async function openPage(sendToBrowser, port) {
     while (!(await run((it) => document.querySelector(it) !== null, selector))) {
       await new Promise((resolve) => setTimeout(resolve, 50));
     }
+  }
+
+  // The mark on the old page tells it from the new one.
+  async function reload() {
+    await run(() => document.body.classList.add("old"));
+    await send("Page.reload");
+    await waitFor("body:not(.old) .crumbs path");
   }
 
   // Runs the function in the page, and gives it a way to ask what color is painted at a place.
@@ -111,7 +118,8 @@ async function openPage(sendToBrowser, port) {
     return streams.map(([, packed]) => inflateSync(Buffer.from(packed, "latin1"))).join("\n");
   }
 
-  return { run, waitFor, look, prefer, print, type: (text) => send("Input.insertText", { text }) };
+  const type = (text) => send("Input.insertText", { text });
+  return { run, waitFor, reload, look, prefer, print, type };
 }
 
 async function keepPicture(base64) {
