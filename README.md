@@ -58,7 +58,7 @@ Where the proofs stop:
 - The GIF is 720 pixels square. The sample's is about 9 MB, and took 15 seconds to make on a machine with no GPU. More shaking makes it larger, but a longer pause doesn't. Saving goes on while you're in another tab.
 - The GIF's slate is clean. The page's wipe marks are too faint for its few colors.
 - A reload keeps both fields, even with a complaint, and whatever "Back to my words" and "Use my last timing" would have given. The page asks nothing, and comes back unshaken, with the second field covered. A take that hadn't reached its last tap is lost, and so is a GIF that was being made.
-- That's kept for the one tab, and only over a reload. A new tab starts on the sample, even if it's a duplicate or a closed one that's reopened, and nothing goes into the address.
+- That's kept for the one tab, and nothing goes into the address. A new tab starts on the sample, even if it's a duplicate or a closed one that's reopened. The page can't tell those from coming back to it by the Back button, so if that loads it afresh, it starts on the sample too.
 - If the browser won't keep the latest words and timing, or what it kept can't be used, a reload starts on the sample, and no error shows.
 - Nothing is sent anywhere.
 

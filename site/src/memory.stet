@@ -20,16 +20,18 @@ pub fn keep(memory: Memory) {
   if not Storage.set(:session, key, written(memory)) { _ = Storage.set(:session, key, none) }
 }
 
-// This is none if nothing was kept, or it can't be used. A browser also gives the storage to a tab
-// that's duplicated or reopened, which may be someone else's, so only a reload counts.
+// This is none if nothing was kept, or it can't be used.
 pub fn recall() -> Memory? {
   text = try Storage.get(:session, key)
-  if was_reloaded() { read_back(text) } else { none }
+  if is_same_tab() { read_back(text) } else { none }
 }
 
-fn was_reloaded() -> Bool {
-  entries = window.performance.get_entries_by_type("navigation")
-  entries.first()?.as<PerformanceNavigationTiming>()?.type == :reload
+// A browser also gives the storage to a tab that's duplicated, reopened or opened from this one.
+// The first two arrive as if by going back.
+fn is_same_tab() -> Bool {
+  entry = window.performance.get_entries_by_type("navigation").first()
+  arrival = entry?.as<PerformanceNavigationTiming>()?.type
+  arrival == :reload or (arrival == :navigate and window.opener is none)
 }
 
 fn written(memory: Memory) -> Text {

@@ -71,6 +71,13 @@ test "a reload from inside the second field covers it, and keeps its complaint" 
     == ["The meal can’t spell some of this. Click the field to see what."]
 }
 
+test "entering the page's address again is a reload too" {
+  tab = open_page()
+  tab.type("What you mean", "Ages")
+  tab.visit("/")
+  expect_unshaken(tab, Joke { ..sample, meant: "Ages" })
+}
+
 test "a new tab starts on the sample, and its words don't reach the first" {
   set_time_limit(2m)
   tab = open_page()
