@@ -6,26 +6,19 @@ Sifting acorn meal is skilled, living work of Native Californian peoples. Every 
 
 1. **Write it.** Type what you would say and what you mean, or try a sample. "Back to my words" returns to what you last typed. The second field shows dots until the last tap unless you're in it, whatever is wrong with either message. Shaking the basket takes you out of it.
 2. **Sift it.** Tap the basket, or drag it from side to side. The buttons do the same, as do T, ← and →. Eight taps, or as much rocking, uncover all but the last word. That waits for one more tap, for as long as you dare.
-3. **Keep it.** Play the loop, or save it as a GIF. If you then mend a word, "Use my last timing" shakes the new words as in the last take that you finished.
+3. **Keep it.** Play the loop, or save it as a GIF. If you then mend a word, "Use my last timing" shakes the new words as in the last take that you finished. Your words and that timing survive a reload.
 
 It's written in Stet, whose pages are experimental, and it has only been tried in Chromium.
 
     stet run --watch       # serves the page, and needs Node 22.15 or later
     stet prove             # proves the claims
     stet test              # runs the tests, some of them in Chromium
-    stet test --scripts    # also looks at the built page's pixels
+    stet test --scripts    # also looks at the built page's pixels, and copies its tab
     stet release           # writes the site to site/dist
-
-## Questions for the owner
-
-1. **Should a screen reader get the dots too?** Today it's given the covered field's words. A password field would hide them, but browsers may then offer to save them.
-2. **May the last ending be read just after you start over?** Its flour has to travel away, which blurs it in about a fifth of a second. To hide it sooner, grains would have to jump or be covered.
-3. **Is the keyboard's shaking enough?** It can finish and save any poster, but only a pointer can aim a tap, or hold the basket tilted.
-4. **Should the GIF's size have a limit?** Half a minute of rocking makes 43 MB. A smaller picture would blur the credit, which is 11 pixels tall.
 
 ## The rules that it keeps
 
-The proofs are about where the grains are at each tick, of which there are 25 a second, and in each frame on the screen.
+Most of the proofs are about where the grains are at each tick, of which there are 25 a second, and in each frame on the screen.
 
 | Rule | Proved | Only tested |
 |-|-|-|
@@ -33,7 +26,8 @@ The proofs are about where the grains are at each tick, of which there are 25 a 
 | It's perfectly clear at the end. | Three seconds after the last tap, however you shook, every speck of flour is exactly on its final place, and every crumb is below the basket. Every loop gets there too, and holds that for 2.2 seconds. | Those places spell the message, inside the rim: a reader with a font of its own reads them back, also from the page and from the GIF's pixels. It knows A to Z, the digits and `.,'!?-`. Tapping and rocking both get you to the last tap. The slate stays dark in a high-contrast theme, and in print. |
 | Every grain travels, and none fades. | There are always 1,200 crumbs and 7,200 specks, and their marks are fully opaque. In a tick, or from one of the GIF's pictures to the next, none moves more than a twentieth of the poster across or down, even when the words change or the loop comes round. The screen keeps to the same speed, apart from rounding, and catches up if it's behind. For flour, that's on top of the basket's own move, which has the same limit, and its tilt. | Every grain gets a mark, which the page paints in full color. Followed one by one on the page, no grain jumps during a retake, a change of joke, a pause or the last tap. Crumbs hop, leave a few at a time, and come to rest in the heap by themselves. |
 | Your shaking is the poster's timing. | Rocking never counts as the last tap. From the first shake to the last tap, the clock counts every tick, and each shake is kept at the tick when it was made, unless it leans the basket to where it's already held. In a take or a loop, the basket gets each shake in the timing once, on its own tick, and gets no other. Playing a loop leaves the timing as it was. The GIF's pictures last as long as the loop, and it ends on its first frame. | A shake moves the basket. The same shaking gives the same grains, however soon after starting over you begin. A loop repeats what you saw, tick for tick, apart from grains that were still coming back. The saved file keeps your pauses, and loops forever. Your last timing and your own words can be had back. |
-| The last word waits for the last tap. | Nothing. The claims would let it form at the first shake. | After eight taps, the flour that has caught spells just the words before it. |
+| No part of the last word can be read before the last tap. | Nothing. The claims would let it form at the first shake. | After eight taps, the flour that has caught spells just the words before it. The last word's flour is a haze, with no stroke of any shape within a letter's height of its place, on the page and in the GIF too. That's looked at from the first shake for one joke, during half a minute of rocking for another, and in the pause for many. The crumbs that wait lie in a plain patch, which is the same if the word's inner letters are reversed. |
+| A reload keeps your poster, for that tab alone. | The text that's stored reads back as the same words and the same timing, bit for bit, if it's a finished take whose taps are on the poster and whose leans are within reach. The check on a stored timing passes just those that run forward from the first tick and end with the last tap. The page writes to no storage but the tab's own. | The page stores each change, and comes back unshaken and covered. The timing then gives the same poster, grain for grain. A new tab starts on the sample, even if it's opened from this one. So does a reload when the storage is full or damaged. |
 | The poster has its credit and its note. | Nothing. | The credit is in every frame of the GIF. Its ending has "pound again" and the arrow, and its opening doesn't. |
 
 Where the proofs stop:
@@ -41,15 +35,27 @@ Where the proofs stop:
 - They assume that the code returns without a panic.
 - They begin where a gesture reaches the reel. Turning the pointer, keys and buttons into gestures, and real time into ticks and frames, is only tested.
 - They end at each frame's places. Drawing those as SVG, tilting the basket, and painting and writing the GIF are only tested.
+- Damage that leaves other words, or another whole take, isn't noticed.
+- That a duplicated or reopened tab starts on the sample, and that the page works when storage is refused, were only tried by hand.
 - That only a finished poster is saved is checked on every call.
 - The shapes of accents and of the characters that the reader doesn't know, and the plainness of the weave, were only judged by eye.
+
+## What the owner has settled
+
+- The whole last word waits, however much of the message it is, and so does any punctuation after it, as in "I quit :)". Words are what spaces separate, and a smiley with a letter in it, such as ":D", counts as one. A message of one word, or of punctuation alone, is all haze until the last tap.
+- While the second field shows dots, its complaint names no character. Click the field to see which it means. The first field's complaint always names its own, even if the second has them too.
+- A screen reader is given the second field's words even while it shows dots, since it's the maker's own field.
+- A reload keeps both fields, even with a complaint, and whatever "Back to my words" and "Use my last timing" would have given. The page asks nothing, and comes back unshaken, with the second field covered. A take that hadn't reached its last tap is lost, and so is a GIF that was being made.
+- That's kept for the one tab, and nothing goes into the address. A new tab starts on the sample, even if it's a duplicate or a closed one that's reopened. The page can't tell those from coming back to it by the Back button, so if that loads it afresh, it starts on the sample too.
+- If the browser won't keep the latest words and timing, or what it kept can't be used, a reload starts on the sample, and no error shows.
+- The old ending may be read for a moment after you start over, as its flour travels away.
+- The keyboard can finish and save any poster. Only a pointer can aim a tap, or hold the basket tilted.
+- The GIF's size has no limit. Half a minute of rocking makes about 43 MB.
 
 ## What the brief left open
 
 - A message has up to 50 characters: Latin letters, each with at most one of the common accents, digits and common punctuation. Invisible characters, such as a soft hyphen, are passed over. The page names anything else, and won't sift until it's gone.
-- While the second field shows dots, its complaint names no character. Click the field to see which it means. The first field's complaint always names its own, even if the second has them too.
 - A word that's wider than about 22 letters is broken, at its own punctuation or else with a hyphen.
-- The whole last word waits, however much of the message it is, and so does any punctuation after it, as in "I quit :)". A message of one word, or of punctuation alone, is all haze until the last tap.
 - The clock starts at your first shake. A pause has no limit, but a spell in which the tab is hidden or frozen counts for at most 0.4 seconds.
 - A shake counts at once, even while the meal is on its way back after "Pound again", another joke or typing. The loop and the GIF still open on the whole first message. So in such a take they may differ from what you saw while the grains were still coming back, and only then.
 - The clock skips ahead by a tick or so when a take begins or a paused loop goes on. A fast grain doesn't skip with it, and is drawn that much late until it has caught up.
@@ -57,14 +63,11 @@ Where the proofs stop:
 - A loop adds 9 seconds to your shaking: it holds the opening, lets the ending settle, holds that, and tosses the crumbs back into the basket.
 - The GIF is 720 pixels square. The sample's is about 9 MB, and took 15 seconds to make on a machine with no GPU. More shaking makes it larger, but a longer pause doesn't. Saving goes on while you're in another tab.
 - The GIF's slate is clean. The page's wipe marks are too faint for its few colors.
-- A reload keeps both fields, even with a complaint, and whatever "Back to my words" and "Use my last timing" would have given. The page asks nothing, and comes back unshaken, with the second field covered. A take that hadn't reached its last tap is lost, and so is a GIF that was being made.
-- That's kept for the one tab, and nothing goes into the address. A new tab starts on the sample, even if it's a duplicate or a closed one that's reopened. The page can't tell those from coming back to it by the Back button, so if that loads it afresh, it starts on the sample too.
-- If the browser won't keep the latest words and timing, or what it kept can't be used, a reload starts on the sample, and no error shows.
 - Nothing is sent anywhere.
 
 ## The code
 
-It's all in site/src, apart from the script in test/.
+It's all in site/src, apart from the scripts in test/. saved/ records the form of what a tab keeps.
 
 | Part | Files |
 |-|-|
@@ -73,6 +76,6 @@ It's all in site/src, apart from the script in test/.
 | The physics, which only proposes each frame | vector, basket, shake, crumbs, flour, heap, gathering |
 | Chalk marks | chalk, scenery, picture |
 | The GIF | film, camera, shades, gif, lzw, saving |
-| The page | app, studio, hand, poster, drawing, words, controls, timeline, keeping, samples |
+| The page | app, studio, memory, hand, poster, drawing, words, controls, timeline, keeping, samples |
 
 The page is HTML and SVG, and a canvas is used only off the screen, to make the GIF. It uses Stet's look, icons, shortcuts and toasts. It has no table, menu, dialog or list that another part would fit. The GIF writer is our own, since this copy of Stet has none.
