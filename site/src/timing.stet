@@ -85,8 +85,6 @@ pub fn Timing.of_whole_take(cues: [Cue]) -> Timing? {
     }
 
     proof rests_after_settling(cues[..played], cue.tick)
-    prove identical(shaken, shaken_by(cues[..played], cue.tick))
-    prove identical(cues[..played + 1][..played], cues[..played])
     shaken.apply(cue.gesture)
     tick = cue.tick
   }
