@@ -38,6 +38,7 @@ Where the proofs stop:
 - Damage that leaves other words, or another whole take, isn't noticed.
 - That a duplicated or reopened tab starts on the sample, and that the page works when storage is refused, were only tried by hand.
 - That only a finished poster is saved is checked on every call.
+- The test for a haze measures how thickly specks cluster. It still sees a word that's blurred by a quarter of a letter's height, or drawn by a quarter of its specks. That nothing fainter shows was only judged by eye.
 - The shapes of accents and of the characters that the reader doesn't know, and the plainness of the weave, were only judged by eye.
 
 ## What the owner has settled
