@@ -41,9 +41,20 @@ Where the proofs stop:
 - The test for a haze measures how thickly specks cluster. It still sees a word that's blurred by a quarter of a letter's height, or drawn by a quarter of its specks. That nothing fainter shows was only judged by eye.
 - The shapes of accents and of the characters that the reader doesn't know, and the plainness of the weave, were only judged by eye.
 
+## Brackets
+
+- In "What you mean", square brackets mark up to three parts that wait, as in "You will [not] be missed". A part may be anywhere, and may be several words, a piece of a word or the whole message. A message without brackets has one part, its last word.
+- Brackets are never spelled, take no room, and don't count toward the 50 characters. The opening and the ending are the same as without them. The first field refuses them.
+- Eight taps, or as much rocking, uncover all that's outside the brackets. Each further tap uncovers one part, in reading order, however soon it comes, and rocking never does. The last part's tap is the last tap.
+- Until its tap, a part is a haze under a plain patch of crumbs, which keeps off the letters around it.
+- An accent waits with its letter, and the hyphen of a broken word waits with the letter before it.
+- The other complaints come first, and judge the message without its brackets. Next comes a bracket without a partner, a pair inside another or a pair with nothing to spell, and then more than three pairs.
+- The summary gives the pause before each part's tap, which is the time since the shake before it, of any kind.
+- "Use my last timing" and "Shake it for me" always finish the poster. A timing that was made for more parts ends at the tap that uncovers the last. One that was made for fewer repeats its last tap, in the same place and after the same pause. Neither button changes your kept timing, unless you take over by hand and finish.
+
 ## What the owner has settled
 
-- The whole last word waits, however much of the message it is, and so does any punctuation after it, as in "I quit :)". Words are what spaces separate, and a smiley with a letter in it, such as ":D", counts as one. A message of one word, or of punctuation alone, is all haze until the last tap.
+- Without brackets, the whole last word waits, however much of the message it is, and so does any punctuation after it, as in "I quit :)". Words are what spaces separate, and a smiley with a letter in it, such as ":D", counts as one. A message of one word, or of punctuation alone, is all haze until the last tap.
 - While the second field shows dots, its complaint names no character. Click the field to see which it means. The first field's complaint always names its own, even if the second has them too.
 - A screen reader is given the second field's words even while it shows dots, since it's the maker's own field.
 - A reload keeps both fields, even with a complaint, and whatever "Back to my words" and "Use my last timing" would have given. The page asks nothing, and comes back unshaken, with the second field covered. A take that hadn't reached its last tap is lost, and so is a GIF that was being made.
