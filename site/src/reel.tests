@@ -1,5 +1,6 @@
 import ./basket
 import ./frame { Frame }
+import ./samples
 import ./vector { Vector }
 
 const polite = Joke { said: "No trouble at all", meant: "This took three days" }
@@ -169,4 +170,19 @@ test "taking over in the middle of a swing doesn't leave the basket tipped" {
   reel.record(tap)
   _ = watch(edit reel, 75)
   expect reel.sifting.frame.basket == basket.rest
+}
+
+// These figures were taken before a message could have brackets.
+test "a message without brackets sifts as it always has, grain for grain" {
+  set_time_limit(2m)
+  (meant, figure) = each(
+    ("This took three days", 15_707_142_912_449_996),
+    ("Never", 15_796_685_873_007_856),
+    ("I quit :)", 15_770_111_558_533_980),
+    ("We are so antidisestablishmentarianistical !", 15_323_342_141_829_578),
+  )
+  joke = Joke { ..polite, meant }
+  var reel = Reel(joke)
+  reel.start_over(joke, samples.practiced_timing())
+  expect watch(edit reel, 300).sum() == figure
 }
