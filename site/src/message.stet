@@ -5,7 +5,20 @@ import ./alphabet
 // With more than this, there are too few grains to a letter.
 pub const most_characters = 50
 
-pub type Problem = empty | too_long(extra: Int) | unwritable(characters: Text)
+pub const most_parts = 3
+
+// How many parts of a message wait, each for a tap of its own.
+pub type PartCount = Int where 1 <= it <= most_parts
+
+pub type Problem =
+  | empty
+  | too_long(extra: Int)
+  | unwritable(characters: Text)
+  | bad_brackets
+  | too_many_parts
+
+// A run of the characters that are spelled. Spaces aren't counted, and `to` is just past the end.
+pub data Span { from: Int, to: Int }
 
 // What can be seen of the message, in capitals, with single spaces.
 fn tidied(typed: Str) -> Text {
@@ -35,10 +48,52 @@ pub fn problem_with(typed: Str) -> Problem? {
   if extra > 0 { :too_long(extra) } else { none }
 }
 
+// The same for the second message, which may have brackets.
+pub fn problem_with_meant(typed: Str) -> Problem? {
+  if problem_with(without_brackets(typed)) is some(problem) { return problem }
+  pairs = pairs_in(typed) else return :bad_brackets
+  if pairs.size > most_parts { :too_many_parts } else { none }
+}
+
+// What's inside each pair of brackets, in reading order. A message with a problem has none.
+pub fn bracketed(typed: Str) -> List<Span> {
+  if not has_brackets(typed) or problem_with_meant(typed) is not none { return [] }
+  pairs_in(typed) else panic("bad brackets are a problem")
+}
+
+// Without brackets, the one part is the last word.
+pub fn part_count(typed: Str) -> PartCount { max(bracketed(typed).size, 1) }
+
+pub fn has_brackets(typed: Str) -> Bool { typed.has('[') or typed.has(']') }
+
+fn without_brackets(typed: Str) -> Text { typed.replace("[", "").replace("]", "") }
+
+// This is none unless the brackets go in pairs, one after another, with something inside.
+fn pairs_in(typed: Str) -> List<Span>? {
+  var pairs = List<Span>(), opened_at: Int? = none, count = 0
+  for letter in tidied(typed).chars {
+    match letter {
+      '[' => {
+        if opened_at is not none { return none }
+        opened_at = count
+      }
+      ']' => {
+        from = try opened_at.take()
+        if from == count { return none }
+        pairs.push(Span { from, to: count })
+      }
+      // An accent that a bracket has parted from its letter isn't one more character.
+      else => if letter != ' ' and alphabet.can_write(letter) { count += 1 }
+    }
+  }
+
+  if opened_at is none { pairs } else { none }
+}
+
 // As much of the message as the basket can spell. When that's nothing, it trails off.
 pub fn spelled(typed: Str) -> Text {
   var kept = ""
-  for letter in tidied(typed).chars {
+  for letter in tidied(without_brackets(typed)).chars {
     if kept.char_count() == most_characters { break }
     if alphabet.can_write(letter) { kept.push_char(letter) }
   }
