@@ -99,12 +99,12 @@ fn Crumb.wander(edit self, shake: Shake, edit rng: Rng) {
   if @height == 0.0 and rng.chance(0.06 * shake.agitation) { @rise = 6.0 + 10.0 * rng.float() }
   if shake.knock is some(knock) and knock.age == 1 { @jump_from(knock.at, edit rng) }
 
-  due = @start.toward(@waypoint, min(shake.progress / min(@leaves_at, 0.7), 1.0))
-  jostle = Vector.scattered(edit rng) * (1.5 + 8.0 * min(shake.progress, 0.6))
+  due = @start.toward(@waypoint, min(shake.progress[0] / min(@leaves_at, 0.7), 1.0))
+  jostle = Vector.scattered(edit rng) * (1.5 + 8.0 * min(shake.progress[0], 0.6))
   @velocity = @velocity * 0.65 + (jostle + (due - @place) * 0.07) * shake.agitation
   @velocity -= shake.velocity * (0.2 * rng.float())
   @place = basket.kept_inside(@place + @velocity, 0.95)
-  if shake.progress >= @leaves_at { @motion = :rolling }
+  if shake.progress[0] >= @leaves_at { @motion = :rolling }
 }
 
 // The nearer the tap, the higher it jumps.

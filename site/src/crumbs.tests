@@ -11,7 +11,7 @@ fn tap(edit crumbs: Crumbs, edit shake: Shake, ticks: Int) {
 }
 
 test "every crumb hops at a tap, and comes down again" {
-  var crumbs = polite_crumbs(), shake = Shake()
+  var crumbs = polite_crumbs(), shake = Shake(1)
   tap(edit crumbs, edit shake, 2)
   expect crumbs.all.all(crumb => crumb.height > 10.0)
   tap(edit crumbs, edit shake, 70)
@@ -19,7 +19,7 @@ test "every crumb hops at a tap, and comes down again" {
 }
 
 test "each tap sends more over the rim, and the stubborn ones sit on the punchline until the last" {
-  var crumbs = polite_crumbs(), shake = Shake(), landed = 0
+  var crumbs = polite_crumbs(), shake = Shake(1), landed = 0
   for _ in 0..8 {
     tap(edit crumbs, edit shake, 70)
     expect crumbs.all.count(crumb => crumb.motion == :landed) > landed

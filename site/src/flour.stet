@@ -74,12 +74,12 @@ pub fn Flour.advance(edit self, shake: Shake) -> List<Point> {
   claim result.size == flour_count
 
   for edit speck in @specks {
-    if shake.agitation == 0.0 or shake.progress >= speck.caught_at { continue }
+    if shake.agitation == 0.0 or shake.progress[0] >= speck.caught_at { continue }
     jostle = Vector(@rng.float() - 0.5, @rng.float() - 0.5) * 20.0 - speck.drift * 0.08
     speck.drift += jostle * shake.agitation - shake.velocity * (0.7 * @rng.float())
   }
 
-  @specks.map(speck => speck.place(shake.progress).rounded())
+  @specks.map(speck => speck.place(shake.progress[0]).rounded())
 }
 
 fn Speck.place(self, progress: F64) -> Vector {

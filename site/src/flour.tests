@@ -15,7 +15,7 @@ test "every place along the letters gets one speck" {
 }
 
 test "the flour catches a little at a time, and the last word waits for the last tap" {
-  var flour = Flour(Lettering("Fine"), Lettering("HHH H")), shake = Shake(), counts = List<Int>()
+  var flour = Flour(Lettering("Fine"), Lettering("HHH H")), shake = Shake(1), counts = List<Int>()
   goals = flour.caught()
   for _ in 0..9 {
     places = tap(edit flour, edit shake)
@@ -30,7 +30,7 @@ test "the flour catches a little at a time, and the last word waits for the last
 // The specks that are on their final places after eight taps. A stray may be there by chance, so
 // this then rocks the basket, and keeps those that stay.
 fn caught_before_last_tap(meant: Str) -> List<Point> {
-  var flour = Flour(Lettering("Fine"), Lettering(meant)), shake = Shake()
+  var flour = Flour(Lettering("Fine"), Lettering(meant)), shake = Shake(1)
   var staying = List.filled_by(flour_count, i => Int(i))
   goals = flour.caught()
   for _ in 0..8 { _ = tap(edit flour, edit shake) }

@@ -6,8 +6,11 @@ import ./flour { Flour }
 import ./frame { Frame }
 import ./heap
 import ./lettering { Lettering }
+import ./message { PartCount }
 
 pub data Joke is Json { said: Text, meant: Text }
+
+pub fn Joke.parts(self) -> PartCount { message.part_count(@meant) }
 
 pub fn Joke.flour(self) -> Flour { Flour(Lettering(@said), Lettering(@meant)) }
 

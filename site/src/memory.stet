@@ -3,6 +3,7 @@ import browser
 import json { Json }
 import ./basket
 import ./joke { Joke }
+import ./message { PartCount, most_parts }
 import ./point { poster_size }
 import ./shake { Gesture }
 import ./timing { Cue, Timing }
@@ -47,10 +48,19 @@ fn read_back(text: Str) -> Memory? {
   var memory = Memory { words: kept.words, own_words: kept.own_words }
   if kept.cues is some(cues) {
     if not cues.all(cue => is_within_reach(cue.gesture)) { return none }
-    memory.last_timing = try Timing.of_whole_take(cues)
+    memory.last_timing = try whole_take(cues)
   }
 
   memory
+}
+
+// The take may have been made for other words, with any number of parts.
+fn whole_take(cues: [Cue]) -> Timing? {
+  for parts in 1..=most_parts {
+    if Timing.of_whole_take(cues, parts) is some(timing) { return timing }
+  }
+
+  none
 }
 
 fn is_within_reach(gesture: Gesture) -> Bool {
@@ -61,9 +71,9 @@ fn is_within_reach(gesture: Gesture) -> Bool {
 }
 
 // The words and a finished timing come back just as they were, to the last bit of every gesture.
-pub proof fn comes_back_the_same(memory: Memory) {
+pub proof fn comes_back_the_same(memory: Memory, parts: PartCount) {
   require if memory.last_timing is some(last) {
-    last.ends_with_last_tap() and last.cues.all(cue => is_within_reach(cue.gesture))
+    last.ends_with_last_tap(parts) and last.cues.all(cue => is_within_reach(cue.gesture))
   }
 
   claim identical(read_back(written(memory)), some(memory))

@@ -99,7 +99,7 @@ fn watch(edit sifting: Sifting, gesture: Gesture, ticks: Int, word: LastWord, fr
   sifting.apply(gesture)
   for _ in 0..ticks {
     sifting.advance()
-    if sifting.shake().progress >= from { expect word.is_hidden_in(sifting.frame.flour) }
+    if sifting.shake().progress[0] >= from { expect word.is_hidden_in(sifting.frame.flour) }
   }
 }
 

@@ -24,18 +24,22 @@ pub type Reel {
   claim @cues_played <= @timing.cues.size
   claim every i, cue in @timing.cues { (i < @cues_played) == (cue.tick < @tick) }
   // The basket got each of those once, on its own tick, and it got nothing else.
-  claim identical(@sifting.shake(), shaken_by(@timing.cues[..@cues_played], @tick))
+  claim identical(
+    @sifting.shake(),
+    shaken_by(@timing.cues[..@cues_played], @tick, @sifting.parts()),
+  )
   claim (@cues_played == 0) == (@sifting.stage is :waiting | :gathering)
-  claim if @sifting.shake().had_last_tap { @cues_played == @timing.cues.size }
+  claim if @sifting.shake().had_last_tap() { @cues_played == @timing.cues.size }
   claim if @cues_played > 0 {
     @sifting.ticks_left == max(@timing.cues[@cues_played - 1].tick + settling_ticks - @tick, 0)
   }
   // The first message forms before a loop or a ready-made timing comes to its first cue.
   claim if @tick < 0 { @sifting.ticks_left <= -@tick }
   // A finished timing ends with the last tap, so it gets there whenever it's played.
-  claim @sifting.shake().had_last_tap == reach_last_tap(@timing.cues[..@cues_played])
-  claim stop_by_last_tap(@timing.cues[..@cues_played])
-  claim if @is_looping { @timing.ends_with_last_tap() }
+  claim @sifting.shake().had_last_tap()
+    == reach_last_tap(@timing.cues[..@cues_played], @sifting.parts())
+  claim stop_by_last_tap(@timing.cues[..@cues_played], @sifting.parts())
+  claim if @is_looping { @timing.ends_with_last_tap(@sifting.parts()) }
   // A loop gathers the grains, holds the opening, plays the shaking and holds the ending.
   claim if @is_looping {
     loop_start <= @tick < loop_end(@timing)
@@ -175,7 +179,7 @@ pub fn Reel.advance(edit self) {
   // No cue is changed, and only those that come after the last tap are dropped.
   claim @timing.cues.size <= old @timing.cues.size
   claim identical(@timing.cues[..], (old @timing.cues)[..@timing.cues.size])
-  claim if @timing.cues.size < old @timing.cues.size { @sifting.shake().had_last_tap }
+  claim if @timing.cues.size < old @timing.cues.size { @sifting.shake().had_last_tap() }
 
   // Playing a finished poster leaves it as it was.
   claim @sifting.joke == old @sifting.joke and @is_looping == old @is_looping
@@ -211,19 +215,21 @@ pub fn Reel.advance(edit self) {
 fn play_cues(edit sifting: Sifting, edit timing: Timing, edit played: Size, tick: Int) {
   proved require played <= timing.cues.size
   proved require every i, cue in timing.cues { (i < played) == (cue.tick < tick) }
-  proved require identical(sifting.shake(), shaken_by(timing.cues[..played], tick))
-  proved require if sifting.shake().had_last_tap { played == timing.cues.size }
-  proved require sifting.shake().had_last_tap == reach_last_tap(timing.cues[..played])
-  proved require stop_by_last_tap(timing.cues[..played])
+  proved require identical(sifting.shake(), shaken_by(timing.cues[..played], tick, sifting.parts()))
+  proved require if sifting.shake().had_last_tap() { played == timing.cues.size }
+  proved require sifting.shake().had_last_tap()
+    == reach_last_tap(timing.cues[..played], sifting.parts())
+  proved require stop_by_last_tap(timing.cues[..played], sifting.parts())
 
   claim sifting.frame == old sifting.frame and sifting.joke == old sifting.joke
   claim old played <= played <= timing.cues.size <= old timing.cues.size
   claim identical(timing.cues[..], (old timing.cues)[..timing.cues.size])
   claim every i, cue in timing.cues { (i < played) == (cue.tick <= tick) }
-  claim identical(sifting.shake(), shaken_by(timing.cues[..played], tick))
-  claim sifting.shake().had_last_tap == reach_last_tap(timing.cues[..played])
-  claim stop_by_last_tap(timing.cues[..played])
-  claim timing.cues.size == if sifting.shake().had_last_tap { played } else { old timing.cues.size }
+  claim identical(sifting.shake(), shaken_by(timing.cues[..played], tick, sifting.parts()))
+  claim sifting.shake().had_last_tap() == reach_last_tap(timing.cues[..played], sifting.parts())
+  claim stop_by_last_tap(timing.cues[..played], sifting.parts())
+  claim timing.cues.size
+    == if sifting.shake().had_last_tap() { played } else { old timing.cues.size }
   claim if played == old played {
     identical(sifting, old sifting)
   } else {

@@ -186,3 +186,13 @@ test "a message without brackets sifts as it always has, grain for grain" {
   reel.start_over(joke, samples.practiced_timing())
   expect watch(edit reel, 300).sum() == figure
 }
+
+test "a take goes on until the last part's tap, and taps after that are left out" {
+  var reel = Reel(Joke { ..polite, meant: "[a][b][c]" })
+  for _ in 0..10 { reel.record(tap) }
+  _ = watch(edit reel, 100)
+  expect not reel.is_finished()
+  for _ in 0..3 { reel.record(tap) }
+  _ = watch(edit reel, 75)
+  expect reel.sifting.stage == :clear and reel.timing.tap_count() == 11
+}

@@ -1,15 +1,17 @@
 // What a hand does to the basket, and what the grains feel of it.
 import json { Json }
 import ./basket
+import ./message { PartCount, most_parts }
 import ./point { Point }
 import ./vector { Vector }
 
 // Effort is measured in how far the basket has been rocked, and a tap is worth this much.
 const tap_effort = 420.0
-const taps_before_the_last = 8.0
-const full_effort = taps_before_the_last * tap_effort
+const taps_before_the_parts = 8.0
+const full_effort = taps_before_the_parts * tap_effort
 
-// Progress runs from 0 to 1 with the effort, and waits there. The last tap takes it on to this.
+// Progress runs from 0 to 1 with the effort, and waits there. A part's own tap takes that
+// part's on to this.
 pub const final_progress = 2.0
 
 // A lean is how far the basket is held from its rest.
@@ -27,31 +29,38 @@ pub fn rim_tap(number: Int) -> Gesture {
 pub fn full_lean(side: F64) -> Gesture { :lean(Vector(side * basket.furthest_lean.x, 0.0)) }
 
 pub type Shake {
+  pub readonly parts: PartCount,
+  // How many of the parts have had their tap.
+  pub readonly uncovered: Int = 0,
   pub readonly place: Vector = basket.middle,
   pub readonly velocity: Vector = Vector {},
   // How hard the grains are being jostled, from 0 to 1.
   pub readonly agitation: F64 = 0.0,
-  pub readonly progress: F64 = 0.0,
+  // Each part has its own. They're alike up to 1, so what doesn't wait goes by the first.
+  pub readonly progress: [F64; most_parts] = [0.0; most_parts],
   pub readonly knock: Knock? = none,
-  pub readonly had_last_tap: Bool = false,
   lean: Vector = Vector {},
   effort: F64 = 0.0,
 }
   claim if @knock is some(knock) { 0 <= knock.age < knock_ticks }
+  claim 0 <= @uncovered <= @parts
 
 // A recent tap. Its age is 1 on the tick that it lands.
 pub data Knock { at: Vector, age: Int = 0 }
 
 pub const knock_ticks = 7
 
-pub fn Shake.new() -> Shake { Shake {} }
+pub fn Shake.new(parts: PartCount) -> Shake { Shake { parts } }
 
-// Whether all that's left is the last tap.
+pub fn Shake.had_last_tap(self) -> Bool { @uncovered == @parts }
+
+// Whether all that's left is a tap for each part.
 pub fn Shake.is_poised(self) -> Bool { @effort >= full_effort }
 
 pub fn Shake.apply(edit self, gesture: Gesture) {
-  // No amount of rocking gives the punchline away.
-  claim @had_last_tap == (old @had_last_tap or (gesture is :tap(_) and old @is_poised()))
+  // A tap uncovers one part, however soon it comes, and no amount of rocking gives one away.
+  spec uncovers = gesture is :tap(_) and old @is_poised() and not old @had_last_tap()
+  claim @uncovered == old @uncovered + (if uncovers { 1 } else { 0 }) and @parts == old @parts
 
   // No gesture goes unfelt.
   claim match gesture {
@@ -62,11 +71,8 @@ pub fn Shake.apply(edit self, gesture: Gesture) {
   match gesture {
     :lean(by) => @lean = basket.limited_lean(by)
     :tap(at) => {
-      if @is_poised() {
-        @had_last_tap = true
-        @lean = Vector {}
-      }
-
+      if @is_poised() and not @had_last_tap() { @uncovered += 1 }
+      if @had_last_tap() { @lean = Vector {} }
       @effort += tap_effort
       @agitation = 1.0
       @knock = Knock { at }
@@ -75,14 +81,16 @@ pub fn Shake.apply(edit self, gesture: Gesture) {
 }
 
 pub fn Shake.advance(edit self) {
-  claim @had_last_tap == old @had_last_tap
+  claim @uncovered == old @uncovered and @parts == old @parts
 
   @follow_hand()
   @effort += @velocity.length()
   @agitation = max(@agitation * 0.8 - 0.02, min(@velocity.length() / 22.0, 1.0))
 
-  earned = if @had_last_tap { final_progress } else { min(@effort / full_effort, 1.0) }
-  @progress = min(@progress + max((earned - @progress) * 0.14, 0.02), earned)
+  for part in 0..most_parts {
+    earned = if part < @uncovered { final_progress } else { min(@effort / full_effort, 1.0) }
+    @progress[part] = min(@progress[part] + max((earned - @progress[part]) * 0.14, 0.02), earned)
+  }
 
   if edit @knock is some(knock) { knock.age += 1 }
   if @knock?.age == knock_ticks { @knock = none }

@@ -4,6 +4,7 @@ import ./flour { Flour }
 import ./frame { Frame, longest_step }
 import ./gathering { Gathering, GatheringTicks }
 import ./joke { Joke, ending_with }
+import ./message { PartCount }
 import ./point { poster_size }
 import ./shake { Gesture, Shake }
 
@@ -26,8 +27,8 @@ pub type Stage = waiting | shaking | settling | clear | gathering
 // The physics, which only proposes frames.
 data Meal { shake: Shake, crumbs: Crumbs, flour: Flour }
 
-fn Meal.new(opening: Frame, take flour: Flour) -> Meal {
-  Meal { shake: Shake(), crumbs: Crumbs(opening.crumbs, flour.punchline), flour }
+fn Meal.new(opening: Frame, take flour: Flour, parts: PartCount) -> Meal {
+  Meal { shake: Shake(parts), crumbs: Crumbs(opening.crumbs, flour.punchline), flour }
 }
 
 fn Meal.advance(edit self) -> Frame {
@@ -58,18 +59,22 @@ pub type Sifting {
   claim if @stage == :settling { @ticks_left > 0 and @frame.is_within(@ticks_left, @ending) }
   claim if @stage == :gathering { @ticks_left > 0 and @frame.is_within(@ticks_left, @opening) }
   // The stage goes by the shaking.
-  claim if @stage is :waiting | :gathering { identical(@meal.shake, Shake()) }
-  claim (@stage is :settling | :clear) == @meal.shake.had_last_tap
+  claim @meal.shake.parts == @joke.parts()
+  claim if @stage is :waiting | :gathering { identical(@meal.shake, Shake(@joke.parts())) }
+  claim (@stage is :settling | :clear) == @meal.shake.had_last_tap()
   claim if @stage is :waiting | :clear { @ticks_left == 0 }
 
 pub fn Sifting.new(joke: Joke) -> Sifting {
   claim result.joke == joke and result.stage == :waiting
 
   (opening, flour) = (joke.opening(), joke.flour())
-  Sifting { joke, frame: opening, opening, ending: ending_with(flour), meal: Meal(opening, flour) }
+  ending = ending_with(flour)
+  Sifting { joke, frame: opening, opening, ending, meal: Meal(opening, flour, joke.parts()) }
 }
 
 pub fn Sifting.shake(self) -> Shake { @meal.shake }
+
+pub fn Sifting.parts(self) -> PartCount { @meal.shake.parts }
 
 pub fn Sifting.is_moving(self) -> Bool { @ticks_left > 0 }
 
@@ -82,14 +87,14 @@ pub fn Sifting.apply(edit self, gesture: Gesture) {
   claim if old @stage is not :settling | :clear {
     identical(@shake(), (old @shake()).after(gesture))
       and @ticks_left == settling_ticks
-      and @stage == if @shake().had_last_tap { Stage.settling } else { Stage.shaking }
+      and @stage == if @shake().had_last_tap() { Stage.settling } else { Stage.shaking }
   } else {
     identical(self, old self)
   }
 
   if not @can_be_shaken() { return }
   @meal.shake.apply(gesture)
-  @stage = if @meal.shake.had_last_tap { :settling } else { :shaking }
+  @stage = if @meal.shake.had_last_tap() { :settling } else { :shaking }
   @ticks_left = settling_ticks
 }
 

@@ -61,5 +61,5 @@ test "the grains can be gathered for another joke partway through" {
   sifting.gather(other, 20)
   wait(edit sifting, 20)
   expect sifting.stage == :waiting and sifting.frame == other.opening()
-  expect sifting.shake().progress == 0.0
+  expect sifting.shake().progress[0] == 0.0
 }

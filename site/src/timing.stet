@@ -1,5 +1,6 @@
 // A record of someone's shaking, which is all that a poster needs besides its words.
 import json { Json }
+import ./message { PartCount }
 import ./shake { Gesture, Shake }
 import ./sifting { settling_ticks, ticks_per_second }
 import ./vector { Vector }
@@ -22,40 +23,42 @@ pub spec fn are_in_order(cues: [Cue]) -> Bool {
 }
 
 // How a basket is shaking at a tick, if it got each of these cues once, on the cue's own tick.
-pub spec fn shaken_by(cues: [Cue], tick: Int) -> Shake {
+pub spec fn shaken_by(cues: [Cue], tick: Int, parts: PartCount) -> Shake {
   decreases (cues.size, max(tick - (cues.last()?.tick else 0), 0))
 
-  last = cues.last() else return Shake()
+  last = cues.last() else return Shake(parts)
   if tick <= last.tick {
-    return shaken_by(cues[..cues.size - 1], last.tick).after(last.gesture)
+    return shaken_by(cues[..cues.size - 1], last.tick, parts).after(last.gesture)
   }
 
-  before = shaken_by(cues, tick - 1)
+  before = shaken_by(cues, tick - 1, parts)
   if tick <= last.tick + settling_ticks { before.a_tick_later() } else { before }
 }
 
 // However long a pause is, the basket is as it was once it had settled.
-proof fn rests_after_settling(cues: [Cue], tick: Int) {
+proof fn rests_after_settling(cues: [Cue], tick: Int, parts: PartCount) {
   spec settled = (cues.last()?.tick else 0) + settling_ticks
-  claim if tick > settled { identical(shaken_by(cues, tick), shaken_by(cues, settled)) }
+  claim if tick > settled {
+    identical(shaken_by(cues, tick, parts), shaken_by(cues, settled, parts))
+  }
 
   decreases max(tick - settled, 0)
 
-  if tick > settled { rests_after_settling(cues, tick - 1) }
+  if tick > settled { rests_after_settling(cues, tick - 1, parts) }
 }
 
 // Whether these cues take a basket as far as the last tap.
-pub spec fn reach_last_tap(cues: [Cue]) -> Bool {
-  cues.last() is some(last) and shaken_by(cues, last.tick).had_last_tap
+pub spec fn reach_last_tap(cues: [Cue], parts: PartCount) -> Bool {
+  cues.last() is some(last) and shaken_by(cues, last.tick, parts).had_last_tap()
 }
 
 // Whether none of these cues comes after the last tap.
-pub spec fn stop_by_last_tap(cues: [Cue]) -> Bool {
-  every count in 0..cues.size { not reach_last_tap(cues[..count]) }
+pub spec fn stop_by_last_tap(cues: [Cue], parts: PartCount) -> Bool {
+  every count in 0..cues.size { not reach_last_tap(cues[..count], parts) }
 }
 
-pub spec fn Timing.ends_with_last_tap(self) -> Bool {
-  reach_last_tap(@cues) and stop_by_last_tap(@cues)
+pub spec fn Timing.ends_with_last_tap(self, parts: PartCount) -> Bool {
+  reach_last_tap(@cues, parts) and stop_by_last_tap(@cues, parts)
 }
 
 pub fn Timing.new(take cues: List<Cue>) -> Timing {
@@ -64,32 +67,33 @@ pub fn Timing.new(take cues: List<Cue>) -> Timing {
   Timing { cues }
 }
 
-// The timing with these cues, if they're a whole take that ends with its last tap.
-pub fn Timing.of_whole_take(cues: [Cue]) -> Timing? {
+// The timing with these cues, if they're a whole take for so many parts, which ends with its last
+// tap.
+pub fn Timing.of_whole_take(cues: [Cue], parts: PartCount) -> Timing? {
   claim (result is not none)
-    == (are_in_order(cues) and reach_last_tap(cues) and stop_by_last_tap(cues))
+    == (are_in_order(cues) and reach_last_tap(cues, parts) and stop_by_last_tap(cues, parts))
   claim if result is some(timing) { identical(timing.cues[..], cues) }
 
   if cues.first()?.tick != 0 { return none }
-  var shaken = Shake(), tick = 0
+  var shaken = Shake(parts), tick = 0
   for played, cue in cues {
     invariant tick == (cues[..played].last()?.tick else 0) and tick >= 0
-    invariant are_in_order(cues[..played]) and stop_by_last_tap(cues[..played])
-    invariant identical(shaken, shaken_by(cues[..played], tick))
+    invariant are_in_order(cues[..played]) and stop_by_last_tap(cues[..played], parts)
+    invariant identical(shaken, shaken_by(cues[..played], tick, parts))
 
-    if cue.tick < tick or shaken.had_last_tap { return none }
+    if cue.tick < tick or shaken.had_last_tap() { return none }
     for waited in 0..min(cue.tick - tick, settling_ticks) {
-      invariant identical(shaken, shaken_by(cues[..played], tick + waited))
+      invariant identical(shaken, shaken_by(cues[..played], tick + waited, parts))
 
       shaken.advance()
     }
 
-    proof rests_after_settling(cues[..played], cue.tick)
+    proof rests_after_settling(cues[..played], cue.tick, parts)
     shaken.apply(cue.gesture)
     tick = cue.tick
   }
 
-  if shaken.had_last_tap { Timing(cues.list()) } else { none }
+  if shaken.had_last_tap() { Timing(cues.list()) } else { none }
 }
 
 pub fn Timing.add(edit self, cue: Cue) {

@@ -4,7 +4,7 @@ fn taps_at(ticks: [Int]) -> List<Cue> { ticks.map(tick => Cue { tick, gesture: s
 
 test "a whole take ends with the last tap, whether it was tapped or rocked" {
   cues = each(taps_at([0, 0, 1, 2, 3, 4, 5, 6, 90_000]), samples.practiced_timing().cues)
-  expect Timing.of_whole_take(cues)?.cues == cues
+  expect Timing.of_whole_take(cues, 1)?.cues == cues
 }
 
 test "one that stops short, goes on, starts late or runs backward isn't whole" {
@@ -15,5 +15,11 @@ test "one that stops short, goes on, starts late or runs backward isn't whole" {
     taps_at([1, 1, 2, 3, 4, 5, 6, 7, 8]),
     taps_at([0, 1, 2, 3, 4, 5, 6, 8, 7]),
   )
-  expect Timing.of_whole_take(cues) is none
+  expect Timing.of_whole_take(cues, 1) is none
+}
+
+test "a take is whole only for the number of parts that it has taps for" {
+  (made_for, parts) = (each(1..4), each(1..4))
+  cues = taps_at(List.filled(8 + made_for, 0))
+  expect (Timing.of_whole_take(cues, parts) is not none) == (parts == made_for)
 }
