@@ -12,9 +12,8 @@ import ./vector { Vector }
 const stroke_spread = 0.6
 const gravity = 5.0
 
-// So many crumbs won't go until the last tap. They settle in a patch over the punchline.
+// So many crumbs settle in a patch over each part that waits, and won't go until its tap.
 const stubborn_count = 170
-const early_count = crumb_count - stubborn_count
 
 // The crumbs as they spell what's said. They're in the order that they'll leave, which is roughly
 // from the front of the basket to the back.
@@ -34,8 +33,9 @@ type Motion = lying | rolling | falling | landed
 data Crumb {
   place: Vector,
   start: Vector,
-  // Where the shaking is taking it, until the progress reaches `leaves_at`.
+  // Where the shaking is taking it, until this part's progress reaches `leaves_at`.
   waypoint: Vector,
+  part: Int = 0,
   leaves_at: F64,
   landing: Vector,
   motion: Motion = :lying,
@@ -46,29 +46,25 @@ data Crumb {
 
 pub type Crumbs { all: List<Crumb>, rng: Rng } where all.size == crumb_count
 
-pub fn Crumbs.new(starts: [Point], punchline: [Vector]) -> Crumbs {
+pub fn Crumbs.new(starts: [Point], patches: [List<Vector>]) -> Crumbs {
   landings = heap.places()
+  early_count = crumb_count - patches.size * stubborn_count
   var rng = random.new(6)
   all = List.filled_by(crumb_count, i => {
     (start, landing) = (Vector.at(starts[i]), Vector.at(landings[i]))
-    waypoint = if i < early_count {
-      start.toward(way_out(landing), 0.3 * leaving_time(i))
-    } else {
-      rng.choice(punchline) else start
+    if i < early_count {
+      leaves_at = 0.03 + 0.96 * (F64(i) / F64(early_count)).pow(0.7)
+      waypoint = start.toward(way_out(landing), 0.3 * leaves_at)
+      return Crumb { place: start, start, waypoint, leaves_at, landing }
     }
 
-    Crumb { place: start, start, waypoint, leaves_at: leaving_time(i), landing }
+    (part, turn) = ((i - early_count) / stubborn_count, (i - early_count) % stubborn_count)
+    leaves_at = 1.05 + 0.5 * F64(turn) / F64(stubborn_count)
+    waypoint = rng.choice(patches[part]) else start
+    Crumb { place: start, start, waypoint, part, leaves_at, landing }
   })
 
   Crumbs { all, rng }
-}
-
-fn leaving_time(index: Int) -> F64 {
-  if index < early_count {
-    return 0.03 + 0.96 * (F64(index) / F64(early_count)).pow(0.7)
-  }
-
-  1.05 + 0.5 * F64(index - early_count) / F64(stubborn_count)
 }
 
 // A place just past the front of the rim, and about above this part of the heap.
@@ -99,12 +95,13 @@ fn Crumb.wander(edit self, shake: Shake, edit rng: Rng) {
   if @height == 0.0 and rng.chance(0.06 * shake.agitation) { @rise = 6.0 + 10.0 * rng.float() }
   if shake.knock is some(knock) and knock.age == 1 { @jump_from(knock.at, edit rng) }
 
-  due = @start.toward(@waypoint, min(shake.progress[0] / min(@leaves_at, 0.7), 1.0))
-  jostle = Vector.scattered(edit rng) * (1.5 + 8.0 * min(shake.progress[0], 0.6))
+  progress = shake.progress[@part]
+  due = @start.toward(@waypoint, min(progress / min(@leaves_at, 0.7), 1.0))
+  jostle = Vector.scattered(edit rng) * (1.5 + 8.0 * min(progress, 0.6))
   @velocity = @velocity * 0.65 + (jostle + (due - @place) * 0.07) * shake.agitation
   @velocity -= shake.velocity * (0.2 * rng.float())
   @place = basket.kept_inside(@place + @velocity, 0.95)
-  if shake.progress[0] >= @leaves_at { @motion = :rolling }
+  if progress >= @leaves_at { @motion = :rolling }
 }
 
 // The nearer the tap, the higher it jumps.

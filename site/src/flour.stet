@@ -3,7 +3,7 @@ import random { Rng }
 import ./alphabet { letter_height }
 import ./basket
 import ./frame { flour_count }
-import ./lettering { Lettering }
+import ./lettering { Lettering, Part }
 import ./point { Point }
 import ./shake { Shake, final_progress }
 import ./vector { Vector, eased }
@@ -12,8 +12,8 @@ const stroke_spread = 0.5
 const specks_per_column = 80
 const loose_count = 2400
 
-// The words before the last catch by the eighth tap, or sooner if they're less of the message than
-// this.
+// The letters that don't wait catch by the eighth tap, or sooner if they're less of the message
+// than this.
 const shortest_lead = 0.6
 
 // The flour before any shaking. Some lies among the crumbs, and the rest is dusted evenly.
@@ -34,7 +34,8 @@ data Speck {
   goal: Vector,
   // It strays this way on its journey, so that a letter is a haze until it has nearly caught.
   detour: Vector,
-  // The progress at which it reaches its goal.
+  // It reaches its goal when this part's progress comes to `caught_at`.
+  part: Int,
   caught_at: F64,
   drift: Vector = Vector {},
 }
@@ -42,28 +43,34 @@ data Speck {
 pub type Flour {
   specks: List<Speck>,
   rng: Rng,
-  // Places about the word that waits for the last tap, which show nothing of its letters.
-  pub readonly punchline: List<Vector>,
+  // Places about each part that waits, which show nothing of its letters.
+  pub readonly patches: List<List<Vector>>,
 } where specks.size == flour_count
 
 pub fn Flour.new(said: Lettering, meant: Lettering) -> Flour {
   starts = dusting(said).map(Vector.at)
   goals = meant.places(flour_count, stroke_spread)
   partners = paired(starts, goals)
-  punchline_from = 1.0 - meant.last_word_share()
   var rng = random.new(3)
-  specks = List.filled_by(flour_count, i => Speck {
-    start: starts[i],
-    goal: goals[partners[i]],
-    detour: Vector.scattered(edit rng) * (meant.scale * letter_height),
-    caught_at: catching_time(
-      (F64(partners[i]) + 0.5) / F64(flour_count),
-      punchline_from,
-      rng.float(),
-    ),
+  specks = List.filled_by(flour_count, i => {
+    share = (F64(partners[i]) + 0.5) / F64(flour_count)
+    waits_for = meant.parts.find_where(part => part.from <= share < part.to)
+    detour = Vector.scattered(edit rng) * (meant.scale * letter_height)
+    luck = rng.float()
+    Speck {
+      start: starts[i],
+      goal: goals[partners[i]],
+      detour,
+      part: waits_for else 0,
+      caught_at: if waits_for is none {
+        catching_time(share, meant.parts, luck)
+      } else {
+        final_progress - 0.25 * luck
+      },
+    }
   })
 
-  Flour { specks, rng, punchline: meant.last_word_patch() }
+  Flour { specks, rng, patches: meant.parts.map(part => meant.patch(part)) }
 }
 
 // Where each speck ends up.
@@ -74,12 +81,12 @@ pub fn Flour.advance(edit self, shake: Shake) -> List<Point> {
   claim result.size == flour_count
 
   for edit speck in @specks {
-    if shake.agitation == 0.0 or shake.progress[0] >= speck.caught_at { continue }
+    if shake.agitation == 0.0 or shake.progress[speck.part] >= speck.caught_at { continue }
     jostle = Vector(@rng.float() - 0.5, @rng.float() - 0.5) * 20.0 - speck.drift * 0.08
     speck.drift += jostle * shake.agitation - shake.velocity * (0.7 * @rng.float())
   }
 
-  @specks.map(speck => speck.place(shake.progress[0]).rounded())
+  @specks.map(speck => speck.place(shake.progress[speck.part]).rounded())
 }
 
 fn Speck.place(self, progress: F64) -> Vector {
@@ -90,10 +97,12 @@ fn Speck.place(self, progress: F64) -> Vector {
   basket.kept_inside(@start.toward(@goal, along) + straying, 0.97)
 }
 
-// Letters catch in the order that they're read. `share` is how far through the message a speck is.
-fn catching_time(share: F64, punchline_from: F64, luck: F64) -> F64 {
-  if share >= punchline_from { return final_progress - 0.25 * luck }
-  (0.55 + 0.45 * share / max(punchline_from, shortest_lead)) * (1.0 - 0.2 * luck)
+// Letters that don't wait catch in the order that they're read, with no gap where a part is.
+// `share` is how far through the message a speck is.
+fn catching_time(share: F64, parts: [Part], luck: F64) -> F64 {
+  passed = share - parts.filter(part => part.to <= share).sum(part => part.to - part.from)
+  lead = 1.0 - parts.sum(part => part.to - part.from)
+  (0.55 + 0.45 * passed / max(lead, shortest_lead)) * (1.0 - 0.2 * luck)
 }
 
 // For each start, the index of a goal in the same part of the basket. Each goal is used once.

@@ -1,4 +1,5 @@
 import ./letter_reader { read_letters }
+import ./message
 
 fn tap(edit flour: Flour, edit shake: Shake) -> List<Point> {
   shake.apply(:tap(basket.middle))
@@ -27,13 +28,13 @@ test "the flour catches a little at a time, and the last word waits for the last
   expect counts[8] == 7200
 }
 
-// The specks that are on their final places after eight taps. A stray may be there by chance, so
+// The specks that are on their final places after so many taps. A stray may be there by chance, so
 // this then rocks the basket, and keeps those that stay.
-fn caught_before_last_tap(meant: Str) -> List<Point> {
-  var flour = Flour(Lettering("Fine"), Lettering(meant)), shake = Shake(1)
+fn caught_before_last_tap(meant: Str, taps: Int = 8) -> List<Point> {
+  var flour = Flour(Lettering("Fine"), Lettering(meant)), shake = Shake(message.part_count(meant))
   var staying = List.filled_by(flour_count, i => Int(i))
   goals = flour.caught()
-  for _ in 0..8 { _ = tap(edit flour, edit shake) }
+  for _ in 0..taps { _ = tap(edit flour, edit shake) }
   shake.apply(:lean(basket.furthest_lean))
   for _ in 0..4 {
     places = flour.advance(shake)
@@ -82,4 +83,10 @@ test "before the last tap, the words before the last have caught, and nothing el
 
 test "a last word that's over half of a long message waits too" {
   expect read_caught("WE WERE MEMBERS WHEN EQBMAQDBBMWWBNNKQGOGG") == "WE WERE MEMBERS WHEN"
+}
+
+test "what's outside the brackets catches by the eighth tap, and then a part at each tap" {
+  meant = "[We] were [the] only [members] then"
+  readings = [8, 9, 10].map(taps => read_letters(caught_before_last_tap(meant, taps: taps)))
+  expect readings == ["WERE ONLY THEN", "WE WERE ONLY THEN", "WE WERE THE ONLY THEN"]
 }

@@ -3,7 +3,7 @@ import random
 import unicode
 import ./alphabet { Stroke, Writing, letter_height }
 import ./basket
-import ./message
+import ./message { Span }
 import ./vector { Vector }
 
 const line_pitch = 15.5
@@ -20,11 +20,15 @@ pub type Lettering {
   pub readonly strokes: List<Stroke>,
   // How many of the poster's units there are to one of the alphabet's.
   pub readonly scale: F64,
-  // The length of the last word's strokes, in the alphabet's units.
-  last_word_ink: F64,
-  // The strokes that would strike the last word out.
-  last_word_strike: List<Stroke>,
+  // What's in brackets, in reading order, or else the last word.
+  pub readonly parts: List<Part>,
 }
+
+// A part of the message that waits. Its grains run from one share of them all to another.
+pub data Part { from: F64, to: F64, runs: List<Run> }
+
+// The stretch of a line that a part takes up, through the middle of its letters.
+pub data Run { left: Vector, right: Vector }
 
 data Line { text: Text, width: F64, ends_mid_word: Bool = false }
 
@@ -43,13 +47,13 @@ pub fn Lettering.new(typed: Str) -> Lettering {
     scale = min(scale, margin / basket.outness(basket.middle + place))
   }
 
-  last_parts = words_of(last_word(text))
+  bracketed = message.bracketed(typed)
+  spans = if bracketed.is_empty() { [last_word(text)].list() } else { bracketed }
   Lettering {
     lines: lines.map(line => line.text),
     strokes: centered.placed(basket.middle, scale),
     scale,
-    last_word_ink: last_parts.sum(it => ink_in(alphabet.write(it.text).strokes)),
-    last_word_strike: strike_through(lines, last_parts.size).placed(basket.middle, scale),
+    parts: spans.map(span => part_at(span, text, lines, scale)),
   }
 }
 
@@ -61,39 +65,69 @@ pub fn Lettering.places(self, count: Size, spread: F64) -> List<Vector> {
   places_along(@strokes, count, spread * @scale)
 }
 
-// Places all over the last word, which depend on its width and not on its letters.
-pub fn Lettering.last_word_patch(self) -> List<Vector> {
-  places_along(@last_word_strike, 1000, 0.5 * letter_height * @scale)
+// Places all over a part, which depend on its width and not on its letters.
+pub fn Lettering.patch(self, part: Part) -> List<Vector> {
+  strike = part.runs.reversed().map(run => [run.left, run.right].list())
+  places_along(strike, 1000, 0.5 * letter_height * @scale)
 }
-
-// The share of all the grains that goes to the last word.
-pub fn Lettering.last_word_share(self) -> F64 { @last_word_ink * @scale / ink_in(@strokes) }
 
 // Punctuation that stands alone, such as a smiley, goes with the word before it. A message of one
 // word has all of its punctuation.
-fn last_word(text: Str) -> Text {
+fn last_word(text: Str) -> Span {
   words = text.words().list()
   from = words.find_last_where(is_word) else 0
-  if words[..from].any(is_word) { words[from..].join(" ") } else { text }
+  lead = if words[..from].any(is_word) { words[..from].join("") } else { "" }
+  Span { from: lead.char_count(), to: words.join("").char_count() }
 }
 
 fn is_word(text: Str) -> Bool { text.chars.any(is_letter_or_digit) }
 
 fn is_letter_or_digit(letter: Char) -> Bool { unicode.is_letter(letter) or letter.is_digit() }
 
-// A stroke through the middle of so many words at the end, for each line that they're on.
-fn strike_through(lines: [Line], word_count: Int) -> Writing {
-  var strike = Writing {}, words_left = word_count
-  for row, line in reverse lines {
-    words = line.text.words().list().last_items(words_left).list()
-    if words.is_empty() { break }
-    words_left -= words.size
-    end = Vector(line.width / 2.0, top_of(row, lines.size) + letter_height / 2.0)
-    strike.strokes.push([end - Vector(alphabet.write(words.join(" ")).width, 0.0), end])
+fn part_at(span: Span, text: Str, lines: [Line], scale: F64) -> Part {
+  cuts = cut_at(span, text, lines)
+  var runs = List<Run>()
+  for row, cut in cuts {
+    own = cut.own.trim()
+    if own.is_empty() { continue }
+    across = alphabet.write(cut.before + own).width - lines[row].width / 2.0
+    right = basket.middle + Vector(across, top_of(row, lines.size) + letter_height / 2.0) * scale
+    runs.push(Run { left: right - Vector(alphabet.write(own).width * scale, 0.0), right })
   }
 
-  strike
+  from = cuts.sum(cut => ink_to_write(cut.before))
+  to = from + cuts.sum(cut => ink_to_write(cut.own))
+  whole = to + cuts.sum(cut => ink_to_write(cut.after))
+  Part { from: from / whole, to: to / whole, runs }
 }
+
+// What a line has before a span, in it and after it.
+data Cut { before: Text = "", own: Text = "", after: Text = "" }
+
+// A space, or a hyphen that was added to break a word, goes with the character before it.
+fn cut_at(span: Span, text: Str, lines: [Line]) -> List<Cut> {
+  typed = text.replace(" ", "").chars.list()
+  var cuts = List<Cut>(), count = 0
+  for line in lines {
+    var cut = Cut {}
+    for letter in line.text.chars {
+      if typed.get(count) == letter { count += 1 }
+      if count <= span.from {
+        cut.before.push_char(letter)
+      } else if count <= span.to {
+        cut.own.push_char(letter)
+      } else {
+        cut.after.push_char(letter)
+      }
+    }
+
+    cuts.push(cut)
+  }
+
+  cuts
+}
+
+fn ink_to_write(text: Str) -> F64 { ink_in(alphabet.write(text).strokes) }
 
 fn words_of(text: Str) -> List<Line> { text.words().list().flat_map(parts_of) }
 

@@ -18,9 +18,25 @@ test "grains are shared evenly along the strokes, in the order that they're draw
   expect places[7..] == List.filled_by(10, i => Point { x: 1000, y: 547 + 34 * i })
 }
 
+// Where each part's grains begin and end, in thousandths of them all.
+fn shares(typed: Str) -> List<(F64, F64)> {
+  Lettering(typed).parts.map(part => ((1000.0 * part.from).round(), (1000.0 * part.to).round()))
+}
+
 test "the last word gets its share of the grains" {
-  expect Lettering("TTT T").last_word_share().is_near(0.25, 0.001)
-  expect Lettering("TTT").last_word_share().is_near(1.0, 0.001)
+  expect shares("TTT T") == [(750.0, 1000.0)]
+  expect shares("TTT") == [(0.0, 1000.0)]
+}
+
+test "so does each part in brackets, and then the last word doesn't wait" {
+  expect shares("[T]T[T T] [T]TT T") == [(0.0, 125.0), (250.0, 500.0), (500.0, 625.0)]
+}
+
+test "the hyphen of a broken word waits with the letter before it" {
+  // The word is broken after 15 letters. A T has 17 units of line, and a hyphen has 3.8.
+  half = "T".repeat(15)
+  expect shares("[{half}]{half}") == [(0.0, 504.0)]
+  expect shares("{half}[{half}]") == [(504.0, 1000.0)]
 }
 
 test "any message lies inside the rim, with none of its letters lost" (words: List<Text>) {

@@ -28,7 +28,7 @@ pub type Stage = waiting | shaking | settling | clear | gathering
 data Meal { shake: Shake, crumbs: Crumbs, flour: Flour }
 
 fn Meal.new(opening: Frame, take flour: Flour, parts: PartCount) -> Meal {
-  Meal { shake: Shake(parts), crumbs: Crumbs(opening.crumbs, flour.punchline), flour }
+  Meal { shake: Shake(parts), crumbs: Crumbs(opening.crumbs, flour.patches), flour }
 }
 
 fn Meal.advance(edit self) -> Frame {
