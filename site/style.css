@@ -103,7 +103,7 @@ label:focus-within small { display: none }
 input { font-size: 1rem; letter-spacing: 0.05em; text-transform: uppercase; color: var(--flour) }
 label:first-of-type input { color: var(--meal) }
 .covered input:not(:focus) { -webkit-text-security: disc }
-.complaint { font-size: 0.85rem }
+.complaint, .hint { font-size: 0.85rem }
 
 .row.end { --gap: 1rem }
 

@@ -1,5 +1,6 @@
 // The buttons and keys that shake the basket, and a line that says what to do next.
 import widgets/shortcuts { Command, KeyCaps }
+import ./message
 import ./samples
 import ./studio
 import ./timeline { Timeline }
@@ -26,14 +27,18 @@ pub fn press_key(event: KeyEvent) {
   }
 }
 
-fn advice() -> Str {
+fn advice() -> Text {
   if not studio.is_spellable {
     return "The basket is waiting for two messages it can spell."
   }
 
   if studio.reel.is_finished() { return "And that’s what stays in the basket." }
-  if studio.is_poised { return "One tap left. Make them wait for it." }
+  if studio.is_poised { return "{studio.countdown}. Make them wait for it." }
   if studio.reel.timing.cues.is_empty() { return "Your timing is recorded from the first shake." }
+  if message.has_brackets(studio.words.meant) {
+    return "Keep going. What’s in brackets waits for its own tap."
+  }
+
   "Keep going. The last word waits for the last tap."
 }
 

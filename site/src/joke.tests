@@ -5,11 +5,12 @@ import ./samples
 fn read_ending(meant: Str) -> Text { read_letters(Joke { said: "Fine", meant }.ending().flour) }
 
 test "each sample's crumbs read as what's said, and its flour ends up reading as what's meant" {
-  joke = samples.jokes[each(0..8)]
+  joke = samples.jokes[each(0..9)]
 
   // A crumb is drawn at least 9 wide, which closes the gaps between them.
   expect read_letters(thickened(joke.opening().crumbs, 4)) == joke.said.upper_ascii()
-  expect read_letters(joke.ending().flour) == joke.meant.upper_ascii()
+  expect read_letters(joke.ending().flour)
+    == joke.meant.upper_ascii().replace("[", "").replace("]", "")
 }
 
 test "every letter and digit can be read, even in the longest messages" {

@@ -26,7 +26,9 @@ pub view Poster() {
       <p class="invitation">"Tap the basket, or drag it from side to side."</p>
     }
     // Whoever is shaking has their eyes on the basket, and would miss the advice beside it.
-    if studio.is_poised { <p class="last-tap" aria-hidden="true">"One tap left"</p> }
+    if studio.is_poised {
+      <p class="last-tap" aria-hidden="true">{studio.countdown}</p>
+    }
   </div>
 }
 

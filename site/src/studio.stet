@@ -35,10 +35,16 @@ var takes_begun = 0
 pub live words = @reel.sifting.joke
 
 pub live is_spellable =
-  message.problem_with(@words.said) is none and message.problem_with(@words.meant) is none
+  message.problem_with(@words.said) is none and message.problem_with_meant(@words.meant) is none
 
 pub live can_shake = @is_spellable and not @reel.is_finished()
 pub live is_poised = @can_shake and @reel.sifting.shake().is_poised()
+
+pub live countdown = match @reel.sifting.parts() - @reel.sifting.shake().uncovered {
+  3 => "Three taps left"
+  2 => "Two taps left"
+  else => "One tap left"
+}
 
 live is_screen_behind = @screen.frame != @reel.sifting.frame
 

@@ -7,16 +7,19 @@ import ./studio
 pub view Words() {
   // The field would give the joke away to anyone looking on, so it's dots until the last tap.
   live is_covered = studio.reel.sifting.stage is not :settling | :clear
+  live said_problem = message.problem_with(studio.words.said)
+  live meant_problem = message.problem_with_meant(studio.words.meant)
   var is_in_second_field = false
 
   <label>
     "What you would say"
     <Field
       text={studio.words.said}
+      problem={@said_problem}
       on.retype={studio.retype(Joke { ..studio.words, said: value })}
     />
   </label>
-  <Complaint text={studio.words.said}/>
+  <Complaint problem={@said_problem}/>
   <label
     class.covered={@is_covered}
     on.focusin={@is_in_second_field = true}
@@ -28,10 +31,15 @@ pub view Words() {
     }
     <Field
       text={studio.words.meant}
+      problem={@meant_problem}
+      aria-describedby="brackets-hint"
       on.retype={studio.retype(Joke { ..studio.words, meant: value })}
     />
   </label>
-  <Complaint text={studio.words.meant} is_secret={@is_covered and not @is_in_second_field}/>
+  <p id="brackets-hint" class="hint muted">
+    "Put brackets round up to three parts, and each waits for its own tap."
+  </p>
+  <Complaint problem={@meant_problem} is_secret={@is_covered and not @is_in_second_field}/>
 }
 
 // Words that needn't be typed.
@@ -46,18 +54,19 @@ pub view ReadyWords() {
   </div>
 }
 
-view Field(text: Text, on.retype: Text) {
+view Field(text: Text, problem: Problem?, on.retype: Text, ...input) {
   <input
     autocomplete="off"
     value={text}
-    aria-invalid={message.problem_with(text) is not none}
+    aria-invalid={problem is not none}
     on.input={on.retype(value)}
+    ...
   />
 }
 
-view Complaint(text: Text, is_secret: Bool = false) {
-  if message.problem_with(text) is some(problem) {
-    <p class="complaint danger" role="alert">{explained(problem, is_secret)}</p>
+view Complaint(problem: Problem?, is_secret: Bool = false) {
+  if problem is some(found) {
+    <p class="complaint danger" role="alert">{explained(found, is_secret)}</p>
   }
 }
 

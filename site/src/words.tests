@@ -209,3 +209,42 @@ test "after any two moves, the page shows the second field's characters just whe
     }
   }
 }
+
+const brackets_hint = "Put brackets round up to three parts, and each waits for its own tap."
+const about_pairs = "Brackets go in pairs, one after another, with something inside."
+
+test "a complaint about brackets reads the same in and out of the field, and stops the sifting" {
+  set_time_limit(2m)
+  tab = open_page()
+  expect tab.is_visible(brackets_hint)
+  for (typed, complaint) in [
+    ("This [took", about_pairs),
+    ("This] took", about_pairs),
+    ("[a [b] c]", about_pairs),
+    ("This [ ] took", about_pairs),
+    ("[a] [b] [c] [d] [e", about_pairs),
+    ("[a] [b] [c] [d]", "The basket can hold back three parts at most."),
+    ("[{"a".repeat(51)}]", "That’s 1 character more than the basket holds."),
+    ("[]", "Type a few words here."),
+  ] {
+    tab.type("What you mean", typed)
+    expect tab.texts(role(:alert)) == [complaint] and tab.is_visible(brackets_hint)
+    tab.press_in("Try another joke", "t")
+    expect tab.texts(role(:alert)) == [complaint] and shows_dots(tab)
+    expect tab.is_disabled("Tap") and tab.is_disabled("Shake it for me")
+    expect tab.is_disabled("Pound again") and tab.count(css("[aria-invalid=true]")) == 1
+  }
+
+  tab.type("What you mean", "[{"a".repeat(50)}]")
+  expect tab.count(role(:alert)) == 0 and tab.count(css("[aria-invalid=true]")) == 0
+  expect tab.is_enabled("Tap") and tab.is_visible(brackets_hint)
+}
+
+test "a bracket is named as a character only in the first field" {
+  tab = open_page()
+  tab.type("What you mean", "Lunch [🙂")
+  expect tab.texts(role(:alert)) == ["The meal can’t spell “🙂”. Try letters from A to Z."]
+  tab.type("What you would say", "[Fine]")
+  expect tab.texts(role(:alert))
+    == ["The meal can’t spell “[]”. Try letters from A to Z.", discreet_complaint]
+}
