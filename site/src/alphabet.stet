@@ -5,7 +5,7 @@ import ./vector { Vector }
 // A capital reaches from 0 at its top down to this.
 pub const letter_height = 10.0
 
-const letter_gap = 3.3
+pub const letter_gap = 3.3
 const space_width = 2.4
 pub const word_gap = space_width + 2.0 * letter_gap
 

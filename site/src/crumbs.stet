@@ -5,12 +5,14 @@ import ./basket
 import ./frame { crumb_count }
 import ./heap
 import ./lettering { Lettering }
+import ./patch { Patch, snug_slack }
 import ./point { Point }
 import ./shake { Shake }
 import ./vector { Vector }
 
 const stroke_spread = 0.6
 const gravity = 5.0
+const fastest_slide = 45.0
 
 // So many crumbs settle in a patch over each part that waits, and won't go until its tap.
 const stubborn_count = 170
@@ -36,6 +38,7 @@ data Crumb {
   // Where the shaking is taking it, until this part's progress reaches `leaves_at`.
   waypoint: Vector,
   part: Int = 0,
+  is_snug: Bool = false,
   leaves_at: F64,
   landing: Vector,
   motion: Motion = :lying,
@@ -46,7 +49,7 @@ data Crumb {
 
 pub type Crumbs { all: List<Crumb>, rng: Rng } where all.size == crumb_count
 
-pub fn Crumbs.new(starts: [Point], patches: [List<Vector>]) -> Crumbs {
+pub fn Crumbs.new(starts: [Point], patches: [Patch]) -> Crumbs {
   landings = heap.places()
   early_count = crumb_count - patches.size * stubborn_count
   var rng = random.new(6)
@@ -60,8 +63,8 @@ pub fn Crumbs.new(starts: [Point], patches: [List<Vector>]) -> Crumbs {
 
     (part, turn) = ((i - early_count) / stubborn_count, (i - early_count) % stubborn_count)
     leaves_at = 1.05 + 0.5 * F64(turn) / F64(stubborn_count)
-    waypoint = rng.choice(patches[part]) else start
-    Crumb { place: start, start, waypoint, part, leaves_at, landing }
+    (waypoint, is_snug) = (rng.choice(patches[part].places) else start, patches[part].is_snug)
+    Crumb { place: start, start, waypoint, part, is_snug, leaves_at, landing }
   })
 
   Crumbs { all, rng }
@@ -100,8 +103,20 @@ fn Crumb.wander(edit self, shake: Shake, edit rng: Rng) {
   jostle = Vector.scattered(edit rng) * (1.5 + 8.0 * min(progress, 0.6))
   @velocity = @velocity * 0.65 + (jostle + (due - @place) * 0.07) * shake.agitation
   @velocity -= shake.velocity * (0.2 * rng.float())
-  @place = basket.kept_inside(@place + @velocity, 0.95)
+  @place += @velocity
+  if @is_snug {
+    @slide_to_within(snug_slack + 300.0 * max(1.0 - progress, 0.0), due)
+  }
+
+  @place = basket.kept_inside(@place, 0.95)
   if progress >= @leaves_at { @motion = :rolling }
+}
+
+// Jostling alone would leave a crumb short of its patch after quick taps, and rocking would throw
+// it onto the letters beside.
+fn Crumb.slide_to_within(edit self, slack: F64, due: Vector) {
+  gap = due - @place
+  @place += gap.with_length((gap.length() - slack).clamp(0.0, fastest_slide))
 }
 
 // The nearer the tap, the higher it jumps.

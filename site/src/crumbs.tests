@@ -1,5 +1,5 @@
 fn polite_crumbs() -> Crumbs {
-  Crumbs(spelling(Lettering("No trouble at all")), [[Vector(1400.0, 800.0)]])
+  Crumbs(spelling(Lettering("No trouble at all")), [Patch { places: [Vector(1400.0, 800.0)] }])
 }
 
 fn tap(edit crumbs: Crumbs, edit shake: Shake, ticks: Int) {

@@ -4,6 +4,7 @@ import ./alphabet { letter_height }
 import ./basket
 import ./frame { flour_count }
 import ./lettering { Lettering, Part }
+import ./patch { Patch, patches_over }
 import ./point { Point }
 import ./shake { Shake, final_progress }
 import ./vector { Vector, eased }
@@ -44,7 +45,7 @@ pub type Flour {
   specks: List<Speck>,
   rng: Rng,
   // Places about each part that waits, which show nothing of its letters.
-  pub readonly patches: List<List<Vector>>,
+  pub readonly patches: List<Patch>,
 } where specks.size == flour_count
 
 pub fn Flour.new(said: Lettering, meant: Lettering) -> Flour {
@@ -70,7 +71,7 @@ pub fn Flour.new(said: Lettering, meant: Lettering) -> Flour {
     }
   })
 
-  Flour { specks, rng, patches: meant.parts.map(part => meant.patch(part)) }
+  Flour { specks, rng, patches: patches_over(meant) }
 }
 
 // Where each speck ends up.

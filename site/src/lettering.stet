@@ -22,13 +22,14 @@ pub type Lettering {
   pub readonly scale: F64,
   // What's in brackets, in reading order, or else the last word.
   pub readonly parts: List<Part>,
+  pub readonly has_brackets: Bool,
 }
 
 // A part of the message that waits. Its grains run from one share of them all to another.
 pub data Part { from: F64, to: F64, runs: List<Run> }
 
 // The stretch of a line that a part takes up, through the middle of its letters.
-pub data Run { left: Vector, right: Vector }
+pub data Run { left: Vector, right: Vector, starts_mid_word: Bool, ends_mid_word: Bool }
 
 data Line { text: Text, width: F64, ends_mid_word: Bool = false }
 
@@ -47,13 +48,15 @@ pub fn Lettering.new(typed: Str) -> Lettering {
     scale = min(scale, margin / basket.outness(basket.middle + place))
   }
 
-  bracketed = message.bracketed(typed)
-  spans = if bracketed.is_empty() { [last_word(text)].list() } else { bracketed }
+  var spans = message.bracketed(typed)
+  has_brackets = not spans.is_empty()
+  if not has_brackets { spans.push(last_word(text)) }
   Lettering {
     lines: lines.map(line => line.text),
     strokes: centered.placed(basket.middle, scale),
     scale,
     parts: spans.map(span => part_at(span, text, lines, scale)),
+    has_brackets,
   }
 }
 
@@ -63,12 +66,6 @@ pub fn Lettering.places(self, count: Size, spread: F64) -> List<Vector> {
   claim result.size == count
 
   places_along(@strokes, count, spread * @scale)
-}
-
-// Places all over a part, which depend on its width and not on its letters.
-pub fn Lettering.patch(self, part: Part) -> List<Vector> {
-  strike = part.runs.reversed().map(run => [run.left, run.right].list())
-  places_along(strike, 1000, 0.5 * letter_height * @scale)
 }
 
 // Punctuation that stands alone, such as a smiley, goes with the word before it. A message of one
@@ -92,7 +89,12 @@ fn part_at(span: Span, text: Str, lines: [Line], scale: F64) -> Part {
     if own.is_empty() { continue }
     across = alphabet.write(cut.before + own).width - lines[row].width / 2.0
     right = basket.middle + Vector(across, top_of(row, lines.size) + letter_height / 2.0) * scale
-    runs.push(Run { left: right - Vector(alphabet.write(own).width * scale, 0.0), right })
+    runs.push(Run {
+      left: right - Vector(alphabet.write(own).width * scale, 0.0),
+      right,
+      starts_mid_word: not (cut.before.is_empty() or cut.before.ends_with(" ")),
+      ends_mid_word: not (cut.after.is_empty() or cut.own.ends_with(" ")),
+    })
   }
 
   from = cuts.sum(cut => ink_to_write(cut.before))
@@ -222,7 +224,7 @@ fn ink_in(strokes: [Stroke]) -> F64 {
   pieces_of(strokes).sum(piece => (piece.to - piece.from).length())
 }
 
-fn places_along(strokes: [Stroke], count: Size, reach: F64) -> List<Vector> {
+pub fn places_along(strokes: [Stroke], count: Size, reach: F64) -> List<Vector> {
   pieces = pieces_of(strokes)
   spacing = ink_in(strokes) / F64(count)
   var rng = random.new(1)

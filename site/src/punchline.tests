@@ -2,12 +2,10 @@
 // and not just at the specks that have caught.
 import random
 import test_tabs { css, wait }
-import ./alphabet
-import ./frame { flour_count }
-import ./haze_reader { is_haze, read_through_haze }
+import ./haze_reader { read_through_haze }
 import ./helpers { grains_as_drawn, in_order, open_page, tap_times }
 import ./joke { Joke }
-import ./lettering { Lettering }
+import ./passage { Passage }
 import ./point { Point }
 import ./samples
 import ./shake { Gesture }
@@ -15,29 +13,6 @@ import ./sifting { Sifting }
 import ./vector { Vector }
 
 const polite = Joke { said: "No trouble at all", meant: "This took three days" }
-
-// `specks` has the indexes of the flour that ends up on `places`.
-data LastWord { places: List<Point>, specks: List<Int>, height: F64 }
-
-// It's told what comes before the last word, so that it needn't trust the lettering for that.
-fn LastWord.new(meant: Str, lead: Str, ending: [Point]) -> LastWord {
-  lettering = Lettering(meant)
-  lengths = lettering.strokes.map(stroke => {
-    List.filled_by(stroke.size - 1, i => (stroke[i + 1] - stroke[i]).length()).sum()
-  })
-
-  share = lengths[..alphabet.write(lead).strokes.size].sum() / lengths.sum()
-  first = (share * F64(flour_count)).round().to_int_clamped(0, flour_count)
-  places = lettering.places(flour_count, 0.5)[first..].map(place => place.rounded())
-  own = Set.of(places)
-  specks = List.filled_by(flour_count, i => Int(i)).filter(i => own.has(ending[i]))
-  expect specks.size == places.size
-  LastWord { places, specks, height: lettering.scale * alphabet.letter_height }
-}
-
-fn LastWord.is_hidden_in(self, flour: [Point]) -> Bool {
-  is_haze(@specks.map(i => flour[i]), @places, @height)
-}
 
 test "the pause shows the words before the last and a haze, and the last tap clears it"
     with test_tabs {
@@ -63,7 +38,7 @@ test "the pause shows the words before the last and a haze, and the last tap cle
   ending = grains_as_drawn(tab, "flour")
   expect in_order(ending) == in_order(joke.ending().flour)
 
-  word = LastWord(joke.meant, lead, ending)
+  word = Passage(joke.meant, lead, ending)
   expect read_through_haze(pause, ending, word.height) == lead
   expect word.is_hidden_in(pause) and not word.is_hidden_in(ending)
 }
@@ -72,7 +47,7 @@ type Slip = nudged | moved | shrunk | slanted | blurred | mixed_with_haze | one_
 
 test "a word isn't taken for a haze just because it's off its place, or partly hidden" {
   ending = polite.ending().flour
-  word = LastWord(polite.meant, "THIS TOOK THREE", ending)
+  word = Passage(polite.meant, "THIS TOOK THREE", ending)
   (slip, middle) = (Slip.all[each(0..7)], Vector(1400.0, 830.0))
   var rng = random.new(1)
   flour = ending.map(speck => {
@@ -95,7 +70,7 @@ test "a word isn't taken for a haze just because it's off its place, or partly h
 
 // Makes the gesture and lets time pass. Once the shaking has come as far as `from`, the word has to
 // be hidden at every tick.
-fn watch(edit sifting: Sifting, gesture: Gesture, ticks: Int, word: LastWord, from: F64) {
+fn watch(edit sifting: Sifting, gesture: Gesture, ticks: Int, word: Passage, from: F64) {
   sifting.apply(gesture)
   for _ in 0..ticks {
     sifting.advance()
@@ -109,7 +84,7 @@ const half_done = 0.5
 test "the last word is a haze from the first shake, where the first message is out of its way" {
   set_time_limit(2m)
   joke = Joke { said: ".", meant: "We had been meaning to say that you can all go" }
-  word = LastWord(joke.meant, "WE HAD BEEN MEANING TO SAY THAT YOU CAN ALL", joke.ending().flour)
+  word = Passage(joke.meant, "WE HAD BEEN MEANING TO SAY THAT YOU CAN ALL", joke.ending().flour)
   var sifting = Sifting(joke)
   for tap in 0..8 { watch(edit sifting, shake.rim_tap(tap), 10, word, 0.0) }
   watch(edit sifting, shake.let_go, 75, word, 0.0)
@@ -118,7 +93,7 @@ test "the last word is a haze from the first shake, where the first message is o
 test "half a minute of rocking leaves a message of one word a haze" {
   set_time_limit(2m)
   joke = Joke { said: "I will think about it", meant: "Never" }
-  word = LastWord(joke.meant, "", joke.ending().flour)
+  word = Passage(joke.meant, "", joke.ending().flour)
   var sifting = Sifting(joke)
   for swing in 0..150 {
     watch(
@@ -151,7 +126,7 @@ test "any last word is a haze while the basket waits for the last tap" (
   set_time_limit(3m)
   lead = ["WE", "WERE", "MEMBERS", "WHEN"][..words_before].join(" ")
   joke = Joke { said: samples.jokes[sample].said, meant: "{lead} {text_of(last)}" }
-  word = LastWord(joke.meant, lead, joke.ending().flour)
+  word = Passage(joke.meant, lead, joke.ending().flour)
   var sifting = Sifting(joke)
   for tap in 0..8 { sifting.apply(shake.rim_tap(tap)) }
   for gesture in [Gesture.lean(Vector(F64(lean.0), F64(lean.1))), shake.let_go] {
