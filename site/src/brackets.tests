@@ -151,3 +151,61 @@ test "the crumbs on a narrow part lie in a round patch, and not in its shape" {
 test "the crumbs lie just the same if a part's letters are in another order" {
   expect crumbs_in_pause("We [will] go [on]ce") == crumbs_in_pause("We [liwl] go [no]ce")
 }
+
+test "a short first message doesn't draw the haze over the letters between two parts" {
+  joke = Joke {
+    said: each(".", "I", "No"),
+    meant: "[We had been meaning to say] that [you can all go]",
+  }
+
+  var sifting = Sifting(joke)
+  for tap in 0..8 { sifting.apply(shake.rim_tap(tap)) }
+  wait(edit sifting, 75)
+  ending = joke.ending().flour
+  word = Passage(without_brackets(joke.meant), "WE HAD BEEN MEANING TO SAY", ending, own: "THAT")
+
+  // The strokes have over five times as much of their own flour as of the haze.
+  flour = sifting.frame.flour.count(speck => word.places.any(place => place.is_near(speck, 5)))
+  expect 5 * (flour - word.specks.size) < word.specks.size
+}
+
+// The first message's flour is sharp at first too, so it's a dot that no part is near.
+test "a part is a haze at every tick from the first shake to its own tap" {
+  set_time_limit(2m)
+  joke = Joke { said: ".", meant: "[We] had [been] meaning to say that you can all [go]" }
+  (parts, gap) = (parts_in(joke), each(1, 30))
+  var sifting = Sifting(joke)
+  for taps in 1..=10 {
+    sifting.apply(shake.rim_tap(taps))
+    for _ in 0..gap {
+      sifting.advance()
+      expect parts[max(taps - 8, 0)..].all(part => part.is_hidden_in(sifting.frame.flour))
+    }
+  }
+}
+
+test "each part forms within the time that a last word does" {
+  set_time_limit(2m)
+  joke = Joke { said: "Fine", meant: "[No,] [no] [and no]" }
+  var last_word = Sifting(Joke { ..joke, meant: "No, no and no" }), sifting = Sifting(joke)
+  for tap in 0..8 {
+    last_word.apply(shake.rim_tap(tap))
+    sifting.apply(shake.rim_tap(tap))
+  }
+
+  wait(edit last_word, 75)
+  last_word.apply(shake.rim_tap(0))
+  var ticks = 0
+  ending = joke.ending()
+  while last_word.frame.flour != ending.flour {
+    last_word.advance()
+    ticks += 1
+  }
+
+  for part in parts_in(joke) {
+    wait(edit sifting, 75)
+    sifting.apply(shake.rim_tap(0))
+    wait(edit sifting, ticks)
+    expect part.specks.all(i => sifting.frame.flour[i] == ending.flour[i])
+  }
+}

@@ -37,6 +37,21 @@ test "the physics comes to rest by itself, so no grain is frozen in the air or d
   expect sifting.frame == before and sifting.meal.advance() == before
 }
 
+test "so it does after any beat, whether the taps come at once or with pauses" {
+  var sifting =
+    Sifting(Joke { said: "I", meant: each("[I] [quit][.]", "[W]{"W".repeat(47)}[W][W]") })
+  gap = each(0, 80)
+  for _ in 0..each(4, 8, 9, 10, 11) {
+    wait(edit sifting, gap)
+    sifting.apply(:tap(Vector(1000.0, 1300.0)))
+  }
+
+  wait(edit sifting, settling_ticks - 1)
+  before = sifting.frame
+  sifting.advance()
+  expect sifting.frame == before and sifting.meal.advance() == before
+}
+
 test "rocking alone leaves the punchline covered, and then one tap clears it" {
   var sifting = Sifting(polite)
   for swing in 0..40 {
