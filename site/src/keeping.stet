@@ -31,5 +31,5 @@ pub view Keeping() {
 }
 
 fn summary(shaking: Timing) -> Text {
-  "A loop of {seconds(shaking.loop_ticks())}, with a pause of {seconds(shaking.last_pause())} before the last tap."
+  "A loop of {seconds(shaking.loop_ticks())}, with a pause of {seconds(shaking.pause_before(shaking.cues.size - 1))} before the last tap."
 }

@@ -1,5 +1,6 @@
 import ./basket
 import ./frame { Frame }
+import ./message { PartCount }
 import ./samples
 import ./vector { Vector }
 
@@ -129,7 +130,7 @@ test "the clock starts at the first gesture, and keeps a pause of any length" {
   for _ in 0..90_000 { reel.advance() }
   reel.record(tap)
   expect reel.timing.cues.map(cue => cue.tick) == [0, 90_000]
-  expect timing.seconds(reel.timing.last_pause()) == "3600.0 s"
+  expect timing.seconds(reel.timing.pause_before(1)) == "3600.0 s"
 }
 
 test "letting go of a basket that wasn't held isn't shaking" {
@@ -195,4 +196,26 @@ test "a take goes on until the last part's tap, and taps after that are left out
   for _ in 0..3 { reel.record(tap) }
   _ = watch(edit reel, 75)
   expect reel.sifting.stage == :clear and reel.timing.tap_count() == 11
+}
+
+test "a timing that's fitted to any number of parts finishes the poster, and loses no cue" (
+  steps: Steps,
+  made_for: PartCount,
+  parts: PartCount,
+) {
+  set_time_limit(120s)
+  jokes = ["[a]bc", "[a]b[c]", "[a][b][c]"].map(meant => Joke { ..polite, meant })
+  var reel = Reel(jokes[made_for - 1])
+  for _ in 0..6 { reel.record(tap) }
+  for step in steps.list() + List.filled(5, Step.tap(0, 0)) + [Step.pause(1)] {
+    record_step(edit reel, step)
+    if step is :pause(ticks) {
+      for _ in 0..ticks { reel.advance() }
+    }
+  }
+
+  fitted = reel.timing.fitted_to(parts)
+  reel.start_over(jokes[parts - 1], fitted)
+  while reel.tick < fitted.last_tick() + 75 and reel.is_running() { reel.advance() }
+  expect reel.sifting.stage == :clear and reel.timing == fitted
 }

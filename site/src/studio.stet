@@ -23,8 +23,11 @@ pub var is_paused = false
 
 // The timing of the last poster that was shaken by hand, so that mending a word doesn't lose it.
 pub live last_timing: Timing? = if @is_own_poster { @reel.timing } else { @kept_timing }
-live is_own_poster = @reel.is_finished() and @reel.timing != samples.practiced_timing()
+live is_own_poster = @reel.is_finished() and @reel.timing != @ready_made
 var kept_timing: Timing? = @at_load.last_timing
+
+// What this take was set to play by itself, which is empty if it was begun by hand.
+var ready_made = Timing([])
 
 // The words as they were last typed, so that a look at the samples doesn't lose them.
 pub var own_words: Joke? = @at_load.own_words
@@ -52,7 +55,10 @@ pub fn make_gesture(gesture: Gesture) {
   if not @can_shake { return }
   had_begun = @reel.has_begun()
   @reel.record(gesture)
-  if @reel.has_begun() and not had_begun { @takes_begun += 1 }
+  if @reel.has_begun() and not had_begun {
+    @takes_begun += 1
+    @ready_made = Timing([])
+  }
 }
 
 pub fn tap_rim() { make_gesture(shake.rim_tap(@reel.timing.tap_count())) }
@@ -78,12 +84,13 @@ pub fn retype(joke: Joke) {
 
 pub fn pound_again() { start_over(@words, Timing([])) }
 
-pub fn perform(take timing: Timing) {
-  if @is_spellable { start_over(@words, timing) }
+pub fn perform(timing: Timing) {
+  if @is_spellable { start_over(@words, timing.fitted_to(@words.parts())) }
 }
 
 fn start_over(joke: Joke, take timing: Timing) {
   @kept_timing = @last_timing
+  @ready_made = timing
   swing.stop()
   @reel.start_over(joke, timing)
   @is_paused = false

@@ -178,3 +178,50 @@ test "after any step, a reload keeps the fields and all that could be had back" 
     expect tab.value("What you mean") == (last_typed else before.1)
   }
 }
+
+// The taps of "Use my last timing", once that's fitted to three parts.
+fn last_timing_for_three(tab: BrowserTab) -> Text {
+  tab.type("What you mean", "[a][b][c]")
+  tab.click("Use my last timing")
+  score(tab, "taps")
+}
+
+// Eight taps at once, and then one for each part, after 0.2 s, 0.4 s and 0.6 s.
+fn take_three_beats(tab: BrowserTab) {
+  tab.type("What you mean", "[a][b][c]")
+  tap_times(tab, 8)
+  for beat in 1..=3 {
+    wait(200ms * beat)
+    tap_times(tab, 1)
+  }
+
+  wait(400ms)
+}
+
+test "a ready-made timing finishes fewer parts, and leaves my last timing as it was" {
+  set_time_limit(3m)
+  tab = open_page()
+  take_three_beats(tab)
+  mine = score(tab, "taps")
+  tab.type("What you mean", each("abc", "[a]b[c]"))
+  tab.click(each("Use my last timing", "Shake it for me"))
+  wait(17s)
+  expect poster_label(tab).ends_with("ABC")
+  tab.reload()
+  expect last_timing_for_three(tab) == mine
+}
+
+test "taking over by hand changes my last timing only if I finish" {
+  set_time_limit(3m)
+  tab = open_finished_page()
+  before = last_timing_for_three(tab)
+  tab.click("Shake it for me")
+  wait(11s)
+  expect tab.texts(css(".last-tap")) == ["Two taps left"]
+  taps = each(1, 2)
+  tap_times(tab, taps)
+  wait(5s)
+  taken_over = score(tab, "taps")
+  expect tab.is_enabled("Tap") == (taps == 1)
+  expect last_timing_for_three(tab) == if taps == 2 { taken_over } else { before }
+}

@@ -75,25 +75,73 @@ pub fn Timing.of_whole_take(cues: [Cue], parts: PartCount) -> Timing? {
   claim if result is some(timing) { identical(timing.cues[..], cues) }
 
   if cues.first()?.tick != 0 { return none }
-  var shaken = Shake(parts), tick = 0
+  var rehearsal = Rehearsal(parts)
   for played, cue in cues {
-    invariant tick == (cues[..played].last()?.tick else 0) and tick >= 0
-    invariant are_in_order(cues[..played]) and stop_by_last_tap(cues[..played], parts)
-    invariant identical(shaken, shaken_by(cues[..played], tick, parts))
+    invariant identical(rehearsal.timing.cues[..], cues[..played])
+    invariant rehearsal.shake.parts == parts
 
-    if cue.tick < tick or shaken.had_last_tap() { return none }
-    for waited in 0..min(cue.tick - tick, settling_ticks) {
-      invariant identical(shaken, shaken_by(cues[..played], tick + waited, parts))
-
-      shaken.advance()
-    }
-
-    proof rests_after_settling(cues[..played], cue.tick, parts)
-    shaken.apply(cue.gesture)
-    tick = cue.tick
+    if cue.tick < rehearsal.timing.last_tick() or rehearsal.shake.had_last_tap() { return none }
+    rehearsal.play(cue)
   }
 
-  if shaken.had_last_tap() { Timing(cues.list()) } else { none }
+  if rehearsal.shake.had_last_tap() { rehearsal.timing } else { none }
+}
+
+// A finished timing, cut short or drawn out to finish a message of so many parts.
+pub fn Timing.fitted_to(self, parts: PartCount) -> Timing {
+  require @cues.last()?.gesture is some(:tap(_))
+  claim result.ends_with_last_tap(parts)
+
+  // It keeps its own cues for as far as it goes, and then repeats its last tap and the pause
+  // before.
+  claim every i, cue in result.cues {
+    if i < @cues.size {
+      identical(cue, @cues[i])
+    } else {
+      identical(cue.gesture, @cues[@cues.size - 1].gesture)
+        and cue.tick == result.cues[i - 1].tick + @pause_before(@cues.size - 1)
+    }
+  }
+
+  (last_tap, pause) = (@cues[@cues.size - 1].gesture, @pause_before(@cues.size - 1))
+  var rehearsal = Rehearsal(parts)
+  while not rehearsal.shake.had_last_tap() {
+    own = @cues.get(rehearsal.timing.cues.size)
+    rehearsal.play(own else Cue { tick: rehearsal.timing.last_tick() + pause, gesture: last_tap })
+  }
+
+  rehearsal.timing
+}
+
+// A basket with no meal in it, which is quick to shake.
+type Rehearsal { timing: Timing = Timing([]), shake: Shake }
+  claim identical(@shake, shaken_by(@timing.cues, @timing.last_tick(), @shake.parts))
+  claim stop_by_last_tap(@timing.cues, @shake.parts)
+
+fn Rehearsal.new(parts: PartCount) -> Rehearsal { Rehearsal { shake: Shake(parts) } }
+
+fn Rehearsal.play(edit self, cue: Cue) {
+  proved require not @shake.had_last_tap()
+  proved require if @timing.cues.is_empty() {
+    cue.tick == 0
+  } else {
+    cue.tick >= @timing.last_tick()
+  }
+
+  claim identical(@timing.cues, old @timing.cues + [cue]) and @shake.parts == old @shake.parts
+
+  for waited in 0..min(cue.tick - @timing.last_tick(), settling_ticks) {
+    invariant identical(
+      @shake,
+      shaken_by(@timing.cues, @timing.last_tick() + waited, old @shake.parts),
+    )
+
+    @shake.advance()
+  }
+
+  proof rests_after_settling(@timing.cues, cue.tick, @shake.parts)
+  @shake.apply(cue.gesture)
+  @timing.add(cue)
 }
 
 pub fn Timing.add(edit self, cue: Cue) {
@@ -108,10 +156,9 @@ pub fn Timing.last_tick(self) -> Int { @cues.last()?.tick else 0 }
 
 pub fn Timing.tap_count(self) -> Int { @cues.count(cue => cue.gesture is :tap(_)) }
 
-// How long the hand was still before its latest gesture.
-pub fn Timing.last_pause(self) -> Int {
-  [before, last] = @cues.last_items(2) else return 0
-  last.tick - before.tick
+// How long the hand was still before the cue at this index.
+pub fn Timing.pause_before(self, index: Int) -> Int {
+  if index == 0 { 0 } else { @cues[index].tick - @cues[index - 1].tick }
 }
 
 // Where the basket is held at this tick.
