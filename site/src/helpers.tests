@@ -67,3 +67,22 @@ pub fn do_the_take(tap: fn()) {
   tap()
   wait(400ms)
 }
+
+pub const the_two_beats =
+  "A loop of 16.2 s, with pauses of 2.4 s and 2.0 s before the last two taps."
+
+// The page, on the sample that has two parts.
+pub fn open_two_part_sample() -> BrowserTab {
+  tab = open_page()
+  for _ in 0..8 { tab.click("Try another joke") }
+  wait(1s)
+  tab
+}
+
+// The same take, and one more tap 2.0 s later.
+pub fn do_two_beats(tab: BrowserTab) {
+  do_the_take(() => tab.click("Tap"))
+  wait(1600ms)
+  tab.click("Tap")
+  wait(400ms)
+}

@@ -1,5 +1,6 @@
 // What can be done with a finished poster.
 import icons { Icon }
+import ./message { PartCount }
 import ./saving
 import ./studio
 import ./timing { Timing, seconds }
@@ -8,7 +9,7 @@ pub view Keeping() {
   live is_finished = studio.reel.is_finished()
   live is_playing = studio.reel.is_looping and not studio.is_paused
   live note = if @is_finished {
-    summary(studio.reel.timing)
+    summary(studio.reel.timing, studio.reel.sifting.parts())
   } else {
     "Sift to the last tap, and it’s yours."
   }
@@ -30,6 +31,16 @@ pub view Keeping() {
   <p class="summary muted">{@note}</p>
 }
 
-fn summary(shaking: Timing) -> Text {
-  "A loop of {seconds(shaking.loop_ticks())}, with a pause of {seconds(shaking.pause_before(shaking.cues.size - 1))} before the last tap."
+// The last taps of a finished timing are its parts' own.
+fn summary(shaking: Timing, parts: PartCount) -> Text {
+  taps =
+    List.filled_by(shaking.cues.size, i => Int(i)).filter(i => shaking.cues[i].gesture is :tap(_))
+  pauses = match taps.last_items(parts).map(i => seconds(shaking.pause_before(i))) {
+    [only] => "a pause of {only} before the last tap"
+    [first, second] => "pauses of {first} and {second} before the last two taps"
+    [first, second, third] => "pauses of {first}, {second} and {third} before the last three taps"
+    else => panic("a finished timing has a tap for each part")
+  }
+
+  "A loop of {seconds(shaking.loop_ticks())}, with {pauses}."
 }

@@ -98,3 +98,21 @@ test "a swing that's still going doesn't take over from the page's shaking" {
   wait(14s)
   expect poster_label(tab).ends_with("THIS TOOK THREE DAYS")
 }
+
+test "the pause before a part's tap is counted from the shake before it, of any kind" {
+  set_time_limit(2m)
+  tab = open_page()
+  tab.type("What you mean", "[a] [b]")
+  tap_times(tab, 8)
+  wait(1s)
+  tap_times(tab, 1)
+  wait(1s)
+
+  // The key leans the basket, and lets it go 0.22 s later.
+  tab.press("left")
+  wait(3s)
+  tap_times(tab, 1)
+  wait(400ms)
+  expect summary_on(tab)
+    == "A loop of 14.0 s, with pauses of 1.0 s and 2.8 s before the last two taps."
+}

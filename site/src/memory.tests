@@ -1,7 +1,7 @@
 import test_tabs { BrowserTab, becomes_true, css, role, wait }
 import ./helpers {
-  do_the_take, grains, grains_as_drawn, in_order, open_page, poster_label, shows_dots, summary_on,
-  tap_times, the_take,
+  do_the_take, do_two_beats, grains, grains_as_drawn, in_order, open_page, open_two_part_sample,
+  poster_label, shows_dots, summary_on, tap_times, the_take, the_two_beats,
 }
 import ./joke { Joke }
 import ./point { Point }
@@ -178,4 +178,59 @@ test "if what was kept is damaged, the page opens on the sample, and nine taps f
   tap_times(tab, 9)
   wait(4s)
   expect poster_label(tab).ends_with("THIS TOOK THREE DAYS")
+}
+
+fn summary_after(tab: BrowserTab, button: Str, time: Duration) -> Text {
+  tab.click(button)
+  wait(time)
+  summary_on(tab)
+}
+
+test "a reload keeps brackets and several beats, which then finish any number of parts" {
+  set_time_limit(5m)
+  tab = open_two_part_sample()
+  do_two_beats(tab)
+  expect summary_on(tab) == the_two_beats
+  tab.reload()
+  expect fields(tab).meant == "I am away [that day,] [whichever it is]" and shows_dots(tab)
+  tab.type("What you mean", "I am away")
+  expect summary_after(tab, "Use my last timing", 8s) == the_take
+
+  mine = "A loop of 18.2 s, with pauses of 2.4 s, 2.0 s and 2.0 s before the last three taps."
+  tab.type("What you mean", "[No,] [no] [and no]")
+  expect summary_after(tab, "Use my last timing", 12s) == mine
+  expect summary_after(tab, "Shake it for me", 17s)
+    == "A loop of 23.8 s, with pauses of 3.3 s, 3.3 s and 3.3 s before the last three taps."
+  tab.reload()
+  expect summary_after(tab, "Use my last timing", 12s) == mine
+
+  tab.click("Try another joke")
+  expect fields(tab) == sample
+  expect summary_after(tab, "Shake it for me", 11s)
+    == "A loop of 17.2 s, with a pause of 3.3 s before the last tap."
+}
+
+test "what a tab kept before there were brackets still comes back" {
+  set_time_limit(2m)
+  words = `{"said":"No worries","meant":"You owe me lunch"}`
+  tap = `{"tap":{"x":1000,"y":700}}`
+  cues = [0, 10, 20, 30, 40, 50, 60, 70, 130].map(
+    tick => `{"tick":` + "{tick}" + `,"gesture":` + tap + "}"
+  )
+  tab = open_page()
+  tab.store(
+    :session,
+    key,
+    `{"words":` + words + `,"own_words":` + words + `,"cues":[` + cues.join(",") + "]}",
+  )
+  tab.reload()
+  expect_unshaken(tab, own)
+  expect_own_take(tab)
+}
+
+test "a kept timing with a tap more than three parts could use is damaged" {
+  taps = each(11, 12)
+  cues = List.filled(taps, Cue { tick: 0, gesture: :tap(basket.middle) })
+  text = json.encode(Kept { words: own, own_words: none, cues })
+  expect (read_back(text) is none) == (taps == 12)
 }
