@@ -2,9 +2,12 @@ import test_tabs { BrowserTab, becomes_true, css, wait }
 import ./basket
 import ./gif_reader { Animation, Still, read_gif }
 import ./haze_reader { is_haze }
-import ./helpers { do_the_take, open_finished_page, open_page, tap_times }
+import ./helpers {
+  do_the_take, do_two_beats, open_finished_page, open_page, open_two_part_sample, tap_times,
+}
 import ./joke { Joke }
 import ./letter_reader { read_letters, read_note, thickened }
+import ./passage { Passage }
 import ./point { Point }
 import ./samples
 import ./scenery
@@ -149,6 +152,47 @@ test "the GIF's pause shows no letter of a message of one word" with test_tabs {
   height = F64(heights[heights.size - 1] - heights[0])
   expect is_haze(flour_in(pause, animation), places, height)
   expect not is_haze(flour_in(last, animation), places, height)
+}
+
+test "the GIF keeps both beats of the sample with two parts" with test_tabs {
+  set_time_limit(5m)
+  tab = open_two_part_sample()
+  do_two_beats(tab)
+  tab.click("Save as a looping GIF")
+  expect becomes_true(1m, () => tab.is_visible("Saved as i-would-love-to-help-you-move.gif"))
+  animation = read_gif(tab.downloads()[0].body)
+
+  // It lasts 16.2 s, give or take a tick.
+  expect 1616 <= animation.stills.sum(still => still.hundredths) <= 1624
+
+  (meant, ending) = ("I am away that day, whichever it is", samples.jokes[8].ending().flour)
+  passages = [
+    Passage(meant, "", ending, own: "I AM AWAY"),
+    Passage(meant, "I AM AWAY", ending, own: "THAT DAY,"),
+    Passage(meant, "I AM AWAY THAT DAY,", ending),
+  ]
+
+  // The opening takes 2.2 s. The first two of these are 0.2 s before a part's tap.
+  for uncovered, hundredths in [220 + 500, 220 + 700, 220 + 1100] {
+    still = animation.still_at(hundredths)
+    for i, passage in passages {
+      if i <= uncovered {
+        expect percent(:white, passage.places, still, animation) > 80
+      } else {
+        expect is_haze(
+          from_top_of(passage, flour_in(still, animation)),
+          passage.places,
+          passage.height,
+        )
+      }
+    }
+  }
+}
+
+// Leaves out the pixels above a passage, where the line before it has caught.
+fn from_top_of(passage: Passage, pixels: [Point]) -> List<Point> {
+  top = passage.places.map(place => place.y).min() else panic("no places")
+  pixels.filter(pixel => pixel.y > top - 30)
 }
 
 // The places of the pixels that are paler than the weave.
