@@ -44,6 +44,8 @@ pub type Shake {
 }
   claim if @knock is some(knock) { 0 <= knock.age < knock_ticks }
   claim 0 <= @uncovered <= @parts
+  // Until its own tap, a part gets no further than eight taps would take it.
+  claim every part in @uncovered..most_parts { not (@progress[part] > 1.0) }
 
 // A recent tap. Its age is 1 on the tick that it lands.
 pub data Knock { at: Vector, age: Int = 0 }
