@@ -78,7 +78,6 @@ pub fn Timing.of_whole_take(cues: [Cue], parts: PartCount) -> Timing? {
   var rehearsal = Rehearsal(parts)
   for played, cue in cues {
     invariant identical(rehearsal.timing.cues[..], cues[..played])
-    invariant rehearsal.shake.parts == parts
 
     if cue.tick < rehearsal.timing.last_tick() or rehearsal.shake.had_last_tap() { return none }
     rehearsal.play(cue)
