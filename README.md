@@ -5,7 +5,7 @@ A poster maker that sifts a polite announcement until only the finer truth is le
 Sifting acorn meal is skilled, living work of Native Californian peoples. Every poster says so, and its basket is plain coiling that borrows no tribe's design.
 
 1. **Write it.** Type what you would say and what you mean, or try a sample. "Back to my words" returns to what you last typed. The second field shows dots until the last tap unless you're in it, whatever is wrong with either message. Shaking the basket takes you out of it.
-2. **Sift it.** Tap the basket, or drag it from side to side. The buttons do the same, as do T, ← and →. Eight taps, or as much rocking, uncover all but the last word. That waits for one more tap, for as long as you dare.
+2. **Sift it.** Tap the basket, or drag it from side to side. The buttons do the same, as do T, ← and →. Eight taps, or as much rocking, uncover all but the last word. That waits for one more tap, for as long as you dare. To choose what waits, put brackets round up to three parts, and each gets a tap of its own.
 3. **Keep it.** Play the loop, or save it as a GIF. If you then mend a word, "Use my last timing" shakes the new words as in the last take that you finished. Your words and that timing survive a reload.
 
 It's written in Stet, whose pages are experimental, and it has only been tried in Chromium.
@@ -25,14 +25,17 @@ Most of the proofs are about where the grains are at each tick, of which there a
 | The second message can't be read until the shaking starts. | The opening is the same, grain for grain, whatever you mean, and so is the grains' way back to it. A basket that nobody shakes stays on its opening. Every time round, a loop holds the opening for the 2.2 seconds up to its first shake. | The covered field is painted as dots, and its complaint then shows none of its characters. The poster's label for screen readers and the file's name don't give it away. |
 | It's perfectly clear at the end. | Three seconds after the last tap, however you shook, every speck of flour is exactly on its final place, and every crumb is below the basket. Every loop gets there too, and holds that for 2.2 seconds. | Those places spell the message, inside the rim: a reader with a font of its own reads them back, also from the page and from the GIF's pixels. It knows A to Z, the digits and `.,'!?-`. Tapping and rocking both get you to the last tap. The slate stays dark in a high-contrast theme, and in print. |
 | Every grain travels, and none fades. | There are always 1,200 crumbs and 7,200 specks, and their marks are fully opaque. In a tick, or from one of the GIF's pictures to the next, none moves more than a twentieth of the poster across or down, even when the words change or the loop comes round. The screen keeps to the same speed, apart from rounding, and catches up if it's behind. For flour, that's on top of the basket's own move, which has the same limit, and its tilt. | Every grain gets a mark, which the page paints in full color. Followed one by one on the page, no grain jumps during a retake, a change of joke, a pause or the last tap. Crumbs hop, leave a few at a time, and come to rest in the heap by themselves. |
-| Your shaking is the poster's timing. | Rocking never counts as the last tap. From the first shake to the last tap, the clock counts every tick, and each shake is kept at the tick when it was made, unless it leans the basket to where it's already held. In a take or a loop, the basket gets each shake in the timing once, on its own tick, and gets no other. Playing a loop leaves the timing as it was. The GIF's pictures last as long as the loop, and it ends on its first frame. | A shake moves the basket. The same shaking gives the same grains, however soon after starting over you begin. A loop repeats what you saw, tick for tick, apart from grains that were still coming back. The saved file keeps your pauses, and loops forever. Your last timing and your own words can be had back. |
-| No part of the last word can be read before the last tap. | Nothing. The claims would let it form at the first shake. | After eight taps, the flour that has caught spells just the words before it. The last word's flour is a haze, with no stroke of any shape within a letter's height of its place, on the page and in the GIF too. That's looked at from the first shake for one joke, during half a minute of rocking for another, and in the pause for many. The crumbs that wait lie in a plain patch, which is the same if the word's inner letters are reversed. |
-| A reload keeps your poster, for that tab alone. | The text that's stored reads back as the same words and the same timing, bit for bit, if it's a finished take whose taps are on the poster and whose leans are within reach. The check on a stored timing passes just those that run forward from the first tick and end with the last tap. The page writes to no storage but the tab's own. | The page stores each change, and comes back unshaken and covered. The timing then gives the same poster, grain for grain. A new tab starts on the sample, even if it's opened from this one. So does a reload when the storage is full or damaged. |
+| Your shaking is the poster's timing. | Rocking never counts as a part's tap. From the first shake to the last tap, the clock counts every tick, and each shake is kept at the tick when it was made, unless it leans the basket to where it's already held. In a take or a loop, the basket gets each shake in the timing once, on its own tick, and gets no other. Playing a loop leaves the timing as it was. The GIF's pictures last as long as the loop, and it ends on its first frame. | A shake moves the basket. The same shaking gives the same grains, however soon after starting over you begin. A loop repeats what you saw, tick for tick, apart from grains that were still coming back. The saved file keeps your pauses, and loops forever. Your last timing and your own words can be had back. |
+| Without brackets, no part of the last word can be read before the last tap. | Only what the next row says. The claims would let it form at the first shake. | After eight taps, the flour that has caught spells just the words before it. The last word's flour is a haze, with no stroke of any shape within a letter's height of its place, on the page and in the GIF too. That's looked at from the first shake for one joke, during half a minute of rocking for another, and in the pause for many. The crumbs that wait lie in a plain patch, which is the same if the word's inner letters are reversed. |
+| Nothing in a part can be read before its own tap. | Once the basket has had its eight taps or as much rocking, each tap counts for one more part, however soon it comes, and nothing else does. Until its tap, the figure for a part's progress goes no higher than eight taps take it. Nothing is proved of how its flour and crumbs go by that figure. | Finding the parts in what you typed. In each pause, the waiting parts are a haze under their crumbs, all other flour is on its final place, and no crumb touches it. That's tried for many messages, after quick taps, slow taps and rocking. For one message it's a haze at every tick, and the sample's beats are read back from the page, the loop and the GIF. A part forms as quickly as a last word. |
+| Brackets change only when letters appear. | The opening is the same, as above. | So is the ending, grain for grain. Four messages without brackets sift just as they did before there were any. |
+| A ready-made timing finishes any poster. | Once it's fitted to the number of parts, it ends with the last tap. It keeps its own shakes as far as it goes, and any more are copies of its last tap, evenly spaced. | That spacing is its last pause. Both buttons fit their timing, and leave your kept one alone unless you take over and finish. |
+| A reload keeps your poster, for that tab alone. | The text that's stored reads back as the same words and the same timing, bit for bit, if it's a finished take, for one, two or three parts, whose taps are on the poster and whose leans are within reach. The check on a stored timing passes just those that run forward from the first tick and end with the last tap for a given number of parts. The page writes to no storage but the tab's own. | The page stores each change, and comes back unshaken and covered. The timing then gives the same poster, grain for grain. What a tab kept before there were brackets comes back too. A new tab starts on the sample, even if it's opened from this one. So does a reload when the storage is full or damaged. |
 | The poster has its credit and its note. | Nothing. | The credit is in every frame of the GIF. Its ending has "pound again" and the arrow, and its opening doesn't. |
 
 Where the proofs stop:
 
-- They assume that the code returns without a panic.
+- They assume that the code returns without a panic. That fitting a timing comes to an end is only tested.
 - They begin where a gesture reaches the reel. Turning the pointer, keys and buttons into gestures, and real time into ticks and frames, is only tested.
 - They end at each frame's places. Drawing those as SVG, tilting the basket, and painting and writing the GIF are only tested.
 - Damage that leaves other words, or another whole take, isn't noticed.
@@ -46,11 +49,11 @@ Where the proofs stop:
 - In "What you mean", square brackets mark up to three parts that wait, as in "You will [not] be missed". A part may be anywhere, and may be several words, a piece of a word or the whole message. A message without brackets has one part, its last word.
 - Brackets are never spelled, take no room, and don't count toward the 50 characters. The opening and the ending are the same as without them. The first field refuses them.
 - Eight taps, or as much rocking, uncover all that's outside the brackets. Each further tap uncovers one part, in reading order, however soon it comes, and rocking never does. The last part's tap is the last tap.
-- Until its tap, a part is a haze under a plain patch of crumbs, which keeps off the letters around it.
+- Until its tap, a part is a haze under a plain patch of crumbs, which keeps off the letters around it. Each part has 170 crumbs, so on a narrow one they make a small solid spot.
 - An accent waits with its letter, and the hyphen of a broken word waits with the letter before it.
 - The other complaints come first, and judge the message without its brackets. Next comes a bracket without a partner, a pair inside another or a pair with nothing to spell, and then more than three pairs.
 - The summary gives the pause before each part's tap, which is the time since the shake before it, of any kind.
-- "Use my last timing" and "Shake it for me" always finish the poster. A timing that was made for more parts ends at the tap that uncovers the last. One that was made for fewer repeats its last tap, in the same place and after the same pause. Neither button changes your kept timing, unless you take over by hand and finish.
+- "Use my last timing" and "Shake it for me" always finish the poster. A timing that was made for more parts ends at the tap that uncovers the last. One that was made for fewer repeats its last tap, in the same place and after the same pause, and if the basket was held tilted, it stays so until the new last tap. Neither button changes your kept timing, unless you take over by hand and finish.
 
 ## What the owner has settled
 
@@ -85,7 +88,7 @@ It's all in site/src, apart from the scripts in test/. saved/ records the form o
 |-|-|
 | The rules and their claims | point, frame, joke, sifting, reel, timing, screen |
 | Letters | alphabet, message, lettering |
-| The physics, which only proposes each frame | vector, basket, shake, crumbs, flour, heap, gathering |
+| The physics, which only proposes each frame | vector, basket, shake, crumbs, flour, heap, gathering, patch |
 | Chalk marks | chalk, scenery, picture |
 | The GIF | film, camera, shades, gif, lzw, saving |
 | The page | app, studio, memory, hand, poster, drawing, words, controls, timeline, keeping, samples |
