@@ -4,7 +4,7 @@ A poster maker that sifts a polite announcement until only the finer truth is le
 
 Sifting acorn meal is skilled, living work of Native Californian peoples. Every poster says so, and its basket is plain coiling that borrows no tribe's design.
 
-1. **Write it.** Type what you would say and what you mean, or try a sample. "Back to my words" returns to what you last typed. The second field shows dots until the last tap unless you're in it, whatever is wrong with either message. Shaking the basket takes you out of it.
+1. **Write it.** Type what you would say and what you mean, or try a sample. A bar, "|", starts a new line. "Back to my words" returns to what you last typed. The second field shows dots until the last tap unless you're in it, whatever is wrong with either message. Shaking the basket takes you out of it.
 2. **Sift it.** Tap the basket, or drag it from side to side. The buttons do the same, as do T, ← and →. Eight taps, or as much rocking, uncover all but the last word. That waits for one more tap, for as long as you dare. To choose what waits, put brackets round up to three parts, and each gets a tap of its own.
 3. **Keep it.** Play the loop, or save it as a GIF. If you then mend a word, "Use my last timing" shakes the new words as in the last take that you finished. Your words and that timing survive a reload.
 
@@ -55,6 +55,15 @@ Where the proofs stop:
 - The summary gives the pause before each part's tap, which is the time since the shake before it, of any kind.
 - "Use my last timing" and "Shake it for me" always finish the poster. A timing that was made for more parts ends at the tap that uncovers the last. One that was made for fewer repeats its last tap, in the same place and after the same pause, and if the basket was held tilted, it stays so until the new last tap. Neither button changes your kept timing, unless you take over by hand and finish.
 
+## Bars
+
+- In either field, a bar starts a new line, as in "We are out|of cake.|[I ate it.]". Letters on opposite sides of a bar never share a line.
+- A message that's broken with bars keeps just those lines, and none of its words is broken. They're centered, evenly spaced and all of one size, as large as the basket allows. The loop and the GIF have the same lines.
+- A bar is never spelled. Otherwise it counts as a space: it separates words, it's one of the 50 characters, and the poster's label and the file's name treat it as one. A run of bars and spaces is one break, and one character.
+- A bar before the first character that's spelled, or after the last, is ignored. A message with no other bars is wrapped by the page, and looks and sifts as it did before there were bars.
+- A bar may be inside or outside brackets, and a part with a bar in it is still one part. The fields show bars as they were typed, and a reload keeps them.
+- **For the owner to confirm:** lines are refused if they'd make the letters less than 21.6 pixels tall in the GIF, which the page's own lines never are. That's a line of more than about 28 characters, or more than 11 lines, and less where there's much of both. The ticket gives no such limit, but the ending has to be perfectly clear. Below that size, a part's crumbs touch the letters beside it, then the opening runs into blobs, and then the GIF is misread. The complaint comes after the one for length, and before those for brackets.
+
 ## What the owner has settled
 
 - Without brackets, the whole last word waits, however much of the message it is, and so does any punctuation after it, as in "I quit :)". Words are what spaces separate, and a smiley with a letter in it, such as ":D", counts as one. A message of one word, or of punctuation alone, is all haze until the last tap.
@@ -70,7 +79,7 @@ Where the proofs stop:
 ## What the brief left open
 
 - A message has up to 50 characters: Latin letters, each with at most one of the common accents, digits and common punctuation. Invisible characters, such as a soft hyphen, are passed over. The page names anything else, and won't sift until it's gone.
-- A word that's wider than about 22 letters is broken, at its own punctuation or else with a hyphen.
+- Where the page picks the lines, a word that's wider than about 22 letters is broken, at its own punctuation or else with a hyphen.
 - The clock starts at your first shake. A pause has no limit, but a spell in which the tab is hidden or frozen counts for at most 0.4 seconds.
 - A shake counts at once, even while the meal is on its way back after "Pound again", another joke or typing. The loop and the GIF still open on the whole first message. So in such a take they may differ from what you saw while the grains were still coming back, and only then.
 - The clock skips ahead by a tick or so when a take begins or a paused loop goes on. A fast grain doesn't skip with it, and is drawn that much late until it has caught up.
