@@ -219,3 +219,16 @@ test "a timing that's fitted to any number of parts finishes the poster, and los
   while reel.tick < fitted.last_tick() + 75 and reel.is_running() { reel.advance() }
   expect reel.sifting.stage == :clear and reel.timing == fitted
 }
+
+// These were taken before a message could have bars.
+test "a message with brackets and no bar does too" {
+  set_time_limit(2m)
+  (meant, figure) = each(
+    ("I am away [that day,] [whichever it is]", 19_530_513_115_833_109),
+    ("We are out of cake. [I ate it.]", 19_118_350_363_939_764),
+  )
+  joke = Joke { said: "I would love to help you move", meant }
+  var reel = Reel(joke)
+  reel.start_over(joke, samples.practiced_timing().fitted_to(joke.parts()))
+  expect watch(edit reel, 400).sum() == figure
+}
