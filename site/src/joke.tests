@@ -1,4 +1,4 @@
-import ./letter_reader { read_letters, thickened }
+import ./letter_reader { read_letters, read_lines, thickened }
 import ./point { Point }
 import ./samples
 
@@ -42,6 +42,20 @@ test "any words can be read in the ending" (words: Words) {
   set_time_limit(2m)
   message = words.map(word => word.map(letter => "{Char(letter)}").join("")).join(" ")
   expect read_ending(message) == message
+}
+
+type Line = List<Word> where 1 <= it.size <= 2
+type Lines = List<Line> where 2 <= it.size <= 5
+
+test "letters on opposite sides of a bar never share a line, and no other break is added" (
+  words: Lines,
+) {
+  set_time_limit(2m)
+  lines = words.map(line => {
+    line.map(word => word.first_items(4).map(letter => "{Char(letter)}").join("")).join(" ")
+  })
+
+  expect read_lines(Joke { said: "Fine", meant: lines.join("|") }.ending().flour) == lines
 }
 
 test "the reader can't read flour that's mirrored, blurred or still in the opening" {

@@ -53,9 +53,12 @@ data Dot { x: F64, y: F64 }
 data Glyph { name: Text, width: F64, dots: List<Dot> }
 
 // The message, with a space between its lines. What's like no letter is read as "~".
-pub fn read_letters(ink: [Point]) -> Text {
+pub fn read_letters(ink: [Point]) -> Text { read_lines(ink).join(" ") }
+
+// The same, a line at a time from the top.
+pub fn read_lines(ink: [Point]) -> List<Text> {
   known = glyphs_in(font)
-  pieces(ink, line_gap, point => point.y).map(line => read_line(line, known)).join(" ")
+  pieces(ink, line_gap, point => point.y).map(line => read_line(line, known))
 }
 
 // One line of the note, without its spaces. Chalk skips, so a gap of one pixel doesn't end a

@@ -9,6 +9,10 @@ import ./vector { Vector }
 const line_pitch = 15.5
 const largest_scale = 34.0
 
+// Crumbs are too coarse for smaller letters, and the GIF soon is too. The page's own lines never
+// come down to this.
+const smallest_scale = 6.0
+
 // About 22 letters. A wider word is broken, since it would be too small to read on one line.
 const widest_word = 200.0
 
@@ -34,8 +38,26 @@ pub data Run { left: Vector, right: Vector, starts_mid_word: Bool, ends_mid_word
 data Line { text: Text, width: F64, ends_mid_word: Bool = false }
 
 pub fn Lettering.new(typed: Str) -> Lettering {
-  text = message.spelled(typed)
-  lines = best_wrapping(words_of(text))
+  (text, own_lines) = (message.spelled(typed), message.spelled_lines(typed))
+  lines = if own_lines.size > 1 { own_lines.map(kept_line) } else { best_wrapping(words_of(text)) }
+  (centered, scale) = laid_out(lines)
+  var spans = message.bracketed(typed)
+  has_brackets = not spans.is_empty()
+  if not has_brackets { spans.push(last_word(text)) }
+  Lettering {
+    lines: lines.map(line => line.text),
+    strokes: centered.placed(basket.middle, scale),
+    scale,
+    parts: spans.map(span => part_at(span, text, lines, scale)),
+    has_brackets,
+  }
+}
+
+// Whether these lines, kept as they are, would fit the basket only at a size that can't be read.
+pub fn is_too_small(lines: [Text]) -> Bool { laid_out(lines.map(kept_line)).1 < smallest_scale }
+
+// The lines, centered on the origin, and the largest scale at which they fit the basket.
+fn laid_out(lines: [Line]) -> (Writing, F64) {
   var centered = Writing {}
   for row, line in lines {
     corner = Vector(-line.width / 2.0, top_of(row, lines.size))
@@ -48,16 +70,7 @@ pub fn Lettering.new(typed: Str) -> Lettering {
     scale = min(scale, margin / basket.outness(basket.middle + place))
   }
 
-  var spans = message.bracketed(typed)
-  has_brackets = not spans.is_empty()
-  if not has_brackets { spans.push(last_word(text)) }
-  Lettering {
-    lines: lines.map(line => line.text),
-    strokes: centered.placed(basket.middle, scale),
-    scale,
-    parts: spans.map(span => part_at(span, text, lines, scale)),
-    has_brackets,
-  }
+  (centered, scale)
 }
 
 // Places for so many grains, evenly spaced in reading order. Each strays from the line by up to
@@ -130,6 +143,18 @@ fn cut_at(span: Span, text: Str, lines: [Line]) -> List<Cut> {
 }
 
 fn ink_to_write(text: Str) -> F64 { ink_in(alphabet.write(text).strokes) }
+
+// The width is added up word by word, as in `wrapped`, so that a bar where the page would have
+// broken the line anyway doesn't move a grain.
+fn kept_line(text: Str) -> Line {
+  var width = 0.0
+  for i, word in text.words().list() {
+    gap = if i == 0 { 0.0 } else { alphabet.word_gap }
+    width += gap + alphabet.write(word).width
+  }
+
+  Line { text, width }
+}
 
 fn words_of(text: Str) -> List<Line> { text.words().list().flat_map(parts_of) }
 

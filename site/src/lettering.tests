@@ -68,8 +68,9 @@ fn expect_to_fit(typed: Str) {
   expect rest.is_empty()
   expect lettering.places(300, 1.0).all(place => basket.outness(place) < 0.97)
 
-  // On a poster of 720 pixels, that's letters 21 pixels tall.
-  expect lettering.scale >= 6.0
+  // On a poster of 720 pixels, that's letters 21 pixels tall. Only bars can ask for less.
+  is_refused = typed.has('|') and message.problem_with_meant(typed) is not none
+  expect lettering.scale >= 6.0 or is_refused
 }
 
 type Letter = u8 where 'A' <= it <= 'Z'
@@ -87,4 +88,48 @@ test "the only gaps are those that were typed, and a word that's broken has a hy
   rejoined = Lettering(typed).lines.join("\n").replace("-\n", "").replace("\n", " ")
   expect rejoined == message.spelled(typed)
   expect_to_fit(typed)
+}
+
+test "lines that are broken with bars are kept, however the page would have wrapped them" {
+  expect Lettering("No trouble|at all").lines == ["NO TROUBLE", "AT ALL"]
+  expect Lettering("I|do").lines == ["I", "DO"]
+  expect Lettering("We had been meaning to say|no").lines == ["WE HAD BEEN MEANING TO SAY", "NO"]
+  expect Lettering("Immunoelectrophoretically|Us").lines == ["IMMUNOELECTROPHORETICALLY", "US"]
+}
+
+test "bars where the page breaks the lines anyway change nothing, nor do bars at the ends" {
+  (typed, plain) = each(
+    ("This took | three days", "This took three days"),
+    ("This took||three days", "This took three days"),
+    ("|This took|three days|", "This took three days"),
+    ("|No trouble at all|", "No trouble at all"),
+    ("Antidisestablishmentarianism|", "Antidisestablishmentarianism"),
+  )
+  expect Lettering(typed) == Lettering(plain)
+}
+
+type Word = List<Letter> where 1 <= it.size <= 7
+type Words = List<Word> where 1 <= it.size <= 6
+
+test "that's so for any words, so one's own lines are laid out just as the page's are" (
+  words: Words,
+) {
+  plain = Lettering(words.map(word => word.map(letter => "{Char(letter)}").join("")).join(" "))
+  expect Lettering(plain.lines.join("|")) == plain
+}
+
+test "the last word is what comes after a bar, with any punctuation on later lines" {
+  expect shares("TTT|T") == [(750.0, 1000.0)]
+  expect shares("T|TT|-") == [(310.0, 1000.0)]
+}
+
+test "lines are refused just when they'd be too small, however many or long they are" {
+  (letter, count) = (each("I", "W", "Å"), each(2, 3, 6, 11, 12, 25))
+  for length in 1..=50 - 2 * (count - 1) {
+    typed = letter.repeat(length) + "|{letter}".repeat(count - 1)
+    expect_to_fit(typed)
+    expect Lettering(typed).lines.size == count
+    expect message.problem_with(typed)
+      == if Lettering(typed).scale < 6.0 { some(message.Problem.too_small) } else { none }
+  }
 }

@@ -1,6 +1,7 @@
 // Turns what someone typed into words that the basket can spell.
 import unicode
 import ./alphabet
+import ./lettering
 
 // With more than this, there are too few grains to a letter.
 pub const most_characters = 50
@@ -14,21 +15,26 @@ pub type Problem =
   | empty
   | too_long(extra: Int)
   | unwritable(characters: Text)
+  | too_small
   | bad_brackets
   | too_many_parts
 
 // A run of the characters that are spelled. Spaces aren't counted, and `to` is just past the end.
 pub data Span { from: Int, to: Int }
 
-// What can be seen of the message, in capitals, with single spaces.
-fn tidied(typed: Str) -> Text {
+// What can be seen of the message, in capitals, with single spaces. A bar counts as a space.
+fn tidied(typed: Str) -> Text { tidied_lines(typed).join(" ") }
+
+// The same, cut at its bars, with no line that's empty.
+fn tidied_lines(typed: Str) -> List<Text> {
   var visible = ""
   for letter in typed.chars {
     if not unicode.is_default_ignorable(letter) { visible.push_char(letter) }
   }
 
   capitals = unicode.nfc(unicode.upper(visible.replace("…", "...")))
-  unicode.words(capitals).join(" ")
+  lines = capitals.split('|').list().map(line => unicode.words(line).join(" "))
+  lines.filter(line => not line.is_empty())
 }
 
 // Why the basket couldn't show this just as it was typed, if there's a reason.
@@ -45,7 +51,9 @@ pub fn problem_with(typed: Str) -> Problem? {
 
   if not unwritable.is_empty() { return :unwritable(unwritable) }
   extra = text.char_count() - most_characters
-  if extra > 0 { :too_long(extra) } else { none }
+  if extra > 0 { return :too_long(extra) }
+  lines = tidied_lines(typed)
+  if lines.size > 1 and lettering.is_too_small(lines) { :too_small } else { none }
 }
 
 // The same for the second message, which may have brackets.
@@ -91,12 +99,16 @@ fn pairs_in(typed: Str) -> List<Span>? {
 }
 
 // As much of the message as the basket can spell. When that's nothing, it trails off.
-pub fn spelled(typed: Str) -> Text {
+pub fn spelled(typed: Str) -> Text { spelled_lines(typed).join(" ") }
+
+// The same, cut at its bars. It's all one line unless there's a bar between two of its characters.
+pub fn spelled_lines(typed: Str) -> List<Text> {
   var kept = ""
-  for letter in tidied(without_brackets(typed)).chars {
+  for letter in tidied_lines(without_brackets(typed)).join("|").chars {
     if kept.char_count() == most_characters { break }
-    if alphabet.can_write(letter) { kept.push_char(letter) }
+    if letter == '|' or alphabet.can_write(letter) { kept.push_char(letter) }
   }
 
-  if kept.is_blank() { "..." } else { tidied(kept) }
+  lines = tidied_lines(kept)
+  if lines.is_empty() { ["..."] } else { lines }
 }

@@ -112,3 +112,54 @@ test "up to three pairs mark what's typed in them, and change nothing that's spe
     expect problem_with_meant(typed) is none and parts_of(typed) == insides
   }
 }
+
+test "a run of bars and spaces is one break, and none at either end" {
+  typed = each("a b|c", "a b | c", "a b||c", "|a b| \u{ad}|\u{a0}c| |", "[|a] b[ | c|]")
+  expect spelled_lines(typed) == ["A B", "C"] and spelled(typed) == "A B C"
+  expect problem_with_meant(typed) is none
+}
+
+test "a bar is ignored if all that's beyond it is left out" {
+  expect spelled_lines("🙂|a b|🙂") == ["A B"]
+  expect spelled_lines("{"a".repeat(49)}|b") == ["A".repeat(49)]
+  expect spelled_lines(each("|", "| |", "🙂|🙂")) == ["..."]
+}
+
+test "a break is one of the fifty characters, and isn't something to spell" {
+  runs = List.filled(4, "E".repeat(12)).join(each("|", " || "))
+  expect problem_with(runs) == :too_long(1) and problem_with("|{runs[1..]}|") is none
+  expect problem_with(each("|", "| |")) == :empty
+  expect problem_with_meant("This [|] took") == :bad_brackets
+}
+
+test "a part with a bar in it is one part" {
+  expect parts_of("Ask me again|and [I move to|New Zealand]") == ["IMOVETONEWZEALAND"]
+  expect parts_of("[a|]b|[c]|[|d]") == ["A", "C", "D"]
+}
+
+type Stroke = Int where 0 <= it < 10
+
+// So few can't make lines that are too small.
+type Strokes = List<Stroke> where it.size <= 14
+
+test "apart from the lines, a bar is just a space" (strokes: Strokes) {
+  typed =
+    strokes.map(it => ["a", "ß", " ", "|", "|", "[", "]", "\u{301}", "\u{ad}", "🙂"][it]).join("")
+  spaced = typed.replace("|", " ")
+  expect problem_with(typed) == problem_with(spaced)
+  expect problem_with_meant(typed) == problem_with_meant(spaced)
+  expect spelled(typed) == spelled(spaced) and bracketed(typed) == bracketed(spaced)
+}
+
+test "a line that's too long to read is a problem, and so are too many lines" {
+  expect problem_with("{"a".repeat(23)}|a") is none
+  expect problem_with("{"a".repeat(24)}|a") == :too_small
+  expect problem_with("a|".repeat(11)) is none
+  expect problem_with("a|".repeat(12)) == :too_small
+  expect problem_with("|{"a".repeat(50)}|") is none
+}
+
+test "that comes after the length, and before the brackets" {
+  expect problem_with_meant("a|".repeat(26)) == :too_long(1)
+  expect problem_with_meant("[{"a|".repeat(12)}") == :too_small
+}

@@ -47,7 +47,7 @@ fn let_page_run() {
 // It's named for what's said, since what's meant would be a spoiler.
 fn file_name(said: Str) -> Text {
   var plain = ""
-  for letter in unicode.nfd(unicode.lower(said)).chars {
+  for letter in unicode.nfd(unicode.lower(said.replace("|", " "))).chars {
     if letter is 'a'..='z' | '0'..='9' | ' ' { plain.push_char(letter) }
   }
 
@@ -55,4 +55,5 @@ fn file_name(said: Str) -> Text {
 }
 
 expect file_name(" Déjà vu: it's fine! ") == "deja-vu-its-fine.gif"
+expect file_name("|No trouble|at || all|") == "no-trouble-at-all.gif"
 expect file_name("?!") == "basket.gif"

@@ -77,6 +77,7 @@ fn explained(problem: Problem, is_secret: Bool) -> Text {
       "That’s {extra.with_noun("character", "characters")} more than the basket holds."
     :unwritable(_) if is_secret => "The meal can’t spell some of this. Click the field to see what."
     :unwritable(characters) => "The meal can’t spell “{characters}”. Try letters from A to Z."
+    :too_small => "Those lines would be too small to read. Try shorter lines, or fewer."
     :bad_brackets => "Brackets go in pairs, one after another, with something inside."
     :too_many_parts => "The basket can hold back three parts at most."
   }
