@@ -6,7 +6,7 @@ import ./helpers {
   poster_label, shows_dots, summary_on, tap_times, the_two_beats,
 }
 import ./joke { Joke }
-import ./letter_reader { read_letters }
+import ./letter_reader { read_letters, read_lines }
 import ./passage { Passage }
 import ./point { Point }
 
@@ -54,7 +54,7 @@ test "eight taps show all that's outside one pair of brackets, and one more tap 
 
 const away = Joke {
   said: "I would love to help you move",
-  meant: "I am away that day, whichever it is",
+  meant: "I am away|that day,|whichever it is",
 }
 
 // The sample's strokes are too thin for `read_through_haze`, which misreads even its ending. So
@@ -86,6 +86,8 @@ test "the sample with two parts shows one more at each tap" {
   tab.click("Tap")
   wait(400ms)
   expect summary_on(tab) == the_two_beats
+  wait(3s)
+  expect read_lines(grains(tab, "flour")) == ["I AM AWAY", "THAT DAY,", "WHICHEVER IT IS"]
 }
 
 test "its loop keeps both beats, each time round" {
@@ -102,6 +104,7 @@ test "its loop keeps both beats, each time round" {
     expect_sample_shows(tab, "I AM AWAY THAT DAY,")
     wait(3600ms)
     expect poster_label(tab).ends_with("I AM AWAY THAT DAY, WHICHEVER IT IS")
+    expect read_lines(grains(tab, "flour")) == ["I AM AWAY", "THAT DAY,", "WHICHEVER IT IS"]
     wait(1800ms)
   }
 }

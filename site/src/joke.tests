@@ -10,7 +10,7 @@ test "each sample's crumbs read as what's said, and its flour ends up reading as
   // A crumb is drawn at least 9 wide, which closes the gaps between them.
   expect read_letters(thickened(joke.opening().crumbs, 4)) == joke.said.upper_ascii()
   expect read_letters(joke.ending().flour)
-    == joke.meant.upper_ascii().replace("[", "").replace("]", "")
+    == joke.meant.upper_ascii().replace("[", "").replace("]", "").replace("|", " ")
 }
 
 test "every letter and digit can be read, even in the longest messages" {

@@ -192,7 +192,7 @@ test "a reload keeps brackets and several beats, which then finish any number of
   do_two_beats(tab)
   expect summary_on(tab) == the_two_beats
   tab.reload()
-  expect fields(tab).meant == "I am away [that day,] [whichever it is]" and shows_dots(tab)
+  expect fields(tab).meant == "I am away|[that day,]|[whichever it is]" and shows_dots(tab)
   tab.type("What you mean", "I am away")
   expect summary_after(tab, "Use my last timing", 8s) == the_take
 

@@ -12,7 +12,7 @@ pub const jokes: List<Joke> = [
   Joke { said: "So good to see you both", meant: "I came for the dog" },
   Joke { said: "What a great question", meant: "I have no idea" },
   Joke { said: "Just calling to check the weather", meant: "I miss you, kiddo" },
-  Joke { said: "I would love to help you move", meant: "I am away [that day,] [whichever it is]" },
+  Joke { said: "I would love to help you move", meant: "I am away|[that day,]|[whichever it is]" },
 ]
 
 // The sample after this one, or the first if it's someone's own.

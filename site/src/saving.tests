@@ -165,7 +165,7 @@ test "the GIF keeps both beats of the sample with two parts" with test_tabs {
   // It lasts 16.2 s, give or take a tick.
   expect 1616 <= animation.stills.sum(still => still.hundredths) <= 1624
 
-  (meant, ending) = ("I am away that day, whichever it is", samples.jokes[8].ending().flour)
+  (meant, ending) = ("I am away|that day,|whichever it is", samples.jokes[8].ending().flour)
   passages = [
     Passage(meant, "", ending, own: "I AM AWAY"),
     Passage(meant, "I AM AWAY", ending, own: "THAT DAY,"),

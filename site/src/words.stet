@@ -16,6 +16,7 @@ pub view Words() {
     <Field
       text={studio.words.said}
       problem={@said_problem}
+      aria-describedby="bars-hint"
       on.retype={studio.retype(Joke { ..studio.words, said: value })}
     />
   </label>
@@ -32,10 +33,11 @@ pub view Words() {
     <Field
       text={studio.words.meant}
       problem={@meant_problem}
-      aria-describedby="brackets-hint"
+      aria-describedby="bars-hint brackets-hint"
       on.retype={studio.retype(Joke { ..studio.words, meant: value })}
     />
   </label>
+  <p id="bars-hint" class="hint muted">"Type | to start a new line."</p>
   <p id="brackets-hint" class="hint muted">
     "Put brackets round up to three parts, and each waits for its own tap."
   </p>

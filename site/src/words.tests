@@ -222,6 +222,7 @@ test "a complaint about brackets reads the same in and out of the field, and sto
     ("This] took", about_pairs),
     ("[a [b] c]", about_pairs),
     ("This [ ] took", about_pairs),
+    ("This [|] took", about_pairs),
     ("[a] [b] [c] [d] [e", about_pairs),
     ("[a] [b] [c] [d]", "The basket can hold back three parts at most."),
     ("[{"a".repeat(51)}]", "That’s 1 character more than the basket holds."),
@@ -247,4 +248,26 @@ test "a bracket is named as a character only in the first field" {
   tab.type("What you would say", "[Fine]")
   expect tab.texts(role(:alert))
     == ["The meal can’t spell “[]”. Try letters from A to Z.", discreet_complaint]
+}
+
+const bars_hint = "Type | to start a new line."
+
+test "either field takes bars, and explains those that it can't use" {
+  set_time_limit(2m)
+  (tab, field) = (open_page(), each("What you would say", "What you mean"))
+  runs = List.filled(4, "E".repeat(12)).join("|")
+  expect tab.is_visible(bars_hint)
+  for (typed, complaint) in [
+    ("|", "Type a few words here."),
+    ("| |", "Type a few words here."),
+    (runs, "That’s 1 character more than the basket holds."),
+    ("a|".repeat(12), "Those lines would be too small to read. Try shorter lines, or fewer."),
+  ] {
+    tab.type(field, typed)
+    expect tab.texts(role(:alert)) == [complaint] and tab.is_visible(bars_hint)
+    expect tab.is_disabled("Tap") and tab.is_disabled("Shake it for me")
+  }
+
+  tab.type(field, runs[1..])
+  expect tab.count(role(:alert)) == 0 and tab.is_enabled("Tap") and tab.is_visible(bars_hint)
 }
