@@ -90,6 +90,10 @@ test "a part waits under crumbs that keep off the other letters, even in the tig
     "ÉÉÉÉÉÉÉ ÉÉÉ[ÉÉ]ÉÉÉ ÅÅÅÅÅÅÅÅ ÅÅÅ[ÅÅ]ÅÅÅ ÂÂÂÂÂÂÂ",
     "ÇÇÇÇÇÇÇ ÇÇÇ[ÇÇ]ÇÇÇ ÇÇÇÇÇÇÇÇ ÇÇÇ[ÇÇ]ÇÇÇ ÇÇÇÇÇÇÇ",
     "WWWWWWWWWWWWWH[.]H WWWWWWH[']HWWWWWW WWWWWWH[I]HWWWWWW",
+    "Ask me again|and [I move to|New Zealand]",
+    // These two are about as small as lines may be.
+    "HHHHHHHH[.]HHHHHHH[']HHHHHHHHHH|ÅÅ[I]ÅÅ",
+    "Ç|[I]|Å|[I|Å]|Å|Ç|H[.]H|Å|I|I",
   )
   (gap, swings) = each((0, 0), (10, 0), (3, 5))
   expect_each_beat(Joke { said: "No trouble at all", meant }, gap, swings)

@@ -24,6 +24,16 @@ test "every letter and digit can be read, even in the longest messages" {
   expect read_ending(message) == message
 }
 
+test "so they can on the fullest lines, the longest and the most" {
+  meant = each(
+    "EEEEEEEEEEE|EEEEEEEEEEEE|EEEEEEEEEEEE|EEEEEEEEEEEE",
+    "THE QUICK BROWN FOX JUMPS|OVER THE LAZY DOG AGAIN!",
+    "WE|ARE|SO|SAD|TO|SAY|WE|ARE|OUT|OF|IT",
+  )
+  expect message.problem_with(meant) is none
+  expect read_lines(Joke { said: "Fine", meant }.ending().flour).join("|") == meant
+}
+
 test "a long word stays whole" {
   message = each(
     "DISPROPORTIONATELY",

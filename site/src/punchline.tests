@@ -117,6 +117,17 @@ type Sample = Int where 0 <= it < 8
 
 fn text_of(word: [Letter]) -> Text { word.map(letter => "{Char(letter)}").join("") }
 
+test "the last word is a haze on the smallest lines too, though the first message has the same" {
+  set_time_limit(2m)
+  (lead, last) =
+    each(("WE HAD BEEN MEANING TO SAY|", "NO"), ("I|AM|SO|SAD|TO|SAY|WE|ARE|OUT|OF|", "IT"))
+  joke = Joke { said: each("Fine", lead + last), meant: lead + last }
+  word = Passage(joke.meant, lead, joke.ending().flour)
+  var sifting = Sifting(joke)
+  for tap in 0..8 { watch(edit sifting, shake.rim_tap(tap), 10, word, half_done) }
+  watch(edit sifting, shake.let_go, 75, word, half_done)
+}
+
 test "any last word is a haze while the basket waits for the last tap" (
   sample: Sample,
   words_before: Lead,

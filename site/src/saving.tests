@@ -6,7 +6,7 @@ import ./helpers {
   do_the_take, do_two_beats, open_finished_page, open_page, open_two_part_sample, tap_times,
 }
 import ./joke { Joke }
-import ./letter_reader { read_letters, read_note, thickened }
+import ./letter_reader { read_letters, read_lines, read_note, thickened }
 import ./passage { Passage }
 import ./point { Point }
 import ./samples
@@ -27,11 +27,12 @@ fn percent(look: Look, places: [Point], still: Still, animation: Animation) -> I
 }
 
 // Where things are in the file, in pixels.
-table Part | left: Int | right: Int | top: Int | bottom: Int {
-  message  | 90        | 630        | 150      | 350
-  note     | 390       | 580        | 495      | 535
-  arrow    | 390       | 480        | 536      | 586
-  credit   | 0         | 720        | 675      | 720
+table Part  | left: Int | right: Int | top: Int | bottom: Int {
+  message   | 90        | 630        | 150      | 350
+  two_lines | 80        | 640        | 190      | 315
+  note      | 390       | 580        | 495      | 535
+  arrow     | 390       | 480        | 536      | 586
+  credit    | 0         | 720        | 675      | 720
 }
 
 // The places on the poster of a part's pixels that aren't dark.
@@ -187,6 +188,26 @@ test "the GIF keeps both beats of the sample with two parts" with test_tabs {
       }
     }
   }
+}
+
+test "the GIF has one's own lines, down to the smallest that are allowed" with test_tabs {
+  set_time_limit(5m)
+  meant = each("This took three|days", "Be sure we have eggs before|8 guests")
+  tab = open_page()
+  tab.type("What you would say", "No trouble|at all")
+  tab.type("What you mean", meant)
+  tap_times(tab, 9)
+  wait(400ms)
+  animation = read_gif(saved_file(tab))
+  [first, last] =
+    animation.stills.filter(still => still.hundredths > 200) else panic("not two holds")
+
+  // Painted crumbs touch, so it's their places that are read, and the pixels have to match those.
+  places = Joke { said: "No trouble|at all", meant }.opening().crumbs
+  expect read_lines(thickened(places, 4)) == ["NO TROUBLE", "AT ALL"]
+  expect percent(:golden, places, first, animation) == 100
+  expect percent(:golden, samples.jokes[0].opening().crumbs, first, animation) < 50
+  expect read_lines(ink(:two_lines, last, animation)).join("|") == meant.upper_ascii()
 }
 
 // Leaves out the pixels above a passage, where the line before it has caught.
