@@ -38,6 +38,10 @@ pub data Run { left: Vector, right: Vector, starts_mid_word: Bool, ends_mid_word
 data Line { text: Text, width: F64, ends_mid_word: Bool = false }
 
 pub fn Lettering.new(typed: Str) -> Lettering {
+  // Lines that were broken with bars are kept, with none joined, split or moved.
+  spec between_bars = message.spelled_lines(typed)
+  claim if between_bars.size > 1 { result.lines == between_bars }
+
   (text, own_lines) = (message.spelled(typed), message.spelled_lines(typed))
   lines = if own_lines.size > 1 { own_lines.map(kept_line) } else { best_wrapping(words_of(text)) }
   (centered, scale) = laid_out(lines)
@@ -147,6 +151,8 @@ fn ink_to_write(text: Str) -> F64 { ink_in(alphabet.write(text).strokes) }
 // The width is added up word by word, as in `wrapped`, so that a bar where the page would have
 // broken the line anyway doesn't move a grain.
 fn kept_line(text: Str) -> Line {
+  claim result.text == text
+
   var width = 0.0
   for i, word in text.words().list() {
     gap = if i == 0 { 0.0 } else { alphabet.word_gap }
