@@ -104,6 +104,7 @@ input { font-size: 1rem; letter-spacing: 0.05em; text-transform: uppercase; colo
 label:first-of-type input { color: var(--meal) }
 .covered input:not(:focus) { -webkit-text-security: disc }
 .complaint, .hint { font-size: 0.85rem }
+.hint + .hint { margin-top: -0.5rem }
 
 .row.end { --gap: 1rem }
 
