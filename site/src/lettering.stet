@@ -42,7 +42,8 @@ pub fn Lettering.new(typed: Str) -> Lettering {
   spec between_bars = message.spelled_lines(typed)
   claim if between_bars.size > 1 { result.lines == between_bars }
 
-  (text, own_lines) = (message.spelled(typed), message.spelled_lines(typed))
+  own_lines = message.spelled_lines(typed)
+  text = own_lines.join(" ")
   lines = if own_lines.size > 1 { own_lines.map(kept_line) } else { best_wrapping(words_of(text)) }
   (centered, scale) = laid_out(lines)
   var spans = message.bracketed(typed)
