@@ -29,6 +29,8 @@ Most of the proofs are about where the grains are at each tick, of which there a
 | Without brackets, no part of the last word can be read before the last tap. | Only what the next row says. The claims would let it form at the first shake. | After eight taps, the flour that has caught spells just the words before it. The last word's flour is a haze, with no stroke of any shape within a letter's height of its place, on the page and in the GIF too. That's looked at from the first shake for one joke, during half a minute of rocking for another, and in the pause for many. The crumbs that wait lie in a plain patch, which is the same if the word's inner letters are reversed. |
 | Nothing in a part can be read before its own tap. | Once the basket has had its eight taps or as much rocking, each tap counts for one more part, however soon it comes, and nothing else does. Until its tap, the figure for a part's progress goes no higher than eight taps take it. Nothing is proved of how its flour and crumbs go by that figure. | Finding the parts in what you typed. In each pause, the waiting parts are a haze under their crumbs, all other flour is on its final place, and no crumb touches it. That's tried for many messages, after quick taps, slow taps and rocking. For one message it's a haze at every tick, and the sample's beats are read back from the page, the loop and the GIF. A part forms as quickly as a last word. |
 | Brackets change only when letters appear. | The opening is the same, as above. | So is the ending, grain for grain. Four messages without brackets sift just as they did before there were any. |
+| Letters on opposite sides of a bar never share a line. | Once a message has been cut at its bars, those pieces are the lines that are laid out, in order, with none joined or split. | Cutting it at its bars, and placing each line's letters. The lines are read back from the grains of many messages, and from the page, the loop and the GIF for a few. Apart from the lines, a bar does just what a space does. Lines are refused just when they'd be too small, and at the smallest size the ending still reads back and the parts are still a haze. |
+| A message with no bar is as it was. | Nothing. | Six messages, two of them with brackets, sift just as they did before there were bars, grain for grain. Bars at the ends, or where the page would break the lines anyway, leave the lettering exactly the same. |
 | A ready-made timing finishes any poster. | Once it's fitted to the number of parts, it ends with the last tap. It keeps its own shakes as far as it goes, and any more are copies of its last tap, evenly spaced. | That spacing is its last pause. Both buttons fit their timing, and leave your kept one alone unless you take over and finish. |
 | A reload keeps your poster, for that tab alone. | The text that's stored reads back as the same words and the same timing, bit for bit, if it's a finished take, for one, two or three parts, whose taps are on the poster and whose leans are within reach. The check on a stored timing passes just those that run forward from the first tick and end with the last tap for a given number of parts. The page writes to no storage but the tab's own. | The page stores each change, and comes back unshaken and covered. The timing then gives the same poster, grain for grain. What a tab kept before there were brackets comes back too. A new tab starts on the sample, even if it's opened from this one. So does a reload when the storage is full or damaged. |
 | The poster has its credit and its note. | Nothing. | The credit is in every frame of the GIF. Its ending has "pound again" and the arrow, and its opening doesn't. |
@@ -62,7 +64,7 @@ Where the proofs stop:
 - A bar is never spelled. Otherwise it counts as a space: it separates words, it's one of the 50 characters, and the poster's label and the file's name treat it as one. A run of bars and spaces is one break, and one character.
 - A bar before the first character that's spelled, or after the last, is ignored. A message with no other bars is wrapped by the page, and looks and sifts as it did before there were bars.
 - A bar may be inside or outside brackets, and a part with a bar in it is still one part. The fields show bars as they were typed, and a reload keeps them.
-- **For the owner to confirm:** lines are refused if they'd make the letters less than 21.6 pixels tall in the GIF, which the page's own lines never are. That's a line of more than about 27 characters, or more than 11 lines, and less where there's much of both. The ticket gives no such limit, but the ending has to be perfectly clear. Below that size, a part's crumbs touch the letters beside it, then the opening runs into blobs, and then the GIF is misread. The complaint comes after the one for length, and before those for brackets.
+- **For the owner to confirm:** lines are refused if they'd make the letters less than 21.6 pixels tall in the GIF, which the page's own lines never are. That's a line of more than about 27 characters, or more than 11 lines, and less where there's much of both. The page says "Those lines would be too small to read. Try shorter lines, or fewer." The ticket gives no such limit, but the ending has to be perfectly clear. Below that size, a part's crumbs touch the letters beside it, then the opening runs into blobs, and then the tests' reader misreads the GIF. The complaint comes after the one for length, and before those for brackets.
 
 ## What the owner has settled
 
