@@ -18,31 +18,32 @@ It's written in Stet, whose pages are experimental, and it has only been tried i
 
 ## The rules that it keeps
 
-Most of the proofs are about where the grains are at each tick, of which there are 25 a second, and in each frame on the screen.
+Most of the proofs are about where the grains are at each tick, and in each frame on the screen. There are 25 ticks a second. A *shake* is a tap or a move of the basket, and a *take* is one run of shakes, up to the last tap. A *part* is what waits for a tap of its own: whatever is in a pair of brackets, or else the last word.
 
 | Rule | Proved | Only tested |
 |-|-|-|
 | The second message can't be read until the shaking starts. | The opening is the same, grain for grain, whatever you mean, and so is the grains' way back to it. A basket that nobody shakes stays on its opening. Every time round, a loop holds the opening for the 2.2 seconds up to its first shake. | The covered field is painted as dots, and its complaint then shows none of its characters. The poster's label for screen readers and the file's name don't give it away. |
 | It's perfectly clear at the end. | Three seconds after the last tap, however you shook, every speck of flour is exactly on its final place, and every crumb is below the basket. Every loop gets there too, and holds that for 2.2 seconds. | Those places spell the message, inside the rim: a reader with a font of its own reads them back, also from the page and from the GIF's pixels. It knows A to Z, the digits and `.,'!?-`. Tapping and rocking both get you to the last tap. The slate stays dark in a high-contrast theme, and in print. |
 | Every grain travels, and none fades. | There are always 1,200 crumbs and 7,200 specks, and their marks are fully opaque. In a tick, or from one of the GIF's pictures to the next, none moves more than a twentieth of the poster across or down, even when the words change or the loop comes round. The screen keeps to the same speed, apart from rounding, and catches up if it's behind. For flour, that's on top of the basket's own move, which has the same limit, and its tilt. | Every grain gets a mark, which the page paints in full color. Followed one by one on the page, no grain jumps during a retake, a change of joke, a pause or the last tap. Crumbs hop, leave a few at a time, and come to rest in the heap by themselves. |
-| Your shaking is the poster's timing. | Rocking never counts as a part's tap. From the first shake to the last tap, the clock counts every tick, and each shake is kept at the tick when it was made, unless it leans the basket to where it's already held. In a take or a loop, the basket gets each shake in the timing once, on its own tick, and gets no other. Playing a loop leaves the timing as it was. The GIF's pictures last as long as the loop, and it ends on its first frame. | A shake moves the basket. The same shaking gives the same grains, however soon after starting over you begin. A loop repeats what you saw, tick for tick, apart from grains that were still coming back. The saved file keeps your pauses, and loops forever. Your last timing and your own words can be had back. |
-| Without brackets, no part of the last word can be read before the last tap. | Only what the next row says. The claims would let it form at the first shake. | After eight taps, the flour that has caught spells just the words before it. The last word's flour is a haze, with no stroke of any shape within a letter's height of its place, on the page and in the GIF too. That's looked at from the first shake for one joke, during half a minute of rocking for another, and in the pause for many. The crumbs that wait lie in a plain patch, which is the same if the word's inner letters are reversed. |
-| Nothing in a part can be read before its own tap. | Once the basket has had its eight taps or as much rocking, each tap counts for one more part, however soon it comes, and nothing else does. Until its tap, the figure for a part's progress goes no higher than eight taps take it. Nothing is proved of how its flour and crumbs go by that figure. | Finding the parts in what you typed. In each pause, the waiting parts are a haze under their crumbs, all other flour is on its final place, and no crumb touches it. That's tried for many messages, after quick taps, slow taps and rocking. For one message it's a haze at every tick, and the sample's beats are read back from the page, the loop and the GIF. A part forms as quickly as a last word. |
-| Brackets change only when letters appear. | The opening is the same, as above. | So is the ending, grain for grain. Four messages without brackets sift just as they did before there were any. |
-| Letters on opposite sides of a bar never share a line. | Once a message has been cut at its bars, those pieces are the lines that are laid out, in order, with none joined or split. | Cutting it at its bars, and placing each line's letters. The lines are read back from the grains of many messages, and from the page, the loop and the GIF for a few. Apart from the lines, a bar does just what a space does. Lines are refused just when they'd be too small, and at the smallest size the ending still reads back and the parts are still a haze. |
+| Your shaking is the poster's timing. | From the first shake to the last tap, the clock counts every tick, and each shake is kept at the tick when it was made, apart from a move to where the basket is already held. In a take or a loop, the basket gets each kept shake once, on its own tick, and gets no other. Playing a loop leaves the timing as it was. The GIF's pictures last as long as the loop, and lead back to the first one. | A shake moves the basket. The same shaking gives the same grains, however soon after starting over you begin. A loop repeats what you saw, tick for tick, apart from grains that were still coming back. The saved file keeps your pauses, and loops forever. Your last timing and your own words can be had back. |
+| Without brackets, no part of the last word can be read before the last tap. | Only how taps are counted, as in the next row. | After eight taps, the flour that has caught spells just the words before it. The last word's flour is a haze, with no stroke of any shape within a letter's height of its place, on the page and in the GIF too. That's looked at from the first shake for one joke, during half a minute of rocking for another, and in the pause for many. The crumbs that wait lie in a plain patch, which is the same if the word's inner letters are reversed. |
+| Nothing in a part can be read before its own tap. | Once the basket has been shaken enough, each tap counts for one more part, however soon it comes. No earlier tap counts for one, and rocking never does. | That enough is eight taps, or as much rocking. Finding the parts in what you typed. In each pause, the waiting parts are a haze under their crumbs, all other flour is on its final place, and no crumb touches it. That's tried for many messages, after quick taps, slow taps and rocking. For one message it's a haze at every tick, and the sample's beats are read back from the page, the loop and the GIF. A part forms as quickly as a last word. |
+| Brackets change neither the opening nor the ending. | The opening is the same, as in the first row. | The ending is the same, grain for grain. Four messages without brackets sift just as they did before there were any. |
+| Letters on opposite sides of a bar never share a line. | Nothing about what's drawn. One claim says that the layout lists the pieces between the bars as its lines, but only tests read that list. | The lines are read back from the grains of many messages, and from the page, the loop and the GIF for a few. Apart from the lines, a bar does just what a space does. Lines are refused just when they'd be too small, and at the smallest size the ending still reads back and the parts are still a haze. |
 | A message with no bar is as it was. | Nothing. | Six messages, two of them with brackets, sift just as they did before there were bars, grain for grain. Bars at the ends, or where the page would break the lines anyway, leave the lettering exactly the same. |
-| A ready-made timing finishes any poster. | Once it's fitted to the number of parts, it ends with the last tap. It keeps its own shakes as far as it goes, and any more are copies of its last tap, evenly spaced. | That spacing is its last pause. Both buttons fit their timing, and leave your kept one alone unless you take over and finish. |
-| A reload keeps your poster, for that tab alone. | The text that's stored reads back as the same words and the same timing, bit for bit, if it's a finished take, for one, two or three parts, whose taps are on the poster and whose leans are within reach. The check on a stored timing passes just those that run forward from the first tick and end with the last tap for a given number of parts. The page writes to no storage but the tab's own. | The page stores each change, and comes back unshaken and covered. The timing then gives the same poster, grain for grain. What a tab kept before there were brackets comes back too. A new tab starts on the sample, even if it's opened from this one. So does a reload when the storage is full or damaged. |
+| A ready-made timing finishes any poster. | A timing that's been fitted to a message's number of parts ends with the last tap. Fitting only cuts it short, or adds evenly spaced copies of its last tap. | That spacing is its last pause. "Shake it for me" and "Use my last timing" both fit their timing, and leave your kept one alone unless you take over and finish. |
+| A reload keeps your poster, for that tab alone. | What's stored reads back as exactly the same words and timing. That's for any finished take whose taps are on the poster, and that leans the basket no further than it can go. The check for a finished take passes every one that is, and nothing else. Stet's storage calls write only to the tab's own storage. | Nothing gets into the browser's lasting storage by another way. The page stores each change, checks what it reads back, and comes back unshaken and covered. The timing then gives the same poster, grain for grain. What a tab kept before there were brackets comes back too. A new tab starts on the sample, even if it's opened from this one. So does a reload when the storage is full or damaged. |
 | The poster has its credit and its note. | Nothing. | The credit is in every frame of the GIF. Its ending has "pound again" and the arrow, and its opening doesn't. |
 
 Where the proofs stop:
 
-- They assume that the code returns without a panic. That fitting a timing comes to an end is only tested.
-- They begin where a gesture reaches the reel. Turning the pointer, keys and buttons into gestures, and real time into ticks and frames, is only tested.
-- They end at each frame's places. Drawing those as SVG, tilting the basket, and painting and writing the GIF are only tested.
+- They don't say that a part stays hidden once the shaking has begun. They would all hold if it formed at the first shake.
+- They assume that the code comes to an end, without a panic. For fitting a timing, that's only tested.
+- They begin once something has been taken for a shake. Turning the pointer, keys and buttons into shakes, and real time into ticks and frames, is only tested.
+- They end at the grains' places in each frame. Drawing those as SVG, tilting the basket, and painting and writing the GIF are only tested.
 - Damage that leaves other words, or another whole take, isn't noticed.
 - That a duplicated or reopened tab starts on the sample, and that the page works when storage is refused, were only tried by hand.
-- That only a finished poster is saved is checked on every call.
+- Each save checks that the poster is finished. That isn't proved.
 - The test for a haze measures how thickly specks cluster. It still sees a word that's blurred by a quarter of a letter's height, or drawn by a quarter of its specks. That nothing fainter shows was only judged by eye.
 - The shapes of accents and of the characters that the reader doesn't know, and the plainness of the weave, were only judged by eye.
 
