@@ -1,5 +1,37 @@
 # Reviews
 
+## 2027-01-08, of e010298
+
+A second look at the same code, where the review below didn't go. Two more bugs were found, and both lose the maker's work. That review's two still stand, since the code hasn't changed. Everything was tried on the built page in headless Chromium 156. No real phone and no other browser was tried.
+
+### Bugs, worst first
+
+**1. Ctrl+Z after "Try another joke" throws away your own words.**
+
+- Input: select all of the first field and type "Lovely to see you", and then do the same in the second with "Please go home". Press "Try another joke", and then Ctrl+Z, as anyone might whose words have just been replaced.
+- Right answer: your words come back, or else nothing happens and "Back to my words" still gives them. README.md says that it returns to what you last typed, and nothing has been typed since.
+- What it did: the fields stay on the sample, and "Back to my words" disappears. Both messages are lost, with no warning. More undoing, redoing and a reload don't bring them back. If the words were put in all at once, as by a paste, the same Ctrl+Z also makes the second field "This took three daysThis took three days".
+
+**2. A tab that the browser unloads to save memory comes back on the sample.**
+
+- Input: type the same two messages, tap nine times, and go to another tab. Have the browser discard the poster's tab, and then return to it. This was done with an extension's `chrome.tabs.discard`. Desktop Chromium wouldn't discard this tab from chrome://discards, giving its typed text as one reason. So it's likelier with an extension that suspends tabs, or on a phone that's short of memory, which wasn't tried.
+- Right answer: the page comes back with both messages and "Use my last timing". It's the same tab, loaded again, and README.md says that a reload keeps your poster for that tab. The owner's exceptions are a new, duplicated or reopened tab, the Back button, and storage that wasn't kept or can't be used. This is none of those: a copy that was put in the tab's storage beforehand was still there.
+- What it did: the fields hold the sample, with no "Back to my words" and no "Use my last timing". A reload then gives the sample too, so the words and the timing are gone for good.
+
+### For the owner to decide
+
+- **On a slow device, the rhythm that's kept isn't the one that was tapped.** README.md says that turning real time into ticks is only tested. Eight taps were made 0.4 s apart, and the last 5 s later. At full speed, each was kept to within a tick. With the processor slowed four times, the first gap became 0.6 to 0.8 s. Slowed six times, taps fell together in each of three tries, as in 0, 1.12, 1.12, 1.12, 2.12, 2.12, 2.64 and 2.88 s. The long pause stayed within half a second. This machine has no GPU, so a phone may do better.
+
+### Tried, and found right
+
+- The ticket's case 4, and the GIF of case 1, which Go's decoder read back with the right lines and length.
+- Saving the same poster three ways: with a double click, from a paused loop in a hidden tab, and after a reload and "Use my last timing". Each gave one file, and they were the same, byte for byte.
+- Two minutes of rocking, which saved as 160 MB in three and a half minutes. A take that's made during a save keeps its pause, and one that's hidden for 8 s doesn't count them. Fourteen turns of a loop kept their length, and the page's memory didn't grow.
+- A reload after the tab crashed, and the Back button while the browser still had the page.
+- Finishing by keys alone, Caps Lock, Enter held down on "Tap", keys with Shift, Alt or Ctrl, and the mouse's other buttons. Dead keys, an input method, plain undo and redo, half an emoji and a pasted line break.
+- The opening, the pause and the ending of eleven more posters, by eye. Among them were three parts and nothing else, a part that's one dot, accents on lines that meet, and a word of 49 letters.
+- Ten widths from 280 to 1,280 pixels, none of which scrolls sideways.
+
 ## 2027-01-08, of 11fe62d
 
 Two bugs were found. Everything was tried on the built page in headless Chromium 156, with a mouse, keys and emulated touch. No real phone and no other browser was tried.
