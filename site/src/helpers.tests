@@ -1,5 +1,6 @@
 // Helpers for the page tests.
 import test_tabs { BrowserTab, css, open_tab, wait }
+import ./joke { Joke }
 import ./point { Point }
 
 // Every grain that's drawn in a group, which is "crumbs" or "flour", from left to right.
@@ -26,6 +27,10 @@ pub fn open_page() -> BrowserTab {
   tab = open_tab("/")
   tab.set_frame_rate(5)
   tab
+}
+
+pub fn fields(tab: BrowserTab) -> Joke {
+  Joke { said: tab.value(css("label:first-of-type input")), meant: tab.value("What you mean") }
 }
 
 pub fn poster_label(tab: BrowserTab) -> Text { tab.name_of(css(".poster")) }

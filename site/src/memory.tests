@@ -1,6 +1,6 @@
 import test_tabs { BrowserTab, becomes_true, css, role, wait }
 import ./helpers {
-  do_the_take, do_two_beats, grains, grains_as_drawn, in_order, open_page, open_two_part_sample,
+  do_the_take, do_two_beats, fields, grains, grains_as_drawn, in_order, open_page, open_two_part_sample,
   poster_label, shows_dots, summary_on, tap_times, the_take, the_two_beats,
 }
 import ./joke { Joke }
@@ -10,10 +10,6 @@ with test_tabs
 
 const own = Joke { said: "No worries", meant: "You owe me lunch" }
 const sample = Joke { said: "No trouble at all", meant: "This took three days" }
-
-fn fields(tab: BrowserTab) -> Joke {
-  Joke { said: tab.value(css("label:first-of-type input")), meant: tab.value("What you mean") }
-}
 
 fn make_own_poster(tab: BrowserTab) {
   tab.type("What you would say", own.said)
