@@ -1,4 +1,5 @@
 // What the fields hold as they're edited, by the browser's own selecting, pasting and undoing.
+import random
 import test_tabs { BrowserTab, css }
 import ./helpers { fields, open_page }
 import ./joke { Joke }
@@ -61,5 +62,62 @@ test "what's typed or pasted can be undone and redone, before another joke and a
     expect fields(tab).meant == meant
     for _ in 0..if entry == :typed { own.meant.size } else { 1 } { tab.press("ctrl+shift+z") }
     expect fields(tab).meant == own.meant
+  }
+}
+
+type Step = type_on | paste_over | rub_out | undo | redo | another_joke | back
+
+// Any step may follow any other, and a key that's undone at once is made likelier.
+fn drawn_steps(seed: u64) -> List<Step> {
+  var rng = random.new(seed), steps = List<Step>()
+  for _ in 0..40 {
+    if rng.chance(0.2) { steps.extend([:type_on, :undo]) }
+    steps.push(Step.all[rng.below(Step.all.size)])
+  }
+
+  steps
+}
+
+fn take_step(tab: BrowserTab, step: Step, field: Str, turn: Int) {
+  match step {
+    :type_on => tab.press_in(field, "{turn % 10}")
+    :paste_over => replace_all(tab, field, "Draft {turn}", :pasted)
+    :rub_out => tab.press_in(field, "backspace")
+    :undo => tab.press("ctrl+z")
+    :redo => tab.press("ctrl+shift+z")
+    :another_joke => tab.click("Try another joke")
+    :back => if tab.is_visible("Back to my words") { tab.click("Back to my words") }
+  }
+}
+
+test "after any steps, an undo gives only what a field has held, and no sample costs me my words" {
+  set_time_limit(3m)
+  (tab, steps) = (open_page(), drawn_steps(each(1, 2, 3)))
+
+  // `mine` is the last that was edited and then left for a sample. `given` is what a button put in.
+  var held = [sample].list(), mine: Joke? = none, given = sample
+  for turn, step in steps {
+    before = fields(tab)
+    take_step(tab, step, if turn % 2 == 0 { said_field } else { meant_field }, turn)
+    now = fields(tab)
+    match step {
+      :undo | :redo => {
+        expect held.any(it => it.said == now.said) and held.any(it => it.meant == now.meant)
+      }
+      :another_joke => {
+        if before != given { mine = before }
+        given = now
+      }
+      :back if before == given => {
+        expect now == (mine else before)
+        given = now
+      }
+      else => {}
+    }
+
+    held.push(now)
+    if now == given and mine is some(words) {
+      expect now == words or tab.is_visible("Back to my words")
+    }
   }
 }
