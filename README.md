@@ -33,6 +33,7 @@ Most of the proofs are about where the grains are at each tick, and in each fram
 | A message with no bar is as it was. | Nothing. | Six messages, two of them with brackets, sift just as they did before there were bars, grain for grain. Bars at the ends, or where the page would break the lines anyway, leave the lettering exactly the same. |
 | A ready-made timing finishes any poster. | A timing that's been fitted to a message's number of parts ends with the last tap. Fitting only cuts it short, or adds evenly spaced copies of its last tap. | That spacing is its last pause. "Shake it for me" and "Use my last timing" both fit their timing, and leave your kept one alone unless you take over and finish. |
 | A reload keeps your poster, for that tab alone. | What's stored reads back as exactly the same words and timing. That's for any finished take whose taps are on the poster, and that leans the basket no further than it can go. The check for a finished take passes every one that is, and nothing else. Stet's storage calls write only to the tab's own storage. | Nothing gets into the browser's lasting storage by another way. The page stores each change, checks what it reads back, and comes back unshaken and covered. The timing then gives the same poster, grain for grain. What a tab kept before there were brackets comes back too. A new tab starts on the sample, even if it's opened from this one. So does a reload when the storage is full or damaged. |
+| Trying a sample never loses your words, whatever you then undo. | Nothing. | In drawn runs of typing, pasting, undoing, redoing and samples, an undo gives a field only something that it has held, and the words that you left for a sample can be had back. |
 | The poster has its credit and its note. | Nothing. | The credit is in every frame of the GIF. Its ending has "pound again" and the arrow, and its opening doesn't. |
 
 Where the proofs stop:
@@ -66,6 +67,11 @@ Where the proofs stop:
 - A bar before the first character that's spelled, or after the last, is ignored. A message with no other bars is wrapped by the page, and looks and sifts as it did before there were bars.
 - A bar may be inside or outside brackets, and a part with a bar in it is still one part. The fields show bars as they were typed, and a reload keeps them.
 - **For the owner to confirm:** lines are refused if they'd make the letters less than 21.6 pixels tall in the GIF, which the page's own lines never are. That's a line of more than about 27 characters, or more than 11 lines, and less where there's much of both. The page says "Those lines would be too small to read. Try shorter lines, or fewer." The ticket gives no such limit, but the ending has to be perfectly clear. Below that size, a part's crumbs touch the letters beside it, then the opening runs into blobs, and then the tests' reader misreads the GIF. The complaint comes after the one for length, and before those for brackets.
+
+## The fields
+
+- Undo and redo work on what you've typed or pasted since the page last filled the fields, which it does for "Try another joke", "Back to my words" and a reload. They go back no further, so straight after one of those they do nothing.
+- If you edit a sample, that becomes your words. If you then put it back just as it was, by an undo or by hand, "Back to my words" gives your earlier words again.
 
 ## What the owner has settled
 

@@ -23,7 +23,8 @@ view Page() {
         <h2 id="write-heading">"Write it"</h2>
         <ReadyWords/>
       </div>
-      <Words/>
+      // New words get new fields, or the browser would replay its undo steps on them.
+      <Words key={studio.times_reworded}/>
     </section>
     <Poster/>
     <section aria-labelledby="sift-heading">

@@ -65,6 +65,20 @@ test "what's typed or pasted can be undone and redone, before another joke and a
   }
 }
 
+test "a stray key on a sample, once it's undone, leaves the way back to my words" {
+  set_time_limit(2m)
+  tab = open_page()
+  replace_all(tab, said_field, own.said, :pasted)
+  replace_all(tab, meant_field, own.meant, :pasted)
+  tab.click("Try another joke")
+  if each(false, true) { tab.reload() }
+  tab.press_in(meant_field, "x")
+  expect not tab.is_visible("Back to my words")
+  tab.press("ctrl+z")
+  tab.click("Back to my words")
+  expect fields(tab) == own
+}
+
 type Step = type_on | paste_over | rub_out | undo | redo | another_joke | back
 
 // Any step may follow any other, and a key that's undone at once is made likelier.

@@ -32,6 +32,11 @@ var ready_made = Timing([])
 // The words as they were last typed, so that a look at the samples doesn't lose them.
 pub var own_words: Joke? = @at_load.own_words
 
+// How things stood when the page last filled the fields, which is as far back as an undo goes.
+data Wording { words: Joke, own_words: Joke? }
+var before_typing = Wording { words: @at_load.words, own_words: @at_load.own_words }
+pub var times_reworded = 0
+
 // The clock starts afresh with each take, so that its ticks are counted from the first gesture.
 var takes_begun = 0
 
@@ -75,11 +80,17 @@ pub action swing(sides: List<F64>) {
   make_gesture(shake.let_go)
 }
 
-pub fn reword(joke: Joke) { start_over(joke, Timing([])) }
+// Puts words in the fields that weren't typed there.
+pub fn reword(joke: Joke) {
+  @times_reworded += 1
+  @before_typing = Wording { words: joke, own_words: @own_words }
+  start_over(joke, Timing([]))
+}
 
+// A sample doesn't become one's own by typing that's then taken back.
 pub fn retype(joke: Joke) {
-  @own_words = joke
-  reword(joke)
+  @own_words = if joke == @before_typing.words { @before_typing.own_words } else { joke }
+  start_over(joke, Timing([]))
 }
 
 pub fn pound_again() { start_over(@words, Timing([])) }
