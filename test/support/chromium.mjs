@@ -118,8 +118,25 @@ async function openPage(sendToBrowser, port) {
     return streams.map(([, packed]) => inflateSync(Buffer.from(packed, "latin1"))).join("\n");
   }
 
+  async function key(details) {
+    await send("Input.dispatchKeyEvent", { type: "keyDown", ...details });
+    await send("Input.dispatchKeyEvent", { type: "keyUp" });
+  }
+
+  async function typeKeys(text) {
+    for (const letter of text) await key({ key: letter, text: letter });
+  }
+
+  // Does what editing keys do, by names such as "selectAll" that are the same on every system.
+  const edit = (...commands) => key({ commands });
+
+  async function paste(text) {
+    await run((it) => navigator.clipboard.writeText(it), text);
+    await edit("paste");
+  }
+
   const type = (text) => send("Input.insertText", { text });
-  return { run, waitFor, reload, look, prefer, print, type };
+  return { run, waitFor, reload, look, prefer, print, type, typeKeys, edit, paste };
 }
 
 async function keepPicture(base64) {
