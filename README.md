@@ -13,7 +13,7 @@ It's written in Stet, whose pages are experimental, and it has only been tried i
     stet run --watch       # serves the page, and needs Node 22.15 or later
     stet prove             # proves the claims
     stet test              # runs the tests, some of them in Chromium
-    stet test --scripts    # also looks at the built page's pixels, and copies its tab
+    stet test --scripts    # also looks at the built page's pixels, edits its fields and copies its tab
     stet release           # writes the site to site/dist
 
 ## The rules that it keeps
@@ -34,6 +34,7 @@ Most of the proofs are about where the grains are at each tick, and in each fram
 | A ready-made timing finishes any poster. | A timing that's been fitted to a message's number of parts ends with the last tap. Fitting only cuts it short, or adds evenly spaced copies of its last tap. | That spacing is its last pause. "Shake it for me" and "Use my last timing" both fit their timing, and leave your kept one alone unless you take over and finish. |
 | A reload keeps your poster, for that tab alone. | What's stored reads back as exactly the same words and timing. That's for any finished take whose taps are on the poster, and that leans the basket no further than it can go. The check for a finished take passes every one that is, and nothing else. Stet's storage calls write only to the tab's own storage. | Nothing gets into the browser's lasting storage by another way. The page stores each change, checks what it reads back, and comes back unshaken and covered. The timing then gives the same poster, grain for grain. What a tab kept before there were brackets comes back too. A new tab starts on the sample, even if it's opened from this one. So does a reload when the storage is full or damaged. |
 | Trying a sample never loses your words, whatever you then undo. | Nothing. | In drawn runs of typing, pasting, undoing, redoing and samples, an undo gives a field only something that it has held, and the words that you left for a sample can be had back. |
+| A field holds what you put in it. | Nothing. | Drawn edits, by keys and by pasting, give what they would in a plain string. They include letters whose capital is two or three letters, such as ß. |
 | The poster has its credit and its note. | Nothing. | The credit is in every frame of the GIF. Its ending has "pound again" and the arrow, and its opening doesn't. |
 
 Where the proofs stop:
@@ -70,6 +71,7 @@ Where the proofs stop:
 
 ## The fields
 
+- A field holds exactly what you typed or pasted, and shows it in the same case. Only the poster puts it in capitals.
 - Undo and redo work on what you've typed or pasted since the page last filled the fields, which it does for "Try another joke", "Back to my words" and a reload. They go back no further, so straight after one of those they do nothing.
 - If you edit a sample, that becomes your words. If you then put it back just as it was, by an undo or by hand, "Back to my words" gives your earlier words again.
 

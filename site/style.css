@@ -100,7 +100,8 @@ section {
 label { position: relative }
 label small { position: absolute; top: 0; right: 0 }
 label:focus-within small { display: none }
-input { font-size: 1rem; letter-spacing: 0.05em; text-transform: uppercase; color: var(--flour) }
+/* No text-transform: it would make a ß two letters, and Chromium would lose its place in the text. */
+input { font-size: 1rem; letter-spacing: 0.05em; color: var(--flour) }
 label:first-of-type input { color: var(--meal) }
 .covered input:not(:focus) { -webkit-text-security: disc }
 .complaint, .hint { font-size: 0.85rem }

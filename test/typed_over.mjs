@@ -59,5 +59,7 @@ await withPage(async (page) => {
       text = `${text.slice(0, from)}${letters}.${text.slice(to)}`;
       assert.equal(await value(), text);
     }
+
+    await replaceAll(page.paste, "Fine");
   }
 });
