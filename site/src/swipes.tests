@@ -1,6 +1,8 @@
 // A finger on the poster either scrolls the page or shakes the basket, and never does both.
+import math { tau }
+import random
 import test_tabs { BrowserTab, css, open_blank_tab, wait }
-import ./helpers { summary_on }
+import ./helpers { score, summary_on }
 import ./vector { Vector }
 
 with test_tabs
@@ -61,4 +63,26 @@ test "a swipe that's mostly sideways rocks the basket, and doesn't scroll" {
   tab = open_on_phone()
   expect not swipe(tab, Vector(80.0, 220.0), [Vector(200.0, -40.0)])
   expect not tab.is_visible(invitation)
+}
+
+// Each way round, a first leg of a few pixels or of many, and then a long one in any direction.
+test "however a swipe bends, it scrolls or it shakes, as it set off, and never both" {
+  set_time_limit(3m)
+  (tab, reach) = (open_on_phone(), each(5.0, 10.0, 14.0, 40.0))
+  var rng = random.new(1)
+  for turn in 0..16 {
+    first = Vector.heading((F64(turn) + 0.5) * tau / 16.0) * reach
+    second = first + Vector.heading(rng.float() * tau) * 120.0
+
+    // Any shake would change the score of a timing that's about to play.
+    tab.click("Shake it for me")
+    tab.scroll_by(css("main"), 0.0, poster_top(tab) - 150.0)
+    before = score(tab, "taps")
+    has_scrolled = swipe(tab, Vector(180.0, 180.0), [first, second])
+    has_shaken = score(tab, "taps") != before
+
+    expect not (has_scrolled and has_shaken)
+    if first.x.abs() > max(first.y.abs(), 6.0) { expect has_shaken }
+    if first.y.abs() > first.x.abs() and reach > 15.0 { expect has_scrolled }
+  }
 }
