@@ -35,6 +35,7 @@ Most of the proofs are about where the grains are at each tick, and in each fram
 | A reload keeps your poster, for that tab alone. | What's stored reads back as exactly the same words and timing. That's for any finished take whose taps are on the poster, and that leans the basket no further than it can go. The check for a finished take passes every one that is, and nothing else. Stet's storage calls write only to the tab's own storage. | Nothing gets into the browser's lasting storage by another way. The page stores each change, checks what it reads back, and comes back unshaken and covered. The timing then gives the same poster, grain for grain. What a tab kept before there were brackets comes back too. A new tab starts on the sample, even if it's opened from this one. So does a reload when the storage is full or damaged. |
 | Trying a sample never loses your words, whatever you then undo. | Nothing. | In drawn runs of typing, pasting, undoing, redoing and samples, an undo gives a field only something that it has held, and the words that you left for a sample can be had back. |
 | A field holds what you put in it. | Nothing. | Drawn edits, by keys and by pasting, give what they would in a plain string. They include letters whose capital is two or three letters, such as ß. |
+| A swipe that only scrolls never starts, changes or stops a take. | Nothing. | On a phone's screen in Chromium, swipes that set off in 16 directions and then bend either scroll or shake, as they set off, and never both. |
 | The poster has its credit and its note. | Nothing. | The credit is in every frame of the GIF. Its ending has "pound again" and the arrow, and its opening doesn't. |
 
 Where the proofs stop:
@@ -74,6 +75,16 @@ Where the proofs stop:
 - A field holds exactly what you typed or pasted, and shows it in the same case. Only the poster puts it in capitals.
 - Undo and redo work on what you've typed or pasted since the page last filled the fields, which it does for "Try another joke", "Back to my words" and a reload. They go back no further, so straight after one of those they do nothing.
 - If you edit a sample, that becomes your words. If you then put it back just as it was, by an undo or by hand, "Back to my words" gives your earlier words again.
+
+## Scrolling or shaking
+
+The page goes by how a finger sets off, measured from where it came down on the poster. The first of these to happen decides, wherever the finger goes next.
+
+- **It rocks** once it's more than 6 pixels to one side, and further sideways than up or down. The page then doesn't scroll.
+- **It scrolls** once it's more than 15 pixels away without that, or sooner if the browser starts to scroll. No take is started, changed or stopped.
+- **It taps** if it lifts before either.
+
+A pen counts as a finger, since it scrolls too. A mouse rocks once it has moved more than 6 pixels in any direction. A second finger taps as it lands, unless the first is scrolling.
 
 ## What the owner has settled
 

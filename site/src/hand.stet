@@ -9,6 +9,9 @@ import ./vector { Vector }
 // A press that moves further than this, in pixels, is a drag and not a tap.
 const drag_threshold = 6.0
 
+// A finger that gets this far without a drag is scrolling. The browser has decided by then too.
+const scroll_threshold = 15.0
+
 data Grip { pointer: Int, from: Vector, is_dragging: Bool = false }
 
 var grip: Grip? = none
@@ -36,12 +39,22 @@ pub fn drag(event: PointerEvent) {
   held = @grip else return
   if held.pointer != event.id { return }
 
-  // A finger that moves up or down is about to scroll the page.
   pull = Vector(event.x, event.y) - held.from
-  distance = if event.touch { pull.x.abs() } else { pull.length() }
-  if held.is_dragging or distance > drag_threshold {
+  if held.is_dragging or begins_drag(pull, event) {
     @grip = Grip { ..held, is_dragging: true }
     shake_basket(:lean(basket.limited_lean(on_poster(pull, event) * 0.4)))
+  } else if pull.length() > scroll_threshold {
+    // The browser will cancel this press, but a move that has turned sideways may come first.
+    @grip = none
+  }
+}
+
+// A finger or a pen that sets off more up or down than sideways is about to scroll the page.
+fn begins_drag(pull: Vector, event: PointerEvent) -> Bool {
+  if event.touch or event.pen {
+    pull.x.abs() > max(drag_threshold, pull.y.abs())
+  } else {
+    pull.length() > drag_threshold
   }
 }
 

@@ -1,5 +1,5 @@
 import test_tabs { BrowserTab, css, wait }
-import ./helpers { advice, open_page }
+import ./helpers { advice, open_page, score }
 
 with test_tabs
 
@@ -44,6 +44,23 @@ test "an interrupted touch isn't a tap, and an interrupted drag lets go" {
   tab.cancel_touch()
   wait(1s)
   expect pose(tab) == level
+}
+
+test "a finger that wobbles up or down, and doesn't scroll, still taps" {
+  tab = open_page()
+  tab.finger_down(slate, 360.0, 250.0)
+  tab.finger_move(slate, 364.0, 260.0)
+  tab.finger_up()
+  expect score(tab, "taps") == "M0.0 -11v22"
+}
+
+test "only a mouse begins a drag by setting off up or down" {
+  (upward, sideways) = (Vector(8.0, -10.0), Vector(-10.0, 8.0))
+  for pointer in [PointerEvent { touch: true }, PointerEvent { pen: true }] {
+    expect begins_drag(sideways, pointer) and not begins_drag(upward, pointer)
+  }
+
+  expect begins_drag(sideways, PointerEvent {}) and begins_drag(upward, PointerEvent {})
 }
 
 test "one finger can tap while another holds the basket" {

@@ -19,6 +19,8 @@ pub view Poster() {
       on.pointermove={hand.drag(event)}
       on.pointerup={hand.release(event)}
       on.pointercancel={hand.let_go(event)}
+      // The browser decides later than the hand does, and would scroll a drag that had turned.
+      on.touchmove={if hand.is_dragging and studio.can_shake { event.prevent_default() }}
     >
       <Drawing picture={studio.screen.picture}/>
     </div>
