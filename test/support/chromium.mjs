@@ -11,18 +11,28 @@ const { CHROME, CHROME_PATH, PATH, SITE, STET_NO_BROWSER_SANDBOX } = process.env
 const types = { ".html": "text/html", ".css": "text/css", ".js": "text/javascript" };
 const timeLimitMs = 180_000;
 
-export async function withPage(steps) {
+export function withPage(steps) {
+  return withBrowser([], async (send, url) => {
+    const { targetId } = await send("Target.createTarget", { url: "about:blank" });
+    const page = await attach(send, targetId);
+    await page.open(url);
+    await steps(page);
+  });
+}
+
+// The steps are given a way to send DevTools commands, and the site's address.
+export async function withBrowser(moreFlags, steps) {
   const server = serveSite();
   await once(server, "listening");
   const profile = mkdtempSync(join(tmpdir(), "basket-"));
-  const flags = ["--headless", "--remote-debugging-pipe", `--user-data-dir=${profile}`];
+  const flags = ["--headless", "--remote-debugging-pipe", `--user-data-dir=${profile}`, ...moreFlags];
   if (STET_NO_BROWSER_SANDBOX) flags.push("--no-sandbox");
   const stdio = ["ignore", "ignore", "ignore", "pipe", "pipe"];
   const browser = spawn(findChromium(), flags, { stdio, timeout: timeLimitMs });
   const ended = once(browser, "exit");
   try {
     await Promise.race([
-      openPage(connect(browser), server.address().port).then(steps),
+      steps(connect(browser), `http://127.0.0.1:${server.address().port}/`),
       ended.then(() => Promise.reject(new Error("Chromium ended, or ran out of time"))),
     ]);
   } finally {
@@ -70,14 +80,17 @@ function connect(browser) {
   };
 }
 
-async function openPage(sendToBrowser, port) {
-  const { targetId } = await sendToBrowser("Target.createTarget", { url: "about:blank" });
+export async function attach(sendToBrowser, targetId) {
   const { sessionId } = await sendToBrowser("Target.attachToTarget", { targetId, flatten: true });
   const send = (method, params) => sendToBrowser(method, params, sessionId);
-  const device = { width: 1280, height: 900, deviceScaleFactor: 2, mobile: false };
-  await send("Emulation.setDeviceMetricsOverride", device);
-  await send("Emulation.setFocusEmulationEnabled", { enabled: true });
-  await send("Page.navigate", { url: `http://127.0.0.1:${port}/` });
+  const detach = () => sendToBrowser("Target.detachFromTarget", { sessionId });
+
+  async function open(url) {
+    const device = { width: 1280, height: 900, deviceScaleFactor: 2, mobile: false };
+    await send("Emulation.setDeviceMetricsOverride", device);
+    await send("Emulation.setFocusEmulationEnabled", { enabled: true });
+    await send("Page.navigate", { url });
+  }
 
   // The function runs in the page, so it sees only its arguments.
   async function run(code, ...values) {
@@ -136,7 +149,7 @@ async function openPage(sendToBrowser, port) {
   }
 
   const type = (text) => send("Input.insertText", { text });
-  return { run, waitFor, reload, look, prefer, print, type, typeKeys, edit, paste };
+  return { open, detach, run, waitFor, reload, look, prefer, print, type, typeKeys, edit, paste };
 }
 
 async function keepPicture(base64) {

@@ -1,0 +1,1 @@
+// This only has to exist. tabs.mjs runs its own code here.
