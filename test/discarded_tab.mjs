@@ -34,6 +34,20 @@ await withTab(async (tab) => {
 
   await tab.duplicate();
   assert.deepEqual(await shown(), unshaken(sample));
+
+  // After any two ways of loading the page again, it has the words just if it's the same tab.
+  const isSameTab = { reload: true, discard: true, duplicate: false, reopen: false };
+  for (const first in isSameTab) {
+    for (const second in isSameTab) {
+      let words = [first, second];
+      await write(words);
+      for (const way of [first, second]) {
+        await tab[way]();
+        if (!isSameTab[way]) words = sample;
+        assert.deepEqual(await shown(), unshaken(words), `${way}, in ${first} and then ${second}`);
+      }
+    }
+  }
 });
 
 function unshaken(words, { hasTiming = false } = {}) {
