@@ -6,14 +6,14 @@ Sifting acorn meal is skilled, living work of Native Californian peoples. Every 
 
 1. **Write it.** Type what you would say and what you mean, or try a sample. A bar, "|", starts a new line. "Back to my words" returns to what you last typed. The second field shows dots until the last tap unless you're in it, whatever is wrong with either message. Shaking the basket takes you out of it.
 2. **Sift it.** Tap the basket, or drag it from side to side. The buttons do the same, as do T, ← and →. Eight taps, or as much rocking, uncover all but the last word. That waits for one more tap, for as long as you dare. To choose what waits, put brackets round up to three parts, and each gets a tap of its own.
-3. **Keep it.** Play the loop, or save it as a GIF. If you then mend a word, "Use my last timing" shakes the new words as in the last take that you finished. Your words and that timing survive a reload.
+3. **Keep it.** Play the loop, or save it as a GIF. If you then mend a word, "Use my last timing" shakes the new words as in the last take that you finished. Your words and that timing survive a reload, and so they do if the browser unloads the tab to save memory.
 
 It's written in Stet, whose pages are experimental, and it has only been tried in Chromium.
 
     stet run --watch       # serves the page, and needs Node 22.15 or later
     stet prove             # proves the claims
     stet test              # runs the tests, some of them in Chromium
-    stet test --scripts    # also looks at the built page's pixels, edits its fields and copies its tab
+    stet test --scripts    # also looks at the built page's pixels, edits its fields, and copies and discards its tab
     stet release           # writes the site to site/dist
 
 ## The rules that it keeps
@@ -32,7 +32,7 @@ Most of the proofs are about where the grains are at each tick, and in each fram
 | Letters on opposite sides of a bar never share a line. | Nothing about what's drawn. One claim says that the layout lists the pieces between the bars as its lines, but only tests read that list. | The lines are read back from the grains of many messages, and from the page, the loop and the GIF for a few. Apart from the lines, a bar does just what a space does. Lines are refused just when they'd be too small, and at the smallest size the ending still reads back and the parts are still a haze. |
 | A message with no bar is as it was. | Nothing. | Six messages, two of them with brackets, sift just as they did before there were bars, grain for grain. Bars at the ends, or where the page would break the lines anyway, leave the lettering exactly the same. |
 | A ready-made timing finishes any poster. | A timing that's been fitted to a message's number of parts ends with the last tap. Fitting only cuts it short, or adds evenly spaced copies of its last tap. | That spacing is its last pause. "Shake it for me" and "Use my last timing" both fit their timing, and leave your kept one alone unless you take over and finish. |
-| A reload keeps your poster, for that tab alone. | What's stored reads back as exactly the same words and timing. That's for any finished take whose taps are on the poster, and that leans the basket no further than it can go. The check for a finished take passes every one that is, and nothing else. Stet's storage calls write only to the tab's own storage. | Nothing gets into the browser's lasting storage by another way. The page stores each change, checks what it reads back, and comes back unshaken and covered. The timing then gives the same poster, grain for grain. What a tab kept before there were brackets comes back too. A new tab starts on the sample, even if it's opened from this one. So does a reload when the storage is full or damaged. |
+| A reload or a discard keeps your poster, for that tab alone. | What's stored reads back as exactly the same words and timing. That's for any finished take whose taps are on the poster, and that leans the basket no further than it can go. The check for a finished take passes every one that is, and nothing else. Stet's storage calls write only to the tab's own storage. | Nothing gets into the browser's lasting storage by another way. The page stores each change, checks what it reads back, and comes back unshaken and covered. The timing then gives the same poster, grain for grain. What a tab kept before there were brackets comes back too. A new tab starts on the sample, even if it's opened from this one. So does a reload when the storage is full or damaged. After any two of reloading, discarding, duplicating and reopening, the words are kept just if it's still the same tab. |
 | Trying a sample never loses your words, whatever you then undo. | Nothing. | In drawn runs of typing, pasting, undoing, redoing and samples, an undo gives a field only something that it has held, and the words that you left for a sample can be had back. |
 | A field holds what you put in it. | Nothing. | Drawn edits, by keys and by pasting, give what they would in a plain string. They include letters whose capital is two or three letters, such as ß. |
 | A swipe that only scrolls never starts, changes or stops a take. | Nothing. | On a phone's screen in Chromium, swipes that set off in 16 directions and then bend either scroll or shake, as they set off, and never both. |
@@ -45,7 +45,7 @@ Where the proofs stop:
 - They begin once something has been taken for a shake. Turning the pointer, keys and buttons into shakes, and real time into ticks and frames, is only tested.
 - They end at the grains' places in each frame. Drawing those as SVG, tilting the basket, and painting and writing the GIF are only tested.
 - Damage that leaves other words, or another whole take, isn't noticed.
-- That a duplicated or reopened tab starts on the sample, and that the page works when storage is refused, were only tried by hand.
+- That the page works when storage is refused was only tried by hand.
 - Each save checks that the poster is finished. That isn't proved.
 - The test for a haze measures how thickly specks cluster. It still sees a word that's blurred by a quarter of a letter's height, or drawn by a quarter of its specks. That nothing fainter shows was only judged by eye.
 - The shapes of accents and of the characters that the reader doesn't know, and the plainness of the weave, were only judged by eye.
@@ -93,6 +93,7 @@ A pen counts as a finger, since it scrolls too. A mouse rocks once it has moved 
 - A screen reader is given the second field's words even while it shows dots, since it's the maker's own field.
 - A reload keeps both fields, even with a complaint, and whatever "Back to my words" and "Use my last timing" would have given. The page asks nothing, and comes back unshaken, with the second field covered. A take that hadn't reached its last tap is lost, and so is a GIF that was being made.
 - That's kept for the one tab, and nothing goes into the address. A new tab starts on the sample, even if it's a duplicate or a closed one that's reopened. The page can't tell those from coming back to it by the Back button, so if that loads it afresh, it starts on the sample too.
+- A tab that the browser has discarded to save memory comes back just as after a reload. Where the browser gives no way to tell that from a copy, it starts on the sample.
 - If the browser won't keep the latest words and timing, or what it kept can't be used, a reload starts on the sample, and no error shows.
 - The old ending may be read for a moment after you start over, as its flour travels away.
 - The keyboard can finish and save any poster. Only a pointer can aim a tap, or hold the basket tilted.
@@ -109,6 +110,7 @@ A pen counts as a finger, since it scrolls too. A mouse rocks once it has moved 
 - A loop adds 9 seconds to your shaking: it holds the opening, lets the ending settle, holds that, and tosses the crumbs back into the basket.
 - The GIF is 720 pixels square. The sample's is about 9 MB, and took 15 seconds to make on a machine with no GPU. More shaking makes it larger, but a longer pause doesn't. Saving goes on while you're in another tab.
 - The GIF's slate is clean. The page's wipe marks are too faint for its few colors.
+- Only `document.wasDiscarded` tells a discarded tab from a copy. Chromium has it, and a browser without it starts on the sample, unless it calls the return a reload. A copy that's discarded before its page has ever loaded looks just like the same tab, and keeps the words that it was copied with.
 - Nothing is sent anywhere.
 
 ## The code
@@ -124,4 +126,6 @@ It's all in site/src, apart from the scripts in test/. saved/ records the form o
 | The GIF | film, camera, shades, gif, lzw, saving |
 | The page | app, studio, memory, hand, poster, drawing, words, controls, timeline, keeping, samples |
 
-The page is HTML and SVG, and a canvas is used only off the screen, to make the GIF. It uses Stet's look, icons, shortcuts and toasts. It has no table, menu, dialog or list that another part would fit. The GIF writer is our own, since this copy of Stet has none.
+The page is HTML and SVG, and a canvas is used only off the screen, to make the GIF. It uses Stet's look, icons, shortcuts and toasts. It has no table, menu, dialog or list that another part would fit. The GIF writer is our own, since this copy of Stet has none. The fields use the browser's own undo, and not extra/undo, since that already knows the caret and the selection.
+
+Stet has no typed way to read `document.wasDiscarded`, so memory.stet reads that one property through the opt-out AnyScript. package.stet keeps every other file from using it.

@@ -4,5 +4,6 @@ stet 56 sha384:658c0ceddce032c2ec93ad0d6c2df790ca35b82e3f3ce2910de0543e517042ed5
 limits site
   may connect to self
   only site/src/memory may use Storage
+  only site/src/memory may use AnyScript
 
 ui site/

@@ -28,12 +28,15 @@ pub fn recall() -> Memory? {
 }
 
 // A browser also gives the storage to a tab that's duplicated, reopened or opened from this one.
-// The first two arrive as if by going back.
+// The first two arrive as if by going back, and so does the same tab once it has been discarded.
 fn is_same_tab() -> Bool {
   entry = window.performance.get_entries_by_type("navigation").first()
   arrival = entry?.as<PerformanceNavigationTiming>()?.type
-  arrival == :reload or (arrival == :navigate and window.opener is none)
+  arrival == :reload or (arrival == :navigate and window.opener is none) or was_discarded()
 }
+
+// Not every browser has this, and Stet has no typed way to read it.
+fn was_discarded() -> Bool { document.any_property("wasDiscarded")?.as_bool() else false }
 
 fn written(memory: Memory) -> Text {
   json.encode(Kept {

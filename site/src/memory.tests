@@ -1,7 +1,7 @@
 import test_tabs { BrowserTab, becomes_true, css, role, wait }
 import ./helpers {
-  do_the_take, do_two_beats, fields, grains, grains_as_drawn, in_order, open_page, open_two_part_sample,
-  poster_label, shows_dots, summary_on, tap_times, the_take, the_two_beats,
+  do_the_take, do_two_beats, fields, grains, grains_as_drawn, in_order, open_page,
+  open_two_part_sample, poster_label, shows_dots, summary_on, tap_times, the_take, the_two_beats,
 }
 import ./joke { Joke }
 import ./point { Point }
