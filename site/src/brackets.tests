@@ -1,4 +1,4 @@
-// What's in the basket while parts in brackets wait, and as each is uncovered.
+// What's in the basket while parts wait, and as each is uncovered.
 import unicode
 import ./basket
 import ./frame { Frame, flour_count }
@@ -57,11 +57,12 @@ fn expect_pause(shown: Frame, ending: Frame, waiting: [Passage]) {
 type Gap = Int where 0 <= it <= 12
 type Swings = Int where 0 <= it <= 6
 
-// Eight taps so many ticks apart, and then for each part some rocking, three seconds and a tap.
-fn expect_each_beat(joke: Joke, gap: Gap, swings: Swings) {
+// Eight taps so many ticks apart, and then for each part some rocking, three seconds and a tap. The
+// brackets say what should wait, and unless they're typed, the basket isn't told of them.
+fn expect_each_beat(joke: Joke, gap: Gap, swings: Swings, are_brackets_typed: Bool = true) {
   plain = Joke { ..joke, meant: without_brackets(joke.meant) }
   (parts, ending) = (parts_in(joke), plain.ending())
-  var sifting = Sifting(joke)
+  var sifting = Sifting(if are_brackets_typed { joke } else { plain })
   expect sifting.frame == plain.opening()
   for tap in 0..8 {
     wait(edit sifting, gap)
@@ -97,6 +98,18 @@ test "a part waits under crumbs that keep off the other letters, even in the tig
   )
   (gap, swings) = each((0, 0), (10, 0), (3, 5))
   expect_each_beat(Joke { said: "No trouble at all", meant }, gap, swings)
+}
+
+test "so does the last word of a message without brackets, however quick the taps" {
+  set_time_limit(3m)
+  (said, meant) = each(
+    ("Thanks for the feedback", "I have read all of it and I will change [nothing]"),
+    ("No trouble at all", "This took three [days]"),
+    ("No trouble at all", "You owe me [lunch]"),
+    ("No trouble at all", "[Never]"),
+    ("No trouble at all", "I [quit :)]"),
+  )
+  expect_each_beat(Joke { said, meant }, each(0, 10), 0, are_brackets_typed: false)
 }
 
 type Letter = u8 where 'A' <= it <= 'Z'

@@ -14,11 +14,17 @@ import ./vector { Vector }
 
 const polite = Joke { said: "No trouble at all", meant: "This took three days" }
 
+const feedback = Joke {
+  said: "Thanks for the feedback",
+  meant: "I have read all of it and I will change nothing",
+}
+
 test "the pause shows the words before the last and a haze, and the last tap clears it"
     with test_tabs {
   set_time_limit(3m)
   (joke, lead) = each(
     (polite, "THIS TOOK THREE"),
+    (feedback, "I HAVE READ ALL OF IT AND I WILL CHANGE"),
     (Joke { said: "Happy to stay", meant: "I quit :)" }, "I"),
     (Joke { said: "Happy to stay", meant: "You are passive-aggressive" }, "YOU ARE"),
     (Joke { said: "I will think about it", meant: "Never" }, ""),
@@ -30,7 +36,7 @@ test "the pause shows the words before the last and a haze, and the last tap cle
   tap_times(tab, 8)
   wait(3s)
   expect tab.texts(css(".last-tap")) == ["One tap left"]
-  pause = grains_as_drawn(tab, "flour")
+  (pause, crumbs) = (grains_as_drawn(tab, "flour"), grains_as_drawn(tab, "crumbs"))
 
   // The next frame, at which the tap lands, is up to 0.2 s away.
   tap_times(tab, 1)
@@ -41,6 +47,10 @@ test "the pause shows the words before the last and a haze, and the last tap cle
   word = Passage(joke.meant, lead, ending)
   expect read_through_haze(pause, ending, word.height) == lead
   expect word.is_hidden_in(pause) and not word.is_hidden_in(ending)
+
+  // A crumb is drawn up to 12 across or down from its place.
+  waiting = Set.of(word.places)
+  expect ending.all(place => waiting.has(place) or not crumbs.any(it => it.is_near(place, 12)))
 }
 
 type Slip = nudged | moved | shrunk | slanted | blurred | mixed_with_haze | one_letter
