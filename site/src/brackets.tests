@@ -150,6 +150,27 @@ test "any parts wait for their own taps, and the poster opens and ends as it wou
   )
 }
 
+type Word = List<Letter> where 1 <= it.size <= 7
+type Words = List<Word> where it.size <= 4
+type Sign = Int where 0 <= it < 4
+
+test "any last word waits in the same way, however the basket is shaken" (
+  sample: Sample,
+  lead: Words,
+  has_bar: Bool,
+  last: Word,
+  sign: Sign,
+  gap: Gap,
+  swings: Swings,
+) {
+  set_time_limit(3m)
+  words = lead.map(word => text_of(word))
+  before = if has_bar { words.map(word => "{word}|") } else { words.map(word => "{word} ") }
+  meant = "{before.join("")}[{text_of(last)}{["", ".", "?!", " :)"][sign]}]"
+  joke = Joke { said: samples.jokes[sample].said, meant }
+  expect_each_beat(joke, gap, swings, are_brackets_typed: false)
+}
+
 fn spread(lengths: [Int]) -> Int { (lengths.max() else 0) - (lengths.min() else 0) }
 
 fn crumbs_in_pause(meant: Str) -> List<Point> {

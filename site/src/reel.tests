@@ -188,6 +188,18 @@ test "a message without brackets sifts as it always has, grain for grain" {
   expect watch(edit reel, 300).sum() == figure
 }
 
+// These were taken before a last word sifted as a part in brackets does.
+test "a message without brackets opens and ends as it always has, grain for grain" {
+  (meant, figure) = each(
+    ("This took three days", 52_131_774_712_476),
+    ("Never", 51_201_941_995_590),
+    ("I quit :)", 51_508_019_763_996),
+    ("We are so antidisestablishmentarianistical !", 48_565_675_983_070),
+  )
+  joke = Joke { ..polite, meant }
+  expect fingerprint(joke.opening()) == 53_894_424_911_994 and fingerprint(joke.ending()) == figure
+}
+
 test "a take goes on until the last part's tap, and taps after that are left out" {
   var reel = Reel(Joke { ..polite, meant: "[a][b][c]" })
   for _ in 0..10 { reel.record(tap) }
