@@ -26,11 +26,11 @@ Most of the proofs are about where the grains are at each tick, and in each fram
 | It's perfectly clear at the end. | Three seconds after the last tap, however you shook, every speck of flour is exactly on its final place, and every crumb is below the basket. Every loop gets there too, and holds that for 2.2 seconds. | Those places spell the message, inside the rim: a reader with a font of its own reads them back, also from the page and from the GIF's pixels. It knows A to Z, the digits and `.,'!?-`. Tapping and rocking both get you to the last tap. The slate stays dark in a high-contrast theme, and in print. |
 | Every grain travels, and none fades. | There are always 1,200 crumbs and 7,200 specks, and their marks are fully opaque. In a tick, or from one of the GIF's pictures to the next, none moves more than a twentieth of the poster across or down, even when the words change or the loop comes round. The screen keeps to the same speed, apart from rounding, and catches up if it's behind. For flour, that's on top of the basket's own move, which has the same limit, and its tilt. | Every grain gets a mark, which the page paints in full color. Followed one by one on the page, no grain jumps during a retake, a change of joke, a pause or the last tap. Crumbs hop, leave a few at a time, and come to rest in the heap by themselves. |
 | Your shaking is the poster's timing. | From the first shake to the last tap, the clock counts every tick, and each shake is kept at the tick when it was made, apart from a move to where the basket is already held. In a take or a loop, the basket gets each kept shake once, on its own tick, and gets no other. Playing a loop leaves the timing as it was. The GIF's pictures last as long as the loop, and lead back to the first one. | A shake moves the basket. The same shaking gives the same grains, however soon after starting over you begin. A loop repeats what you saw, tick for tick, apart from grains that were still coming back. The saved file keeps your pauses, and loops forever. Your last timing and your own words can be had back. |
-| Without brackets, no part of the last word can be read before the last tap. | Only how taps are counted, as in the next row. | After eight taps, the flour that has caught spells just the words before it. The last word's flour is a haze, with no stroke of any shape within a letter's height of its place, on the page and in the GIF too. That's looked at from the first shake for one joke, during half a minute of rocking for another, and in the pause for many. The crumbs that wait lie in a plain patch, which is the same if the word's inner letters are reversed. |
+| Without brackets, no part of the last word can be read before the last tap. | Only how taps are counted, as in the next row. | After eight taps, the flour that has caught spells just the words before it. The last word's flour is a haze, with no stroke of any shape within a letter's height of its place, on the page and in the GIF too. That's looked at from the first shake for one joke, during half a minute of rocking for another, and in the pause for many. The crumbs that wait lie over it in a plain patch, which is the same if the word's inner letters are reversed. They touch no other letter, which is tried for many messages, after quick taps, slow taps and rocking. |
 | Nothing in a part can be read before its own tap. | Once the basket has been shaken enough, each tap counts for one more part, however soon it comes. No earlier tap counts for one, and rocking never does. | That enough is eight taps, or as much rocking. Finding the parts in what you typed. In each pause, the waiting parts are a haze under their crumbs, all other flour is on its final place, and no crumb touches it. That's tried for many messages, after quick taps, slow taps and rocking. For one message it's a haze at every tick, and the sample's beats are read back from the page, the loop and the GIF. A part forms as quickly as a last word. |
-| Brackets change neither the opening nor the ending. | The opening is the same, as in the first row. | The ending is the same, grain for grain. Four messages without brackets sift just as they did before there were any. |
+| Brackets change neither the opening nor the ending. | The opening is the same, as in the first row. | The ending is the same, grain for grain. Four messages without brackets open and end just as they did before there were any, and sift as if their last word had them. |
 | Letters on opposite sides of a bar never share a line. | Nothing about what's drawn. One claim says that the layout lists the pieces between the bars as its lines, but only tests read that list. | The lines are read back from the grains of many messages, and from the page, the loop and the GIF for a few. Apart from the lines, a bar does just what a space does. Lines are refused just when they'd be too small, and at the smallest size the ending still reads back and the parts are still a haze. |
-| A message with no bar is as it was. | Nothing. | Six messages, two of them with brackets, sift just as they did before there were bars, grain for grain. Bars at the ends, or where the page would break the lines anyway, leave the lettering exactly the same. |
+| Bars leave a message that has none as it was. | Nothing. | Two messages with brackets sift just as they did before there were bars, grain for grain. Bars at the ends, or where the page would break the lines anyway, leave the lettering exactly the same. |
 | A ready-made timing finishes any poster. | A timing that's been fitted to a message's number of parts ends with the last tap. Fitting only cuts it short, or adds evenly spaced copies of its last tap. | That spacing is its last pause. "Shake it for me" and "Use my last timing" both fit their timing, and leave your kept one alone unless you take over and finish. |
 | A reload or a discard keeps your poster, for that tab alone. | What's stored reads back as exactly the same words and timing. That's for any finished take whose taps are on the poster, and that leans the basket no further than it can go. The check for a finished take passes every one that is, and nothing else. Stet's storage calls write only to the tab's own storage. | Nothing gets into the browser's lasting storage by another way. The page stores each change, checks what it reads back, and comes back unshaken and covered. The timing then gives the same poster, grain for grain. What a tab kept before there were brackets comes back too. A new tab starts on the sample, even if it's opened from this one. So does a reload when the storage is full or damaged. After any two of reloading, discarding, duplicating and reopening, the words are kept just if it's still the same tab. |
 | Trying a sample never loses your words, whatever you then undo. | Nothing. | In drawn runs of typing, pasting, undoing, redoing and samples, an undo gives a field only something that it has held, and the words that you left for a sample can be had back. |
@@ -52,7 +52,7 @@ Where the proofs stop:
 
 ## Brackets
 
-- In "What you mean", square brackets mark up to three parts that wait, as in "You will [not] be missed". A part may be anywhere, and may be several words, a piece of a word or the whole message. A message without brackets has one part, its last word.
+- In "What you mean", square brackets mark up to three parts that wait, as in "You will [not] be missed". A part may be anywhere, and may be several words, a piece of a word or the whole message. A message without brackets has one part, its last word, and sifts just as if that had them.
 - Brackets are never spelled, take no room, and don't count toward the 50 characters. The opening and the ending are the same as without them. The first field refuses them.
 - Eight taps, or as much rocking, uncover all that's outside the brackets. Each further tap uncovers one part, in reading order, however soon it comes, and rocking never does. The last part's tap is the last tap.
 - Until its tap, a part is a haze under a plain patch of crumbs, which keeps off the letters around it. Each part has 170 crumbs, so on a narrow one they make a small solid spot.
@@ -66,7 +66,7 @@ Where the proofs stop:
 - In either field, a bar starts a new line, as in "We are out|of cake.|[I ate it.]". Letters on opposite sides of a bar never share a line.
 - A message that's broken with bars keeps just those lines, and none of its words is broken. They're centered, evenly spaced and all of one size, as large as the basket allows. The loop and the GIF have the same lines.
 - A bar is never spelled. Otherwise it counts as a space: it separates words, it's one of the 50 characters, and the poster's label and the file's name treat it as one. A run of bars and spaces is one break, and one character.
-- A bar before the first character that's spelled, or after the last, is ignored. A message with no other bars is wrapped by the page, and looks and sifts as it did before there were bars.
+- A bar before the first character that's spelled, or after the last, is ignored. A message with no other bars is wrapped by the page, and looks and sifts as it would without them.
 - A bar may be inside or outside brackets, and a part with a bar in it is still one part. The fields show bars as they were typed, and a reload keeps them.
 - **For the owner to confirm:** lines are refused if they'd make the letters less than 21.6 pixels tall in the GIF, which the page's own lines never are. That's a line of more than about 27 characters, or more than 11 lines, and less where there's much of both. The page says "Those lines would be too small to read. Try shorter lines, or fewer." The ticket gives no such limit, but the ending has to be perfectly clear. Below that size, a part's crumbs touch the letters beside it, then the opening runs into blobs, and then the tests' reader misreads the GIF. The complaint comes after the one for length, and before those for brackets.
 

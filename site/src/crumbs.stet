@@ -38,7 +38,7 @@ data Crumb {
   // Where the shaking is taking it, until this part's progress reaches `leaves_at`.
   waypoint: Vector,
   part: Int = 0,
-  is_snug: Bool = false,
+  is_stubborn: Bool = false,
   leaves_at: F64,
   landing: Vector,
   motion: Motion = :lying,
@@ -63,8 +63,8 @@ pub fn Crumbs.new(starts: [Point], patches: [Patch]) -> Crumbs {
 
     (part, turn) = ((i - early_count) / stubborn_count, (i - early_count) % stubborn_count)
     leaves_at = 1.05 + 0.5 * F64(turn) / F64(stubborn_count)
-    (waypoint, is_snug) = (rng.choice(patches[part].places) else start, patches[part].is_snug)
-    Crumb { place: start, start, waypoint, part, is_snug, leaves_at, landing }
+    waypoint = rng.choice(patches[part].places) else start
+    Crumb { place: start, start, waypoint, part, is_stubborn: true, leaves_at, landing }
   })
 
   Crumbs { all, rng }
@@ -104,7 +104,7 @@ fn Crumb.wander(edit self, shake: Shake, edit rng: Rng) {
   @velocity = @velocity * 0.65 + (jostle + (due - @place) * 0.07) * shake.agitation
   @velocity -= shake.velocity * (0.2 * rng.float())
   @place += @velocity
-  if @is_snug {
+  if @is_stubborn {
     @slide_to_within(snug_slack + 300.0 * max(1.0 - progress, 0.0), due)
   }
 

@@ -17,9 +17,9 @@ const loose_count = 2400
 // than this.
 const shortest_lead = 0.6
 
-// A last word's haze waits about halfway to its letters. A part in brackets goes this share of the
-// rest of the way, or its haze could lie thick on the letters between two parts.
-const bracketed_head_start = 0.6
+// Halfway to its letters, a part's haze could lie thick on other letters, and away from its crumbs.
+// So it goes this share of the rest of the way while it waits.
+const waiting_head_start = 0.6
 
 // The flour before any shaking. Some lies among the crumbs, and the rest is dusted evenly.
 pub fn dusting(said: Lettering) -> List<Point> {
@@ -42,7 +42,7 @@ data Speck {
   // It reaches its goal when this part's progress comes to `caught_at`.
   part: Int,
   caught_at: F64,
-  is_in_brackets: Bool,
+  is_held_back: Bool,
   drift: Vector = Vector {},
 }
 
@@ -68,7 +68,7 @@ pub fn Flour.new(said: Lettering, meant: Lettering) -> Flour {
       goal: goals[partners[i]],
       detour,
       part: waits_for else 0,
-      is_in_brackets: meant.has_brackets and waits_for is not none,
+      is_held_back: waits_for is not none,
       caught_at: if waits_for is none {
         catching_time(share, meant.parts, luck)
       } else {
@@ -102,7 +102,7 @@ fn Speck.place(self, progress: F64) -> Vector {
   along = eased(progress / @caught_at)
   straying = @detour * (4.0 * along * (1.0 - along)) + @drift * (1.0 - along * along)
 
-  head_start = if @is_in_brackets { bracketed_head_start * eased(progress) } else { 0.0 }
+  head_start = if @is_held_back { waiting_head_start * eased(progress) } else { 0.0 }
   traveled = along + (1.0 - along) * head_start
   basket.kept_inside(@start.toward(@goal, traveled) + straying, 0.97)
 }

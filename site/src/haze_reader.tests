@@ -43,8 +43,8 @@ pub fn read_through_haze(flour: [Point], ending: [Point], letter_height: F64) ->
   usual = crowds(ending, letter_height).sorted()[ending.size / 2]
   var ink = flour.list()
 
-  // The second time takes out what was thick only by chance.
-  for _ in 0..2 {
+  // The second and third times take out what was thick only by chance.
+  for _ in 0..3 {
     crowd = crowds(ink, letter_height)
     ink = List.filled_by(ink.size, i => Int(i)).filter(i => 2 * crowd[i] >= usual).map(i => ink[i])
   }

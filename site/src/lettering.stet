@@ -26,7 +26,6 @@ pub type Lettering {
   pub readonly scale: F64,
   // What's in brackets, in reading order, or else the last word.
   pub readonly parts: List<Part>,
-  pub readonly has_brackets: Bool,
 }
 
 // A part of the message that waits. Its grains run from one share of them all to another.
@@ -47,14 +46,12 @@ pub fn Lettering.new(typed: Str) -> Lettering {
   lines = if own_lines.size > 1 { own_lines.map(kept_line) } else { best_wrapping(words_of(text)) }
   (centered, scale) = laid_out(lines)
   var spans = message.bracketed(typed)
-  has_brackets = not spans.is_empty()
-  if not has_brackets { spans.push(last_word(text)) }
+  if spans.is_empty() { spans.push(last_word(text)) }
   Lettering {
     lines: lines.map(line => line.text),
     strokes: centered.placed(basket.middle, scale),
     scale,
     parts: spans.map(span => part_at(span, text, lines, scale)),
-    has_brackets,
   }
 }
 

@@ -4,7 +4,7 @@ import ./alphabet { letter_gap, letter_height, word_gap }
 import ./lettering { Lettering, Run, places_along }
 import ./vector { Vector }
 
-// The crumbs of a snug patch may stray this far from their places.
+// The crumbs of a patch may stray this far from their places.
 pub const snug_slack = 6.0
 
 // No part of a crumb is drawn further than this from where it lies.
@@ -19,18 +19,12 @@ const headroom = 7.3
 // Flour strays half of this from its stroke, and the rest is left bare.
 const air = 1.0
 
-// A part in brackets may have letters right beside it, so its patch is snug.
-pub data Patch { places: List<Vector>, is_snug: Bool = false }
+pub data Patch { places: List<Vector> }
 
 // One for each part, in reading order.
 pub fn patches_over(meant: Lettering) -> List<Patch> {
-  meant.parts.map(part => {
-    if meant.has_brackets {
-      Patch { places: part.runs.flat_map(run => snug_places(run, meant.scale)), is_snug: true }
-    } else {
-      strike = part.runs.reversed().map(run => [run.left, run.right].list())
-      Patch { places: places_along(strike, 1000, 0.5 * letter_height * meant.scale) }
-    }
+  meant.parts.map(part => Patch {
+    places: part.runs.flat_map(run => snug_places(run, meant.scale)),
   })
 }
 

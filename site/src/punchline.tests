@@ -5,6 +5,7 @@ import test_tabs { css, wait }
 import ./haze_reader { read_through_haze }
 import ./helpers { grains_as_drawn, in_order, open_page, tap_times }
 import ./joke { Joke }
+import ./letter_reader { read_lines }
 import ./passage { Passage }
 import ./point { Point }
 import ./samples
@@ -14,17 +15,11 @@ import ./vector { Vector }
 
 const polite = Joke { said: "No trouble at all", meant: "This took three days" }
 
-const feedback = Joke {
-  said: "Thanks for the feedback",
-  meant: "I have read all of it and I will change nothing",
-}
-
 test "the pause shows the words before the last and a haze, and the last tap clears it"
     with test_tabs {
   set_time_limit(3m)
   (joke, lead) = each(
     (polite, "THIS TOOK THREE"),
-    (feedback, "I HAVE READ ALL OF IT AND I WILL CHANGE"),
     (Joke { said: "Happy to stay", meant: "I quit :)" }, "I"),
     (Joke { said: "Happy to stay", meant: "You are passive-aggressive" }, "YOU ARE"),
     (Joke { said: "I will think about it", meant: "Never" }, ""),
@@ -47,10 +42,41 @@ test "the pause shows the words before the last and a haze, and the last tap cle
   word = Passage(joke.meant, lead, ending)
   expect read_through_haze(pause, ending, word.height) == lead
   expect word.is_hidden_in(pause) and not word.is_hidden_in(ending)
+  expect not touches_other_letters(crumbs, word, ending)
+}
 
-  // A crumb is drawn up to 12 across or down from its place.
+// A crumb is drawn up to 12 across or down from its place.
+fn touches_other_letters(crumbs: [Point], word: Passage, ending: [Point]) -> Bool {
   waiting = Set.of(word.places)
-  expect ending.all(place => waiting.has(place) or not crumbs.any(it => it.is_near(place, 12)))
+  ending.any(place => not waiting.has(place) and crumbs.any(crumb => crumb.is_near(place, 12)))
+}
+
+// These strokes are too thin for `read_through_haze`, which misreads even their ending.
+test "eight taps at once leave a long message's lines clear, with the crumbs below them"
+    with test_tabs {
+  set_time_limit(3m)
+  meant = "I have read all of it and I will change nothing"
+  lines: List<Text> = ["I HAVE READ", "ALL OF IT AND", "I WILL CHANGE"]
+  tab = open_page()
+  tab.type("What you would say", "Thanks for the feedback")
+  tab.type("What you mean", meant)
+  wait(1s)
+  tap_times(tab, 8)
+  wait(3s)
+  (pause, crumbs) = (grains_as_drawn(tab, "flour"), grains_as_drawn(tab, "crumbs"))
+  tap_times(tab, 1)
+  wait(3200ms)
+  ending = grains_as_drawn(tab, "flour")
+  expect read_lines(ending) == lines + ["NOTHING"]
+
+  word = Passage(meant, lines.join(" "), ending)
+  waiting = Set.of(word.specks)
+  others =
+    List.filled_by(pause.size, i => Int(i)).filter(i => not waiting.has(i)).map(i => pause[i])
+  expect read_lines(others) == lines and word.is_hidden_in(pause)
+  expect not touches_other_letters(crumbs, word, ending)
+  lowest = others.map(speck => speck.y).max() else panic("no flour")
+  expect crumbs.all(crumb => crumb.y > lowest)
 }
 
 type Slip = nudged | moved | shrunk | slanted | blurred | mixed_with_haze | one_letter

@@ -173,19 +173,22 @@ test "taking over in the middle of a swing doesn't leave the basket tipped" {
   expect reel.sifting.frame.basket == basket.rest
 }
 
-// These figures were taken before a message could have brackets.
-test "a message without brackets sifts as it always has, grain for grain" {
-  set_time_limit(2m)
-  (meant, figure) = each(
-    ("This took three days", 15_707_142_912_449_996),
-    ("Never", 15_796_685_873_007_856),
-    ("I quit :)", 15_770_111_558_533_980),
-    ("We are so antidisestablishmentarianistical !", 15_323_342_141_829_578),
-  )
+fn practiced_take(meant: Str) -> List<Int> {
   joke = Joke { ..polite, meant }
   var reel = Reel(joke)
   reel.start_over(joke, samples.practiced_timing())
-  expect watch(edit reel, 300).sum() == figure
+  watch(edit reel, 300)
+}
+
+test "a message without brackets sifts as if its last word had them, grain for grain" {
+  set_time_limit(2m)
+  meant = each(
+    "This took three [days]",
+    "[Never]",
+    "I [quit :)]",
+    "We are so [antidisestablishmentarianistical !]",
+  )
+  expect practiced_take(meant.replace("[", "").replace("]", "")) == practiced_take(meant)
 }
 
 // These were taken before a last word sifted as a part in brackets does.
@@ -233,7 +236,7 @@ test "a timing that's fitted to any number of parts finishes the poster, and los
 }
 
 // These were taken before a message could have bars.
-test "a message with brackets and no bar does too" {
+test "a message with brackets and no bar sifts as it always has, grain for grain" {
   set_time_limit(2m)
   (meant, figure) = each(
     ("I am away [that day,] [whichever it is]", 19_530_513_115_833_109),
