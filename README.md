@@ -46,8 +46,10 @@ Where the proofs stop:
 - They end at the grains' places in each frame. Drawing those as SVG, tilting the basket, and painting and writing the GIF are only tested.
 - Damage that leaves other words, or another whole take, isn't noticed.
 - That the page works when storage is refused was only tried by hand.
+- Touch was only tried as Chromium emulates it, and not on a real phone.
 - Each save checks that the poster is finished. That isn't proved.
 - The test for a haze measures how thickly specks cluster. It still sees a word that's blurred by a quarter of a letter's height, or drawn by a quarter of its specks. That nothing fainter shows was only judged by eye.
+- That crumbs keep off the other letters when a word is broken with a hyphen, or while the basket is held tilted, was only tried once, outside the tests.
 - The shapes of accents and of the characters that the reader doesn't know, and the plainness of the weave, were only judged by eye.
 
 ## Brackets
@@ -68,7 +70,7 @@ Where the proofs stop:
 - A bar is never spelled. Otherwise it counts as a space: it separates words, it's one of the 50 characters, and the poster's label and the file's name treat it as one. A run of bars and spaces is one break, and one character.
 - A bar before the first character that's spelled, or after the last, is ignored. A message with no other bars is wrapped by the page, and looks and sifts as it would without them.
 - A bar may be inside or outside brackets, and a part with a bar in it is still one part. The fields show bars as they were typed, and a reload keeps them.
-- **For the owner to confirm:** lines are refused if they'd make the letters less than 21.6 pixels tall in the GIF, which the page's own lines never are. That's a line of more than about 27 characters, or more than 11 lines, and less where there's much of both. The page says "Those lines would be too small to read. Try shorter lines, or fewer." The ticket gives no such limit, but the ending has to be perfectly clear. Below that size, a part's crumbs touch the letters beside it, then the opening runs into blobs, and then the tests' reader misreads the GIF. The complaint comes after the one for length, and before those for brackets.
+- Lines are too small if they'd make the letters less than 21.6 pixels tall in the GIF, which the page's own lines never are. That's a line of more than about 27 characters, or more than 11 lines, and less where there's much of both. The page says "Those lines would be too small to read. Try shorter lines, or fewer." Below that size, a part's crumbs touch the letters beside it, then the opening runs into blobs, and then the tests' reader misreads the GIF. The complaint comes after the one for length, and before those for brackets.
 
 ## The fields
 
@@ -98,6 +100,10 @@ A pen counts as a finger, since it scrolls too. A mouse rocks once it has moved 
 - The old ending may be read for a moment after you start over, as its flour travels away.
 - The keyboard can finish and save any poster. Only a pointer can aim a tap, or hold the basket tilted.
 - The GIF's size has no limit. Half a minute of rocking makes about 43 MB.
+- Lines that would be too small to read are refused, in both fields.
+- A word on a line of your own is never hyphenated, and a run of bars and spaces is one character.
+- The file's name may drop a letter such as Ø.
+- A device that's too slow to keep up may record quick taps unevenly, or together.
 
 ## What the brief left open
 
