@@ -79,6 +79,20 @@ test "a stray key on a sample, once it's undone, leaves the way back to my words
   expect fields(tab) == own
 }
 
+test "a stray key on a sample, once it's rubbed out, leaves the way back to my words" {
+  set_time_limit(2m)
+  tab = open_page()
+  replace_all(tab, said_field, own.said, :typed)
+  replace_all(tab, meant_field, own.meant, :typed)
+  tab.click("Try another joke")
+  tab.press_in(said_field, "end")
+  tab.press("!")
+  expect fields(tab).said == "No trouble at all!" and not tab.is_visible("Back to my words")
+  tab.press("backspace")
+  tab.click("Back to my words")
+  expect fields(tab) == own
+}
+
 type Step = type_on | paste_over | rub_out | undo | redo | another_joke | back
 
 // Any step may follow any other, and a key that's undone at once is made likelier.

@@ -1,5 +1,5 @@
-import test_tabs { BrowserTab, css, wait }
-import ./helpers { advice, open_page, score }
+import test_tabs { BrowserTab, becomes_true, css, wait }
+import ./helpers { advice, open_page, score, summary_on, tap_times }
 
 with test_tabs
 
@@ -10,6 +10,11 @@ const untouched = "Your timing is recorded from the first shake."
 const poised = "One tap left. Make them wait for it."
 
 fn pose(tab: BrowserTab) -> Text { tab.attribute(css(".basket"), "style") else "" }
+
+// In radians, clockwise.
+fn tilt(tab: BrowserTab) -> F64 {
+  pose(tab).cut_last(' ').1?.strip_suffix("rad;")?.to_float() else panic("no angle")
+}
 
 test "each click on the basket is one tap" {
   tab = open_page()
@@ -74,6 +79,43 @@ test "one finger can tap while another holds the basket" {
 
   wait(1s)
   expect pose(tab) == tipped_right and advice(tab) == poised
+}
+
+test "a basket that was held through the last tap stays tilted until a fitted timing's last tap" {
+  set_time_limit(3m)
+  tab = open_page()
+  tap_times(tab, 8)
+  wait(1s)
+  tab.point_at(slate, 360.0, 250.0)
+  tab.pointer_down()
+  tab.point_at(slate, 800.0, 250.0)
+  wait(2s)
+  tab.press("t")
+  wait(400ms)
+  tab.pointer_up()
+
+  tab.type("What you mean", "[No,] [no]")
+  tab.click("Use my last timing")
+  expect becomes_true(10s, () => pose(tab) == tipped_right)
+  expect advice(tab) == "Two taps left. Make them wait for it."
+
+  while advice(tab) != poised {
+    expect tilt(tab) > 0.04
+    wait(200ms)
+  }
+
+  // The first part's tap sets the basket quivering for a moment, about where it's held.
+  for _ in 0..8 {
+    expect tilt(tab) > 0.04
+    wait(200ms)
+  }
+
+  expect pose(tab) == tipped_right and advice(tab) == poised
+  expect becomes_true(1s, () => advice(tab) == "And that’s what stays in the basket.")
+  wait(3s)
+  expect pose(tab) == level
+  expect summary_on(tab)
+    == "A loop of 14.0 s, with pauses of 2.0 s and 2.0 s before the last two taps."
 }
 
 test "the arrow keys rock the basket as far as the last tap" {

@@ -114,6 +114,21 @@ test "the saved GIF loops from what's said to what's meant, though the maker has
   expect animation.stills.all(still => ink(:credit, still, animation) == credit)
 }
 
+test "two clicks in a row save one file, whose name drops a letter that isn't from A to Z"
+    with test_tabs {
+  set_time_limit(5m)
+  tab = open_page()
+  tab.type("What you would say", "Thanks, Søren!")
+  tap_times(tab, 9)
+  wait(400ms)
+  tab.double_click("Save as a looping GIF")
+  expect becomes_true(1m, () => tab.is_visible("Saved as thanks-sren.gif"))
+
+  // A second file would have been made by then.
+  wait(1m)
+  expect tab.downloads().map(file => file.name) == ["thanks-sren.gif"]
+}
+
 fn saved_file(tab: BrowserTab) -> List<u8> {
   tab.click("Save as a looping GIF")
   expect becomes_true(1m, () => tab.is_visible("Saved as no-trouble-at-all.gif"))

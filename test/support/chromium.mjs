@@ -148,8 +148,17 @@ export async function attach(sendToBrowser, targetId) {
     await edit("paste");
   }
 
+  // Clicks the middle of an element, with "left", "middle" or "right".
+  async function click(selector, { button = "left", withCtrl = false } = {}) {
+    const box = await run((it) => document.querySelector(it).getBoundingClientRect().toJSON(), selector);
+    const place = { x: box.x + box.width / 2, y: box.y + box.height / 2 };
+    const details = { ...place, button, clickCount: 1, modifiers: withCtrl ? 2 : 0 };
+    await send("Input.dispatchMouseEvent", { type: "mousePressed", ...details });
+    await send("Input.dispatchMouseEvent", { type: "mouseReleased", ...details });
+  }
+
   const type = (text) => send("Input.insertText", { text });
-  return { open, detach, run, waitFor, reload, look, prefer, print, type, typeKeys, edit, paste };
+  return { open, detach, run, waitFor, reload, look, prefer, print, click, type, typeKeys, edit, paste };
 }
 
 async function keepPicture(base64) {
