@@ -1,19 +1,12 @@
 // The lines that can be read on the page, for messages with bars.
 import test_tabs { BrowserTab, css, wait }
-import ./helpers { grains, grains_as_drawn, in_order, open_page, poster_label, tap_times }
+import ./helpers { grains, in_order, open_with, poster_label, tap_times }
 import ./joke { Joke }
 import ./letter_reader { read_lines, thickened }
 import ./passage { Passage }
+import ./pause { flour_outside, pause_and_ending }
 
 with test_tabs
-
-fn open_with(said: Str, meant: Str) -> BrowserTab {
-  tab = open_page()
-  tab.type("What you would say", said)
-  tab.type("What you mean", meant)
-  wait(1s)
-  tab
-}
 
 // A crumb is drawn at least 9 wide, which closes the gaps between them.
 fn opening_lines(tab: BrowserTab) -> List<Text> { read_lines(thickened(grains(tab, "crumbs"), 4)) }
@@ -22,21 +15,10 @@ fn ending_lines(tab: BrowserTab) -> List<Text> { read_lines(grains(tab, "flour")
 
 // Eight taps show just these lines, with the rest a haze, and then one more finishes the poster.
 fn sift_by_way_of(tab: BrowserTab, meant: Str, lines: [Text]) {
-  tap_times(tab, 8)
-  wait(3s)
-  expect tab.texts(css(".last-tap")) == ["One tap left"]
-  pause = grains_as_drawn(tab, "flour")
-
-  // The next frame, at which the tap lands, is up to 0.2 s away.
-  tap_times(tab, 1)
-  wait(3200ms)
-  ending = grains_as_drawn(tab, "flour")
-  rest = Passage(meant, lines.join(" "), ending)
-  expect rest.is_hidden_in(pause)
-
-  waiting = Set.of(rest.specks)
-  others = List.filled_by(pause.size, i => Int(i)).filter(i => not waiting.has(i))
-  expect read_lines(others.map(i => pause[i])) == lines
+  (pause, ending) = pause_and_ending(tab)
+  rest = Passage(meant, lines.join(" "), ending.flour)
+  expect rest.is_hidden_in(pause.flour)
+  expect read_lines(flour_outside([rest], pause.flour)) == lines
 }
 
 test "both messages keep their lines, and the label has a space for each bar" {

@@ -1,20 +1,56 @@
-// What can be read on the page at each beat of a message with brackets, in the take and the loop.
+// What can be read on the page at each beat, in the take and the loop. It's the rule of
+// waiting.tests, for a few messages.
 import test_tabs { BrowserTab, css, wait }
+import ./fixtures { first_sample, without_brackets }
 import ./haze_reader { read_through_haze }
 import ./helpers {
   advice, do_two_beats, grains, grains_as_drawn, in_order, open_page, open_two_part_sample,
-  poster_label, shows_dots, summary_on, tap_times, the_two_beats,
+  open_with, poster_label, shows_dots, summary_on, tap_times, the_two_beats,
 }
 import ./joke { Joke }
 import ./letter_reader { read_letters, read_lines }
 import ./passage { Passage }
+import ./pause { expect_pause, flour_outside, pause_and_ending }
 import ./point { Point }
 
 with test_tabs
 
+test "the pause shows the words before the last and a haze, and the last tap clears it" {
+  set_time_limit(3m)
+  (joke, lead) = each(
+    (first_sample, "THIS TOOK THREE"),
+    (Joke { said: "Happy to stay", meant: "I quit :)" }, "I"),
+    (Joke { said: "Happy to stay", meant: "You are passive-aggressive" }, "YOU ARE"),
+    (Joke { said: "I will think about it", meant: "Never" }, ""),
+  )
+  (pause, ending) = pause_and_ending(open_with(joke.said, joke.meant))
+  expect in_order(ending.flour) == in_order(joke.ending().flour)
+
+  word = Passage(joke.meant, lead, ending.flour)
+  expect_pause(pause, ending, [word])
+  expect read_through_haze(pause.flour, ending.flour, word.height) == lead
+  expect not word.is_hidden_in(ending.flour)
+}
+
+// These strokes are too thin for `read_through_haze`, which misreads even their ending.
+test "eight taps at once leave a long message's lines clear, with the crumbs below them" {
+  set_time_limit(3m)
+  meant = "I have read all of it and I will change nothing"
+  lines: List<Text> = ["I HAVE READ", "ALL OF IT AND", "I WILL CHANGE"]
+  (pause, ending) = pause_and_ending(open_with("Thanks for the feedback", meant))
+  expect read_lines(ending.flour) == lines + ["NOTHING"]
+
+  word = Passage(meant, lines.join(" "), ending.flour)
+  expect_pause(pause, ending, [word])
+  others = flour_outside([word], pause.flour)
+  expect read_lines(others) == lines
+  lowest = others.map(speck => speck.y).max() else panic("no flour")
+  expect pause.crumbs.all(crumb => crumb.y > lowest)
+}
+
 // Checks that the flour reads as `lead` and then `tail`, with all that's between them a haze.
-fn expect_shown(tab: BrowserTab, whole: Joke, lead: Str, hidden: Str, tail: Str = "") {
-  (flour, ending) = (grains_as_drawn(tab, "flour"), whole.ending().flour)
+fn expect_shown(flour: [Point], whole: Joke, lead: Str, hidden: Str, tail: Str = "") {
+  ending = whole.ending().flour
   part = Passage(whole.meant, lead, as_drawn(ending), own: hidden)
   expect part.is_hidden_in(flour)
   expect read_through_haze(flour, ending, part.height) == "{lead} {tail}".trim()
@@ -34,21 +70,15 @@ test "eight taps show all that's outside one pair of brackets, and one more tap 
     ("[Dave] ate it", "", "DAVE", "ATE IT"),
     ("[Not a chance]", "", "NOT A CHANCE", ""),
   )
-  whole = Joke { said: "No trouble at all", meant: meant.replace("[", "").replace("]", "") }
+  whole = Joke { said: "No trouble at all", meant: without_brackets(meant) }
   tab = open_page()
   tab.type("What you mean", meant)
   wait(1s)
   expect grains(tab, "flour") == in_order(whole.opening().flour)
-  tap_times(tab, 8)
-  wait(3s)
-  expect_shown(tab, whole, lead, hidden, tail: tail)
-  expect tab.texts(css(".last-tap")) == ["One tap left"]
-
-  // The next frame, at which the tap lands, is up to 0.2 s away.
-  tap_times(tab, 1)
-  wait(3200ms)
-  expect grains_as_drawn(tab, "flour") == as_drawn(whole.ending().flour)
-  expect grains(tab, "crumbs") == in_order(whole.ending().crumbs)
+  (pause, ending) = pause_and_ending(tab)
+  expect_shown(pause.flour, whole, lead, hidden, tail: tail)
+  expect ending.flour == as_drawn(whole.ending().flour)
+  expect in_order(ending.crumbs) == in_order(whole.ending().crumbs)
   expect poster_label(tab).ends_with(": {whole.meant.upper_ascii()}")
 }
 
@@ -90,7 +120,7 @@ test "the sample with two parts shows one more at each tap" {
   expect read_lines(grains(tab, "flour")) == ["I AM AWAY", "THAT DAY,", "WHICHEVER IT IS"]
 }
 
-test "its loop keeps both beats, each time round" {
+test "the loop of the sample with two parts keeps both beats, each time round" {
   set_time_limit(3m)
   tab = open_two_part_sample()
   do_two_beats(tab)
@@ -122,11 +152,11 @@ test "rocking uncovers no part, and two taps at once uncover two" {
   tab = open_page()
   tab.type("What you mean", "[No,] [no] [and no]")
   rock(tab, 30)
-  expect_shown(tab, whole, "", "NO, NO AND NO")
+  expect_shown(grains_as_drawn(tab, "flour"), whole, "", "NO, NO AND NO")
   expect tab.texts(css(".last-tap")) == ["Three taps left"]
   tap_times(tab, 1)
   rock(tab, 10)
-  expect_shown(tab, whole, "NO,", "NO AND NO")
+  expect_shown(grains_as_drawn(tab, "flour"), whole, "NO,", "NO AND NO")
   expect tab.texts(css(".last-tap")) == ["Two taps left"]
   tap_times(tab, 2)
   wait(3200ms)

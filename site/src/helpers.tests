@@ -29,6 +29,15 @@ pub fn open_page() -> BrowserTab {
   tab
 }
 
+// The page, once these words have been typed and have formed.
+pub fn open_with(said: Str, meant: Str) -> BrowserTab {
+  tab = open_page()
+  tab.type("What you would say", said)
+  tab.type("What you mean", meant)
+  wait(1s)
+  tab
+}
+
 pub fn fields(tab: BrowserTab) -> Joke {
   Joke { said: tab.value(css("label:first-of-type input")), meant: tab.value("What you mean") }
 }

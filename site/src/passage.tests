@@ -1,9 +1,12 @@
 // Picks out the flour of some of a message's letters.
+import random
 import ./alphabet
+import ./fixtures { first_sample }
 import ./frame { flour_count }
 import ./haze_reader { is_haze }
 import ./lettering { Lettering }
 import ./point { Point }
+import ./vector { Vector }
 
 // `specks` has the indexes of the flour that ends up on `places`.
 pub data Passage { places: List<Point>, specks: List<Int>, height: F64 }
@@ -32,4 +35,29 @@ fn specks_for(beginning: Str, lettering: Lettering) -> Int {
 
 pub fn Passage.is_hidden_in(self, flour: [Point]) -> Bool {
   is_haze(@specks.map(i => flour[i]), @places, @height)
+}
+
+type Slip = nudged | moved | shrunk | slanted | blurred | mixed_with_haze | one_letter
+
+test "a word isn't taken for a haze just because it's off its place, or partly hidden" {
+  ending = first_sample.ending().flour
+  word = Passage(first_sample.meant, "THIS TOOK THREE", ending)
+  (slip, middle) = (Slip.all[each(0..7)], Vector(1400.0, 830.0))
+  var rng = random.new(1)
+  flour = ending.map(speck => {
+    (place, stray) = (Vector.at(speck), Vector.scattered(edit rng) * word.height)
+    shown = match slip {
+      :nudged => place + Vector(0.0, 3.0)
+      :moved => place + Vector(-0.7, 1.0) * word.height
+      :shrunk => middle.toward(place, 0.6)
+      :slanted => place + Vector(0.0, 0.3 * (place.x - middle.x))
+      :blurred => place + stray * 0.25
+      :mixed_with_haze => if rng.chance(0.25) { place } else { place + stray }
+      :one_letter => if place.x > 1580.0 { place } else { place + stray }
+    }
+
+    shown.rounded()
+  })
+
+  expect not word.is_hidden_in(flour)
 }
