@@ -48,6 +48,38 @@ test "eight taps at once leave a long message's lines clear, with the crumbs bel
   expect pause.crumbs.all(crumb => crumb.y > lowest)
 }
 
+test "a smiley with a letter in it is the last word" {
+  set_time_limit(2m)
+  joke = Joke { ..first_sample, meant: "I quit :D" }
+  (pause, ending) = pause_and_ending(open_with(joke.said, joke.meant))
+  smiley = Passage(joke.meant, "I QUIT", ending.flour)
+  expect_pause(pause, ending, [smiley])
+  expect read_through_haze(pause.flour, ending.flour, smiley.height) == "I QUIT"
+
+  // The reader doesn't know a colon, and would take its height for a capital's.
+  colon = Passage(joke.meant, "I QUIT", ending.flour, own: ":")
+  expect read_lines(flour_outside([colon], ending.flour)) == ["I QUIT", "D"]
+  expect in_order(ending.flour) == in_order(joke.ending().flour)
+}
+
+test "both halves of a broken last word wait, each under some of the crumbs" {
+  set_time_limit(2m)
+  meant = "We love antidisestablishmentarianism"
+  (pause, ending) = pause_and_ending(open_with("Fine", meant))
+  word = Passage(meant, "WE LOVE", ending.flour)
+  expect_pause(pause, ending, [word])
+  expect read_lines(flour_outside([word], pause.flour)) == ["WE LOVE"]
+  for half in [
+    Passage(meant, "WE LOVE", ending.flour, own: "ANTIDISESTABLI-"),
+    Passage(meant, "WE LOVE ANTIDISESTABLI-", ending.flour),
+  ] {
+    expect half.is_hidden_in(pause.flour)
+    expect pause.crumbs.count(crumb => half.places.any(place => place.is_near(crumb, 12))) > 40
+  }
+
+  expect read_lines(ending.flour) == ["WE LOVE", "ANTIDISESTABLI-", "SHMENTARIANISM"]
+}
+
 // Checks that the flour reads as `lead` and then `tail`, with all that's between them a haze.
 fn expect_shown(flour: [Point], whole: Joke, lead: Str, hidden: Str, tail: Str = "") {
   ending = whole.ending().flour

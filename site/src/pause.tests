@@ -1,5 +1,5 @@
-// What a basket has to show in the pause before a part's tap. waiting.tests holds a sifting to this,
-// and beats.tests the page.
+// What a basket has to show in the pause before a part's tap. waiting.tests holds a sifting to
+// this, and beats.tests the page.
 import test_tabs { BrowserTab, css, wait }
 import unicode
 import ./basket
