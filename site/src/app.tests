@@ -1,17 +1,15 @@
 import test_tabs { css, wait }
-import ./helpers { advice, grains, in_order, open_page, poster_label, tap_times }
-import ./joke { Joke }
+import ./fixtures { first_sample, in_order }
+import ./helpers { advice, grains, open_page, poster_label, tap_times }
 import ./letter_reader { read_letters }
 
 with test_tabs
 
-const polite = Joke { said: "No trouble at all", meant: "This took three days" }
-
 test "the first screen draws every grain of the opening, and stays that way" {
   tab = open_page()
   wait(1m)
-  expect grains(tab, "crumbs") == in_order(polite.opening().crumbs)
-  expect grains(tab, "flour") == in_order(polite.opening().flour)
+  expect grains(tab, "crumbs") == in_order(first_sample.opening().crumbs)
+  expect grains(tab, "flour") == in_order(first_sample.opening().flour)
   expect poster_label(tab) == "A basket of coarse acorn meal, which reads: NO TROUBLE AT ALL"
   expect tab.has_text(css("footer"), "skilled, living work of Native Californian peoples")
 }
@@ -34,8 +32,8 @@ test "nine taps leave the truth in the basket, and the crumbs in a labeled heap"
   tap_times(tab, 1)
   wait(4s)
   expect poster_label(tab) == "The flour that stays in the basket reads: THIS TOOK THREE DAYS"
-  expect grains(tab, "flour") == in_order(polite.ending().flour)
-  expect grains(tab, "crumbs") == in_order(polite.ending().crumbs)
+  expect grains(tab, "flour") == in_order(first_sample.ending().flour)
+  expect grains(tab, "crumbs") == in_order(first_sample.ending().crumbs)
   expect read_letters(grains(tab, "flour")) == "THIS TOOK THREE DAYS"
   expect tab.is_disabled("Tap") and not tab.is_visible(css(".last-tap"))
 
@@ -55,8 +53,8 @@ test "pounding again brings every grain back, and none fades on the way" {
     expect tab.count(css(".crumbs [stroke-opacity='1'], .flour [stroke-opacity='1']")) == 12
   }
 
-  expect grains(tab, "crumbs") == in_order(polite.opening().crumbs)
-  expect grains(tab, "flour") == in_order(polite.opening().flour)
+  expect grains(tab, "crumbs") == in_order(first_sample.opening().crumbs)
+  expect grains(tab, "flour") == in_order(first_sample.opening().flour)
 }
 
 test "the poster is square, and fits a phone or a laptop" {

@@ -1,7 +1,7 @@
 // The lines that can be read on the page, for messages with bars.
 import test_tabs { BrowserTab, css, wait }
-import ./helpers { grains, in_order, open_with, poster_label, tap_times }
-import ./joke { Joke }
+import ./fixtures { first_sample, in_order }
+import ./helpers { grains, open_with, poster_label, tap_times }
 import ./letter_reader { read_lines, thickened }
 import ./passage { Passage }
 import ./pause { flour_outside, pause_and_ending }
@@ -55,12 +55,11 @@ test "a part with a bar in it waits for one tap" {
 
 test "bars that change no line move no grain" {
   set_time_limit(2m)
-  plain = Joke { said: "No trouble at all", meant: "This took three days" }
   meant = each("This took | three days", "This took||three days", "|This took|three days|")
   tab = open_with("|No trouble at all|", meant)
   expect opening_lines(tab) == ["NO", "TROUBLE", "AT ALL"]
-  expect grains(tab, "crumbs") == in_order(plain.opening().crumbs)
+  expect grains(tab, "crumbs") == in_order(first_sample.opening().crumbs)
   tap_times(tab, 9)
   wait(4s)
-  expect grains(tab, "flour") == in_order(plain.ending().flour)
+  expect grains(tab, "flour") == in_order(first_sample.ending().flour)
 }

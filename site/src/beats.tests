@@ -1,10 +1,10 @@
 // What can be read on the page at each beat, in the take and the loop. It's the rule of
 // waiting.tests, for a few messages.
 import test_tabs { BrowserTab, css, wait }
-import ./fixtures { first_sample, without_brackets }
+import ./fixtures { first_sample, in_order, without_brackets }
 import ./haze_reader { read_through_haze }
 import ./helpers {
-  advice, do_two_beats, grains, grains_as_drawn, in_order, open_page, open_two_part_sample,
+  advice, do_two_beats, grains, grains_as_drawn, open_page, open_two_part_sample,
   open_with, poster_label, shows_dots, summary_on, tap_times, the_two_beats,
 }
 import ./joke { Joke }

@@ -1,6 +1,7 @@
 // These follow each grain from one frame to the next, as the page draws it.
 import test_tabs { BrowserTab, wait }
-import ./helpers { grains, grains_as_drawn, in_order, open_finished_page, open_page, tap_times }
+import ./fixtures { in_order }
+import ./helpers { grains, grains_as_drawn, open_finished_page, open_page, tap_times }
 import ./point { Point }
 import ./reel { Reel }
 import ./samples

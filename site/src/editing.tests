@@ -1,6 +1,7 @@
 // What the fields hold as they're edited, by the browser's own selecting, pasting and undoing.
 import random
 import test_tabs { BrowserTab, css }
+import ./fixtures { first_sample }
 import ./helpers { fields, open_page }
 import ./joke { Joke }
 
@@ -10,7 +11,6 @@ const said_field = css("label:first-of-type input")
 const meant_field = css("label:last-of-type input")
 
 const own = Joke { said: "Lovely to see you", meant: "Please go home" }
-const sample = Joke { said: "No trouble at all", meant: "This took three days" }
 
 type Entry = typed | pasted
 
@@ -39,12 +39,12 @@ test "undoing and redoing after another joke leaves the sample, and the way back
   for keys in ["ctrl+z", "ctrl+shift+z"] {
     for _ in 0..3 {
       tab.press(keys)
-      expect fields(tab) == sample and tab.is_visible("Back to my words")
+      expect fields(tab) == first_sample and tab.is_visible("Back to my words")
     }
   }
 
   tab.reload()
-  expect fields(tab) == sample
+  expect fields(tab) == first_sample
   tab.click("Back to my words")
   expect fields(tab) == own
 }
@@ -52,8 +52,8 @@ test "undoing and redoing after another joke leaves the sample, and the way back
 test "what's typed or pasted can be undone and redone, before another joke and after it" {
   set_time_limit(2m)
   (tab, entry) = (open_page(), Entry.all[each(0..2)])
-  for meant in [sample.meant, "Your train is at six"] {
-    if meant != sample.meant {
+  for meant in [first_sample.meant, "Your train is at six"] {
+    if meant != first_sample.meant {
       for _ in 0..2 { tab.click("Try another joke") }
     }
 
@@ -123,7 +123,7 @@ test "after any steps, an undo gives only what a field has held, and no sample c
   (tab, steps) = (open_page(), drawn_steps(each(1, 2, 3)))
 
   // `mine` is the last that was edited and then left for a sample. `given` is what a button put in.
-  var held = [sample].list(), mine: Joke? = none, given = sample
+  var held = [first_sample].list(), mine: Joke? = none, given = first_sample
   for turn, step in steps {
     before = fields(tab)
     take_step(tab, step, if turn % 2 == 0 { said_field } else { meant_field }, turn)

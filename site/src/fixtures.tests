@@ -18,6 +18,8 @@ pub fn text_of(letters: [Letter]) -> Text { letters.map(letter => "{Char(letter)
 // The tests read brackets for themselves, and don't ask message.stet.
 pub fn without_brackets(meant: Str) -> Text { meant.replace("[", "").replace("]", "") }
 
+pub fn in_order(points: [Point]) -> List<Point> { points.sorted_by(point => (point.x, point.y)) }
+
 pub fn is_in_basket(crumb: Point) -> Bool { crumb.y <= basket.lowest }
 
 pub fn run_for(edit sifting: Sifting, ticks: Int) {

@@ -1,3 +1,4 @@
+import ./fixtures { Letter, in_order, text_of }
 import ./letter_reader { read_letters }
 import ./message
 
@@ -6,8 +7,6 @@ fn tap(edit flour: Flour, edit shake: Shake) -> List<Point> {
   for _ in 0..30 { shake.advance() }
   flour.advance(shake)
 }
-
-fn in_order(points: [Point]) -> List<Point> { points.sorted_by(point => (point.x, point.y)) }
 
 test "every place along the letters gets one speck" {
   meant = Lettering(each("This took three days", "No", "W".repeat(50)))
@@ -63,7 +62,6 @@ test "the last word waits even if it's long, or has punctuation after it" {
     == "WE HAD BEEN MEANING TO SAY WE"
 }
 
-type Letter = u8 where 'A' <= it <= 'Z'
 type LastWord = List<Letter> where 1 <= it.size <= 24
 type Sign = Int where 0 <= it < 8
 type Signs = List<Sign> where it.size <= 4
@@ -76,9 +74,8 @@ test "before the last tap, the words before the last have caught, and nothing el
 ) {
   set_time_limit(2m)
   lead = ["WE", "WERE", "MEMBERS", "WHEN"][..words_before].join(" ")
-  last = word.map(letter => "{Char(letter)}").join("")
   after = signs.map(sign => "{Char("  .!?:)-"[sign])}").join("")
-  expect read_caught("{lead} {last}{after}") == lead
+  expect read_caught("{lead} {text_of(word)}{after}") == lead
 }
 
 test "a last word that's over half of a long message waits too" {

@@ -1,5 +1,6 @@
 // Helpers for the page tests.
 import test_tabs { BrowserTab, css, open_tab, wait }
+import ./fixtures { in_order }
 import ./joke { Joke }
 import ./point { Point }
 
@@ -19,8 +20,6 @@ pub fn grains_as_drawn(tab: BrowserTab, group: Str) -> List<Point> {
 
   found
 }
-
-pub fn in_order(points: [Point]) -> List<Point> { points.sorted_by(point => (point.x, point.y)) }
 
 // The page, at a frame rate that's quick to test.
 pub fn open_page() -> BrowserTab {

@@ -1,3 +1,4 @@
+import ./fixtures { Letter, text_of, without_brackets }
 import ./letter_reader { read_letters, read_lines, thickened }
 import ./point { Point }
 import ./samples
@@ -5,12 +6,12 @@ import ./samples
 fn read_ending(meant: Str) -> Text { read_letters(Joke { said: "Fine", meant }.ending().flour) }
 
 test "each sample's crumbs read as what's said, and its flour ends up reading as what's meant" {
-  joke = samples.jokes[each(0..9)]
+  joke = samples.jokes[each(0..samples.jokes.size)]
 
   // A crumb is drawn at least 9 wide, which closes the gaps between them.
   expect read_letters(thickened(joke.opening().crumbs, 4)) == joke.said.upper_ascii()
   expect read_letters(joke.ending().flour)
-    == joke.meant.upper_ascii().replace("[", "").replace("]", "").replace("|", " ")
+    == without_brackets(joke.meant).upper_ascii().replace("|", " ")
 }
 
 test "every letter and digit can be read, even in the longest messages" {
@@ -44,13 +45,12 @@ test "a long word stays whole" {
   expect read_ending(message) == message
 }
 
-type Letter = u8 where 'A' <= it <= 'Z'
 type Word = List<Letter> where 1 <= it.size <= 9
 type Words = List<Word> where 1 <= it.size <= 5
 
 test "any words can be read in the ending" (words: Words) {
   set_time_limit(2m)
-  message = words.map(word => word.map(letter => "{Char(letter)}").join("")).join(" ")
+  message = words.map(word => text_of(word)).join(" ")
   expect read_ending(message) == message
 }
 
@@ -61,9 +61,7 @@ test "letters on opposite sides of a bar never share a line, and no other break 
   words: Lines,
 ) {
   set_time_limit(2m)
-  lines = words.map(line => {
-    line.map(word => word.first_items(4).map(letter => "{Char(letter)}").join("")).join(" ")
-  })
+  lines = words.map(line => { line.map(word => text_of(word.first_items(4))).join(" ") })
 
   expect read_lines(Joke { said: "Fine", meant: lines.join("|") }.ending().flour) == lines
 }

@@ -1,4 +1,5 @@
 import test_tabs { BrowserTab, css, wait }
+import ./fixtures { is_in_basket }
 import ./helpers { advice, grains, open_page, poster_label, summary_on, tap_times }
 
 with test_tabs
@@ -26,7 +27,7 @@ test "the loop keeps the pause before the last tap, and comes round again" {
     wait(3s)
     expect poster_label(tab).ends_with("NO TROUBLE AT ALL")
     wait(7400ms)
-    expect grains(tab, "crumbs").count(crumb => crumb.y < 1300) == 170
+    expect grains(tab, "crumbs").count(is_in_basket) == 170
     wait(3800ms)
     expect poster_label(tab).ends_with("THIS TOOK THREE DAYS")
     wait(1800ms)

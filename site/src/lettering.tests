@@ -1,3 +1,4 @@
+import ./fixtures { Letter }
 import ./point { Point }
 
 test "a message is broken between its words, to fill a wide basket" {
@@ -73,7 +74,6 @@ fn expect_to_fit(typed: Str) {
   expect lettering.scale >= 6.0 or is_refused
 }
 
-type Letter = u8 where 'A' <= it <= 'Z'
 type Length = Int where 1 <= it <= 50
 
 test "the only gaps are those that were typed, and a word that's broken has a hyphen" (
@@ -81,7 +81,7 @@ test "the only gaps are those that were typed, and a word that's broken has a hy
 ) {
   var typed = ""
   for (letter, length, ends_word) in runs {
-    typed.add("{Char(letter)}".repeat(length))
+    typed.add(fixtures.text_of([letter]).repeat(length))
     if ends_word { typed.add(" ") }
   }
 
@@ -114,7 +114,7 @@ type Words = List<Word> where 1 <= it.size <= 6
 test "that's so for any words, so one's own lines are laid out just as the page's are" (
   words: Words,
 ) {
-  plain = Lettering(words.map(word => word.map(letter => "{Char(letter)}").join("")).join(" "))
+  plain = Lettering(words.map(word => fixtures.text_of(word)).join(" "))
   expect Lettering(plain.lines.join("|")) == plain
 }
 

@@ -1,6 +1,7 @@
 import test_tabs { BrowserTab, becomes_true, css, role, wait }
+import ./fixtures { first_sample, in_order }
 import ./helpers {
-  do_the_take, do_two_beats, fields, grains, grains_as_drawn, in_order, open_page,
+  do_the_take, do_two_beats, fields, grains, grains_as_drawn, open_page,
   open_two_part_sample, poster_label, shows_dots, summary_on, tap_times, the_take, the_two_beats,
 }
 import ./joke { Joke }
@@ -9,7 +10,6 @@ import ./point { Point }
 with test_tabs
 
 const own = Joke { said: "No worries", meant: "You owe me lunch" }
-const sample = Joke { said: "No trouble at all", meant: "This took three days" }
 
 fn make_own_poster(tab: BrowserTab) {
   tab.type("What you would say", own.said)
@@ -51,7 +51,7 @@ test "two reloads keep a sample, and the way back to my words, but not half a ta
   tap_times(tab, 3)
   wait(400ms)
   for _ in 0..2 { tab.reload() }
-  expect_unshaken(tab, sample)
+  expect_unshaken(tab, first_sample)
   tab.click("Back to my words")
   expect fields(tab) == own
   expect_own_take(tab)
@@ -62,7 +62,7 @@ test "a reload from inside the second field covers it, and keeps its complaint" 
   tab = open_page()
   tab.type("What you mean", meant)
   tab.reload()
-  expect_unshaken(tab, Joke { ..sample, meant })
+  expect_unshaken(tab, Joke { ..first_sample, meant })
   expect tab.texts(role(:alert))
     == ["The meal can’t spell some of this. Click the field to see what."]
 }
@@ -71,7 +71,7 @@ test "entering the page's address again is a reload too" {
   tab = open_page()
   tab.type("What you mean", "Ages")
   tab.visit("/")
-  expect_unshaken(tab, Joke { ..sample, meant: "Ages" })
+  expect_unshaken(tab, Joke { ..first_sample, meant: "Ages" })
 }
 
 test "a new tab starts on the sample, and its words don't reach the first" {
@@ -79,7 +79,7 @@ test "a new tab starts on the sample, and its words don't reach the first" {
   tab = open_page()
   make_own_poster(tab)
   other = open_page()
-  expect_unshaken(other, sample)
+  expect_unshaken(other, first_sample)
   expect not other.is_visible("Back to my words") and not other.is_visible("Use my last timing")
   other.type("What you would say", "Lovely")
   tab.reload()
@@ -141,7 +141,7 @@ test "once the storage is full, a reload gives the sample, and not words that we
   tab.set_storage_full(true)
   tab.type("What you mean", "On second thoughts")
   tab.reload()
-  expect_unshaken(tab, sample)
+  expect_unshaken(tab, first_sample)
   expect not tab.is_visible("Back to my words")
 }
 
@@ -167,7 +167,7 @@ test "if what was kept is damaged, the page opens on the sample, and nine taps f
   kept = tab.stored(:session, key) else panic("nothing was kept")
   tab.store(:session, key, damaged(Damage.all[each(0..6)], kept))
   tab.reload()
-  expect_unshaken(tab, sample)
+  expect_unshaken(tab, first_sample)
   expect not tab.is_visible("Back to my words") and not tab.is_visible("Use my last timing")
   expect tab.count(role(:alert)) == 0
 
@@ -201,7 +201,7 @@ test "a reload keeps brackets and several beats, which then finish any number of
   expect summary_after(tab, "Use my last timing", 12s) == mine
 
   tab.click("Try another joke")
-  expect fields(tab) == sample
+  expect fields(tab) == first_sample
   expect summary_after(tab, "Shake it for me", 11s)
     == "A loop of 17.2 s, with a pause of 3.3 s before the last tap."
 }

@@ -1,10 +1,10 @@
 import ./basket
+import ./fixtures { first_sample, without_brackets }
 import ./frame { Frame }
 import ./message { PartCount }
 import ./samples
 import ./vector { Vector }
 
-const polite = Joke { said: "No trouble at all", meant: "This took three days" }
 const tap = Gesture.tap(basket.middle)
 
 type Pause = Int where 0 <= it <= 90
@@ -35,7 +35,7 @@ fn record_step(edit reel: Reel, step: Step) {
 
 test "a loop shows just what its maker saw, tick for tick, each time round" (steps: Steps) {
   set_time_limit(120s)
-  var reel = Reel(polite), seen = List<Int>()
+  var reel = Reel(first_sample), seen = List<Int>()
   reel.record(tap)
   for step in steps {
     record_step(edit reel, step)
@@ -61,7 +61,7 @@ type Delay = Int where 0 <= it < 40
 
 // A reel whose meal has just been sent back.
 fn restarted(how: Restart) -> Reel {
-  var reel = Reel(polite)
+  var reel = Reel(first_sample)
   if how is not :new_letters | :new_meaning {
     for _ in 0..if how == :from_a_swing { 4 } else { 9 } { reel.record(tap) }
     reel.record(shake.full_lean(1.0))
@@ -69,9 +69,9 @@ fn restarted(how: Restart) -> Reel {
   }
 
   joke = match how {
-    :new_letters => Joke { ..polite, said: "W".repeat(50) }
-    :new_meaning => Joke { ..polite, meant: "Go home" }
-    else => polite
+    :new_letters => Joke { ..first_sample, said: "W".repeat(50) }
+    :new_meaning => Joke { ..first_sample, meant: "Go home" }
+    else => first_sample
   }
 
   ready = [Cue { tick: 0, gesture: tap }, Cue { tick: 9, gesture: shake.full_lean(-1.0) }]
@@ -124,7 +124,7 @@ test "grains on their way back catch up with a hard shaking" {
 }
 
 test "the clock starts at the first gesture, and keeps a pause of any length" {
-  var reel = Reel(polite)
+  var reel = Reel(first_sample)
   _ = watch(edit reel, 100)
   reel.record(tap)
   for _ in 0..90_000 { reel.advance() }
@@ -134,13 +134,13 @@ test "the clock starts at the first gesture, and keeps a pause of any length" {
 }
 
 test "letting go of a basket that wasn't held isn't shaking" {
-  var reel = Reel(polite)
+  var reel = Reel(first_sample)
   reel.record(:lean(Vector {}))
   expect not reel.is_running()
 }
 
 test "taps after the last one are left out" {
-  var reel = Reel(polite)
+  var reel = Reel(first_sample)
   for _ in 0..12 { reel.record(tap) }
   reel.advance()
   reel.record(tap)
@@ -148,7 +148,7 @@ test "taps after the last one are left out" {
 }
 
 test "a tap made while the grains gather lands at the next tick" {
-  var reel = Reel(polite)
+  var reel = Reel(first_sample)
   reel.start_over(Joke { said: "Fine", meant: "Not fine" }, Timing([]))
   reel.record(tap)
   reel.advance()
@@ -156,17 +156,17 @@ test "a tap made while the grains gather lands at the next tick" {
 }
 
 test "a hand takes over from a ready-made timing" {
-  var reel = Reel(polite)
-  reel.start_over(polite, Timing([0, 10, 50].map(tick => Cue { tick, gesture: tap })))
+  var reel = Reel(first_sample)
+  reel.start_over(first_sample, Timing([0, 10, 50].map(tick => Cue { tick, gesture: tap })))
   _ = watch(edit reel, 20 + 30)
   reel.record(tap)
   expect reel.timing.cues.map(cue => cue.tick) == [0, 10, 30]
 }
 
 test "taking over in the middle of a swing doesn't leave the basket tipped" {
-  var reel = Reel(polite)
+  var reel = Reel(first_sample)
   swing = [Cue { tick: 0, gesture: shake.full_lean(1.0) }, Cue { tick: 50, gesture: shake.let_go }]
-  reel.start_over(polite, Timing(swing.list()))
+  reel.start_over(first_sample, Timing(swing.list()))
   _ = watch(edit reel, 20 + 30)
   reel.record(tap)
   _ = watch(edit reel, 75)
@@ -174,7 +174,7 @@ test "taking over in the middle of a swing doesn't leave the basket tipped" {
 }
 
 fn practiced_take(meant: Str) -> List<Int> {
-  joke = Joke { ..polite, meant }
+  joke = Joke { ..first_sample, meant }
   var reel = Reel(joke)
   reel.start_over(joke, samples.practiced_timing())
   watch(edit reel, 300)
@@ -188,7 +188,7 @@ test "a message without brackets sifts as if its last word had them, grain for g
     "I [quit :)]",
     "We are so [antidisestablishmentarianistical !]",
   )
-  expect practiced_take(meant.replace("[", "").replace("]", "")) == practiced_take(meant)
+  expect practiced_take(without_brackets(meant)) == practiced_take(meant)
 }
 
 // These were taken before a last word sifted as a part in brackets does.
@@ -199,12 +199,12 @@ test "a message without brackets opens and ends as it always has, grain for grai
     ("I quit :)", 51_508_019_763_996),
     ("We are so antidisestablishmentarianistical !", 48_565_675_983_070),
   )
-  joke = Joke { ..polite, meant }
+  joke = Joke { ..first_sample, meant }
   expect fingerprint(joke.opening()) == 53_894_424_911_994 and fingerprint(joke.ending()) == figure
 }
 
 test "a take goes on until the last part's tap, and taps after that are left out" {
-  var reel = Reel(Joke { ..polite, meant: "[a][b][c]" })
+  var reel = Reel(Joke { ..first_sample, meant: "[a][b][c]" })
   for _ in 0..10 { reel.record(tap) }
   _ = watch(edit reel, 100)
   expect not reel.is_finished()
@@ -219,7 +219,7 @@ test "a timing that's fitted to any number of parts finishes the poster, and los
   parts: PartCount,
 ) {
   set_time_limit(120s)
-  jokes = ["[a]bc", "[a]b[c]", "[a][b][c]"].map(meant => Joke { ..polite, meant })
+  jokes = ["[a]bc", "[a]b[c]", "[a][b][c]"].map(meant => Joke { ..first_sample, meant })
   var reel = Reel(jokes[made_for - 1])
   for _ in 0..6 { reel.record(tap) }
   for step in steps.list() + List.filled(5, Step.tap(0, 0)) + [Step.pause(1)] {

@@ -1,7 +1,7 @@
 import test_tabs { BrowserTab, css, wait }
-import ./basket
+import ./fixtures { in_order, is_in_basket }
 import ./helpers {
-  do_the_take, grains, in_order, open_finished_page, open_page, poster_label, score, shows_dots,
+  do_the_take, grains, open_finished_page, open_page, poster_label, score, shows_dots,
   summary_on, tap_times, the_take,
 }
 
@@ -58,7 +58,7 @@ test "rocking just after pounding again swings the basket at once, and sends cru
 
   // Four swings and the letting go each have a moment of their own.
   expect Set.of(score(tab, "rocking").split('H').list()[1..].map(it => it.cut('L').0)).size == 5
-  expect 40 <= grains(tab, "crumbs").count(crumb => crumb.y > basket.lowest) <= 60
+  expect 40 <= grains(tab, "crumbs").count(crumb => not is_in_basket(crumb)) <= 60
 }
 
 test "a ready-made timing waits for the first message to form" {

@@ -1,5 +1,6 @@
 import test_tabs { BrowserTab, css, role, wait }
-import ./helpers { advice, grains, in_order, open_page, poster_label, shows_dots, tap_times }
+import ./fixtures { in_order }
+import ./helpers { advice, grains, open_page, poster_label, shows_dots, tap_times }
 
 with test_tabs
 
