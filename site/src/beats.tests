@@ -4,8 +4,8 @@ import test_tabs { BrowserTab, css, wait }
 import ./fixtures { first_sample, in_order, without_brackets }
 import ./haze_reader { read_through_haze }
 import ./helpers {
-  advice, do_two_beats, grains, grains_as_drawn, open_page, open_two_part_sample,
-  open_with, poster_label, shows_dots, summary_on, tap_times, the_two_beats,
+  advice, do_two_beats, grains, grains_as_drawn, open_page, open_two_part_sample, open_with,
+  poster_label, shows_dots, summary_on, tap_times, the_two_beats,
 }
 import ./joke { Joke }
 import ./letter_reader { read_letters, read_lines }

@@ -11,7 +11,7 @@ test "pixels come back as they went in" (first: u8, rest: List<u8>) {
   expect decompress(lzw.compress(pixels), 4) == pixels
 }
 
-test "so does noise that ends at each width of code, or fills the dictionary many times" {
+test "noise comes back as it went in, ending at any width of code or refilling the dictionary" {
   var rng = random.new(1)
   noise = rng.bytes(60_000).map(pixel => pixel % 16)
   for size in List.filled_by(300, i => i + 1) + [60_000] {

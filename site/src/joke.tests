@@ -25,7 +25,7 @@ test "every letter and digit can be read, even in the longest messages" {
   expect read_ending(message) == message
 }
 
-test "so they can on the fullest lines, the longest and the most" {
+test "the ending can be read on the fullest lines, the longest and the most" {
   meant = each(
     "EEEEEEEEEEE|EEEEEEEEEEEE|EEEEEEEEEEEE|EEEEEEEEEEEE",
     "THE QUICK BROWN FOX JUMPS|OVER THE LAZY DOG AGAIN!",

@@ -29,7 +29,7 @@ test "the last word gets its share of the grains" {
   expect shares("TTT") == [(0.0, 1000.0)]
 }
 
-test "so does each part in brackets, and then the last word doesn't wait" {
+test "each part in brackets gets its share of the grains, and then the last word doesn't wait" {
   expect shares("[T]T[T T] [T]TT T") == [(0.0, 125.0), (250.0, 500.0), (500.0, 625.0)]
 }
 
@@ -44,11 +44,11 @@ test "any message lies inside the rim, with none of its letters lost" (words: Li
   expect_to_fit(words.join(" "))
 }
 
-test "so do the widest and the tallest" {
+test "the widest and the tallest messages lie inside the rim, with no letter lost" {
   expect_to_fit(each("W".repeat(50), "ŒŒŒŒŒŒŒŒŒ ".repeat(5), "ÅÇ ".repeat(16), "Å", ".", "_ _ _"))
 }
 
-test "so does a long run of any two characters" {
+test "a long run of any two characters lies inside the rim, with none lost" {
   signs = ["W", "É", "8", "-", "—", ".", "%"].list()
   expect_to_fit("{signs[each(0..7)].repeat(3)}{signs[each(0..7)]}".repeat(13))
 }
@@ -111,7 +111,7 @@ test "bars where the page breaks the lines anyway change nothing, nor do bars at
 type Word = List<Letter> where 1 <= it.size <= 7
 type Words = List<Word> where 1 <= it.size <= 6
 
-test "that's so for any words, so one's own lines are laid out just as the page's are" (
+test "any words are laid out the same with bars where the page would break their lines" (
   words: Words,
 ) {
   plain = Lettering(words.map(word => fixtures.text_of(word)).join(" "))

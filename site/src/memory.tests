@@ -1,8 +1,8 @@
 import test_tabs { BrowserTab, becomes_true, css, role, wait }
 import ./fixtures { first_sample, in_order }
 import ./helpers {
-  do_the_take, do_two_beats, fields, grains, grains_as_drawn, open_page,
-  open_two_part_sample, poster_label, shows_dots, summary_on, tap_times, the_take, the_two_beats,
+  do_the_take, do_two_beats, fields, grains, grains_as_drawn, open_page, open_two_part_sample,
+  poster_label, shows_dots, summary_on, tap_times, the_take, the_two_beats,
 }
 import ./joke { Joke }
 import ./point { Point }

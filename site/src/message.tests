@@ -51,7 +51,7 @@ test "a part is just what's inside its brackets" {
   expect parts_of("No brackets").is_empty() and part_count("No brackets") == 1
 }
 
-test "that's so after a character that's spelled as several, as one with another, or as none" {
+test "a part keeps its place after characters that are spelled as more, as fewer or as none" {
   expect parts_of("Straße… [ de\u{301}ja\u{300} ] v\u{ad}u [ß]") == ["DÉJÀ", "SS"]
   expect parts_of("caf[e]\u{301} [au] lait") == ["É", "AU"]
   expect spelled("caf[e]\u{301} [au] lait") == "CAFÉ AU LAIT"
@@ -159,7 +159,7 @@ test "a line that's too long to read is a problem, and so are too many lines" {
   expect problem_with("|{"a".repeat(50)}|") is none
 }
 
-test "that comes after the length, and before the brackets" {
+test "lines that are too small are reported after the length, and before the brackets" {
   expect problem_with_meant("a|".repeat(26)) == :too_long(1)
   expect problem_with_meant("[{"a|".repeat(12)}") == :too_small
 }

@@ -32,7 +32,7 @@ test "the physics comes to rest by itself, so no grain is frozen in the air or d
   expect sifting.frame == before and sifting.meal.advance() == before
 }
 
-test "so it does after any beat, whether the taps come at once or with pauses" {
+test "the physics comes to rest after any beat, whether the taps come at once or with pauses" {
   var sifting =
     Sifting(Joke { said: "I", meant: each("[I] [quit][.]", "[W]{"W".repeat(47)}[W][W]") })
   gap = each(0, 80)

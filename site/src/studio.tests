@@ -1,8 +1,8 @@
 import test_tabs { BrowserTab, css, wait }
 import ./fixtures { in_order, is_in_basket }
 import ./helpers {
-  do_the_take, grains, open_finished_page, open_page, poster_label, score, shows_dots,
-  summary_on, tap_times, the_take,
+  do_the_take, grains, open_finished_page, open_page, poster_label, score, shows_dots, summary_on,
+  tap_times, the_take,
 }
 
 with test_tabs
@@ -23,7 +23,7 @@ test "a take that's begun just after pounding again keeps its timing" {
   expect Set.of(score(tab, "taps")[1..].split('M').list()).size == 9
 }
 
-test "so does one that's begun just after the words change" {
+test "a take that's begun just after the words change keeps its timing" {
   set_time_limit(2m)
   tab = open_page()
   each(tab.click("Try another joke"), tab.type("What you mean", "Your train is at six"))

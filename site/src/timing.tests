@@ -7,7 +7,7 @@ test "a whole take ends with the last tap, whether it was tapped or rocked" {
   expect Timing.of_whole_take(cues, 1)?.cues == cues
 }
 
-test "one that stops short, goes on, starts late or runs backward isn't whole" {
+test "a take that stops short, goes on, starts late or runs backward isn't whole" {
   cues = each(
     taps_at([]),
     taps_at([0, 1, 2, 3, 4, 5, 6, 7]),
