@@ -2,19 +2,18 @@
 // A browser copies a tab's storage into one that's duplicated, reopened or opened from it. A page
 // test's tabs always start empty, so it can't see that.
 import assert from "node:assert/strict";
-import { withPage } from "./support/chromium.mjs";
+import { fieldsIn, withPage } from "./support/chromium.mjs";
 
 await withPage(async (page) => {
   await page.waitFor(".crumbs path");
-  await page.run(() => document.querySelectorAll("input")[1].select());
-  await page.type("You owe me lunch");
+  await page.typeOver("meant", "You owe me lunch");
   await page.reload();
 
   const sample = "This took three days";
   assert.deepEqual(await page.run(meantInCopy), { opened: sample, reloaded: sample });
 
   await page.reload();
-  assert.equal(await page.run(() => document.querySelectorAll("input")[1].value), "You owe me lunch");
+  assert.equal(await page.run(() => fieldsIn(document).meant.value), "You owe me lunch");
 });
 
 async function meantInCopy() {
@@ -24,7 +23,7 @@ async function meantInCopy() {
       await new Promise((resolve) => setTimeout(resolve, 50));
     }
 
-    return copy.document.querySelectorAll("input")[1].value;
+    return fieldsIn(copy.document).meant.value;
   }
 
   const opened = await meant();

@@ -2,6 +2,7 @@
 // A tab that the browser unloads to save memory is still the same tab, and a copy of it isn't. A
 // page test can't discard a tab, duplicate it or reopen it.
 import assert from "node:assert/strict";
+import { fieldsIn } from "./support/chromium.mjs";
 import { withTab } from "./support/tabs.mjs";
 
 const sample = ["No trouble at all", "This took three days"];
@@ -10,11 +11,9 @@ const own = ["Lovely to see you", "Please go home"];
 await withTab(async (tab) => {
   const press = (label) => tab.page.run(clickButton, label);
   const shown = () => tab.page.run(whatIsShown);
-  async function write(words) {
-    for (const [field, text] of words.entries()) {
-      await tab.page.run((it) => document.querySelectorAll("input")[it].select(), field);
-      await tab.page.type(text);
-    }
+  async function write([said, meant]) {
+    await tab.page.typeOver("said", said);
+    await tab.page.typeOver("meant", meant);
   }
 
   async function finalSummary() {
@@ -56,7 +55,7 @@ function unshaken(words, { hasTiming = false } = {}) {
 
 function whatIsShown() {
   return {
-    words: [...document.querySelectorAll("input")].map((field) => field.value),
+    words: Object.values(fieldsIn(document)).map((field) => field.value),
     isCovered: document.querySelector(".covered input:not(:focus)") !== null,
     isUnshaken: document.querySelector(".invitation") !== null,
     hasTiming: document.body.innerText.includes("Use my last timing"),

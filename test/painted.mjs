@@ -2,27 +2,22 @@
 // Looks at what Chromium paints. A page test sees only the markup, so it would miss a style sheet
 // that showed the second message, or faded the grains.
 import assert from "node:assert/strict";
-import { withPage } from "./support/chromium.mjs";
+import { fieldsIn, withPage } from "./support/chromium.mjs";
 
 await withPage(async (page) => {
-  const select = (field) => page.run((it) => document.querySelectorAll("input")[it].select(), field);
-
   await page.waitFor(".crumbs path");
   assert.equal(await page.look(secondField), "20 dots");
   assert.ok((await page.look(percentPainted)).crumbs > 95);
 
-  await select(1);
-  await page.type("You owe me lunch");
+  await page.typeOver("meant", "You owe me lunch");
   assert.equal(await page.look(secondField), "letters");
   await page.reload();
   assert.equal(await page.look(secondField), "16 dots");
 
-  await select(0);
-  await page.type("a".repeat(51));
+  await page.typeOver("said", "a".repeat(51));
   await page.waitFor(".complaint");
   assert.equal(await page.look(secondField), "16 dots");
-  await select(0);
-  await page.type("Happy to help");
+  await page.typeOver("said", "Happy to help");
   await page.waitFor("[aria-label=Tap]:enabled");
 
   const tap = () => page.run(() => document.querySelector("[aria-label=Tap]").click());
@@ -67,7 +62,7 @@ function brightness(colorAt) {
 
 // A mark is a run of columns that have ink. A capital is over half an em tall, and a dot is less.
 function secondField(colorAt) {
-  const field = document.querySelectorAll("input")[1];
+  const field = fieldsIn(document).meant;
   const box = field.getBoundingClientRect();
   const border = 5;
   const marks = [new Set()];

@@ -29,8 +29,8 @@ await withPage(async (page) => {
   }
 
   await page.waitFor(".crumbs path");
-  for (const field of [0, 1]) {
-    await page.run((it) => document.querySelectorAll("input")[it].focus(), field);
+  for (const field of ["said", "meant"]) {
+    await page.focus(field);
     for (const first of ["Viel Spaß", "Große Grüße", "ﬁne"]) {
       await replaceAll(page.paste, first);
       await replaceAll(page.typeKeys, "Kein Problem");

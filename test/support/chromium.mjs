@@ -11,6 +11,12 @@ const { CHROME, CHROME_PATH, PATH, SITE, STET_NO_BROWSER_SANDBOX } = process.env
 const types = { ".html": "text/html", ".css": "text/css", ".js": "text/javascript" };
 const timeLimitMs = 180_000;
 
+// The page's two fields. This is for functions that are given to `run` or `look`.
+export function fieldsIn(document) {
+  const [said, meant] = document.querySelectorAll("input");
+  return { said, meant };
+}
+
 export function withPage(steps) {
   return withBrowser([], async (send, url) => {
     const { targetId } = await send("Target.createTarget", { url: "about:blank" });
@@ -92,9 +98,9 @@ export async function attach(sendToBrowser, targetId) {
     await send("Page.navigate", { url });
   }
 
-  // The function runs in the page, so it sees only its arguments.
+  // The function runs in the page, so it sees only its arguments and `fieldsIn`.
   async function run(code, ...values) {
-    const expression = `(${code})(...${JSON.stringify(values)})`;
+    const expression = `((fieldsIn) => ${code})(${fieldsIn})(...${JSON.stringify(values)})`;
     const options = { expression, awaitPromise: true, returnByValue: true, userGesture: true };
     return (await send("Runtime.evaluate", options)).result.value;
   }
@@ -157,8 +163,18 @@ export async function attach(sendToBrowser, targetId) {
     await send("Input.dispatchMouseEvent", { type: "mouseReleased", ...details });
   }
 
-  const type = (text) => send("Input.insertText", { text });
-  return { open, detach, run, waitFor, reload, look, prefer, print, click, type, typeKeys, edit, paste };
+  // A field is "said" or "meant".
+  const focus = (field) => run((it) => fieldsIn(document)[it].focus(), field);
+
+  async function typeOver(field, text) {
+    await run((it) => fieldsIn(document)[it].select(), field);
+    await send("Input.insertText", { text });
+  }
+
+  return {
+    open, detach, run, waitFor, reload, look, prefer, print,
+    click, focus, typeOver, typeKeys, edit, paste,
+  };
 }
 
 async function keepPicture(base64) {
