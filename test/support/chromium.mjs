@@ -1,7 +1,8 @@
 // Just enough to open the built site in Chromium, use it and look at its pixels.
 import { spawn } from "node:child_process";
 import { once } from "node:events";
-import { existsSync, mkdtempSync, readFileSync, rmSync } from "node:fs";
+import { existsSync, mkdtempSync, readFileSync } from "node:fs";
+import { rm } from "node:fs/promises";
 import { createServer } from "node:http";
 import { tmpdir } from "node:os";
 import { delimiter, extname, join } from "node:path";
@@ -45,7 +46,9 @@ export async function withBrowser(moreFlags, steps) {
     browser.kill();
     await ended;
     server.close();
-    rmSync(profile, { recursive: true, force: true, maxRetries: 10 });
+
+    // Chromium's helpers may still be writing. rmSync wouldn't look for new files when it retried.
+    await rm(profile, { recursive: true, force: true, maxRetries: 10 });
   }
 }
 
