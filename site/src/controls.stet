@@ -27,13 +27,19 @@ pub fn press_key(event: KeyEvent) {
   }
 }
 
+pub live countdown = match studio.reel.sifting.parts() - studio.reel.sifting.shake().uncovered {
+  3 => "Three taps left"
+  2 => "Two taps left"
+  else => "One tap left"
+}
+
 fn advice() -> Text {
   if not studio.is_spellable {
     return "The basket is waiting for two messages it can spell."
   }
 
   if studio.reel.is_finished() { return "And that’s what stays in the basket." }
-  if studio.is_poised { return "{studio.countdown}. Make them wait for it." }
+  if studio.is_poised { return "{@countdown}. Make them wait for it." }
   if studio.reel.timing.cues.is_empty() { return "Your timing is recorded from the first shake." }
   if message.has_brackets(studio.words.meant) {
     return "Keep going. What’s in brackets waits for its own tap."

@@ -1,4 +1,6 @@
 // The poster on the page, which can be tapped and dragged.
+import ./clock
+import ./controls
 import ./drawing { Drawing }
 import ./hand
 import ./message
@@ -22,14 +24,14 @@ pub view Poster() {
       // The browser decides later than the hand does, and would scroll a drag that had turned.
       on.touchmove={if hand.is_dragging and studio.can_shake { event.prevent_default() }}
     >
-      <Drawing picture={studio.screen.picture}/>
+      <Drawing picture={clock.screen.picture}/>
     </div>
     if studio.can_shake and not studio.reel.is_running() {
       <p class="invitation">"Tap the basket, or drag it from side to side."</p>
     }
     // Whoever is shaking has their eyes on the basket, and would miss the advice beside it.
     if studio.is_poised {
-      <p class="last-tap" aria-hidden="true">{studio.countdown}</p>
+      <p class="last-tap" aria-hidden="true">{controls.countdown}</p>
     }
   </div>
 }

@@ -1,24 +1,17 @@
-// The page's state, and the clock that moves it.
+// The poster that's being made, and what the maker can do to it.
 import ./joke { Joke }
 import ./memory { Memory }
 import ./message
 import ./reel { Reel }
 import ./samples
-import ./screen { Screen }
 import ./shake { Gesture }
-import ./sifting { ticks_per_second }
 import ./timing { Timing }
 
-const tick_ms = 1000.0 / F64(ticks_per_second)
 const swing_time = 220ms
-
-// A hidden tab gets no frames, and the time that it's away shouldn't become a pause.
-const longest_frame_ms = 400.0
 
 var at_load = memory.recall() else Memory { words: samples.jokes[0] }
 
 pub var reel = Reel(@at_load.words)
-pub var screen = Screen(@reel.sifting.frame)
 pub var is_paused = false
 
 // The timing of the last poster that was shaken by hand, so that mending a word doesn't lose it.
@@ -38,7 +31,7 @@ var before_typing = Wording { words: @at_load.words, own_words: @at_load.own_wor
 pub var times_reworded = 0
 
 // The clock starts afresh with each take, so that its ticks are counted from the first gesture.
-var takes_begun = 0
+pub var takes_begun = 0
 
 pub live words = @reel.sifting.joke
 
@@ -47,14 +40,6 @@ pub live is_spellable =
 
 pub live can_shake = @is_spellable and not @reel.is_finished()
 pub live is_poised = @can_shake and @reel.sifting.shake().is_poised()
-
-pub live countdown = match @reel.sifting.parts() - @reel.sifting.shake().uncovered {
-  3 => "Three taps left"
-  2 => "Two taps left"
-  else => "One tap left"
-}
-
-live is_screen_behind = @screen.frame != @reel.sifting.frame
 
 pub fn make_gesture(gesture: Gesture) {
   if not @can_shake { return }
@@ -107,6 +92,8 @@ fn start_over(joke: Joke, take timing: Timing) {
   @is_paused = false
 }
 
+pub fn advance() { @reel.advance() }
+
 pub fn play_or_pause() {
   if @reel.is_looping { @is_paused = not @is_paused } else { @reel.start_loop() }
 }
@@ -115,30 +102,4 @@ task keep_for_reload {
   restart on @words, @own_words, @last_timing
 
   memory.keep(Memory { words: @words, own_words: @own_words, last_timing: @last_timing })
-}
-
-task keep_time {
-  run while (@reel.is_running() or @is_screen_behind) and not @is_paused
-  restart on @takes_begun
-
-  var previous = @reel.sifting.frame, owed_ms = tick_ms, last_frame: F64? = none
-  loop {
-    now = await Window.next_frame()
-    elapsed_ms = min(now - (last_frame else now), longest_frame_ms)
-    last_frame = now
-    owed_ms += elapsed_ms
-    while owed_ms >= tick_ms {
-      owed_ms -= tick_ms
-      previous = @reel.sifting.frame
-      @reel.advance()
-    }
-
-    whole_ms = u16(elapsed_ms.ceil().to_int_clamped(0, u16.max_value()))
-    if @reel.sifting.is_moving() {
-      between = previous.blended(@reel.sifting.frame, owed_ms / tick_ms)
-      @screen.show(between, @reel.sifting.shake().knock, whole_ms)
-    } else if @is_screen_behind {
-      @screen.show(@reel.sifting.frame, none, whole_ms)
-    }
-  }
 }
