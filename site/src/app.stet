@@ -1,8 +1,9 @@
 // A poster maker that sifts what someone would say until only what they mean is left.
 import widgets/toasts
 import ./controls { Controls, ReadyTimings }
+import ./draft
 import ./keeping { Keeping }
-import ./memory
+import ./memory { Memory }
 import ./poster { Poster }
 import ./scenery
 import ./studio
@@ -11,6 +12,16 @@ import ./words { ReadyWords, Words }
 // The next person at the computer mustn't find what was meant, so nothing outlasts the tab.
 claim before Storage.set(area, _, _) { area == :session }
 claim never uses Storage except [memory.keep, memory.recall]
+
+task keep_for_reload {
+  restart on studio.words, draft.own_words, studio.last_timing
+
+  memory.keep(Memory {
+    words: studio.words,
+    own_words: draft.own_words,
+    last_timing: studio.last_timing,
+  })
+}
 
 view Page() {
   <main class="dark" on.keydown={controls.press_key(event)}>
@@ -23,8 +34,7 @@ view Page() {
         <h2 id="write-heading">"Write it"</h2>
         <ReadyWords/>
       </div>
-      // New words get new fields, or the browser would replay its undo steps on them.
-      <Words key={studio.times_reworded}/>
+      <Words key={draft.fields_key}/>
     </section>
     <Poster/>
     <section aria-labelledby="sift-heading">

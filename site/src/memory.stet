@@ -5,12 +5,16 @@ import ./basket
 import ./joke { Joke }
 import ./message { PartCount, most_parts }
 import ./point { poster_size }
+import ./samples
 import ./shake { Gesture }
 import ./timing { Cue, Timing }
 
 const key = "poster"
 
 pub data Memory { words: Joke, own_words: Joke? = none, last_timing: Timing? = none }
+
+// What the page starts from.
+pub var at_load = recall() else Memory { words: samples.jokes[0] }
 
 // A memory as it's stored, where its cues might be anything.
 data Kept { words: Joke, own_words: Joke?, cues: List<Cue>? }

@@ -4,6 +4,7 @@ import ./helpers {
   do_the_take, grains, open_finished_page, open_page, poster_label, score, shows_dots, summary_on,
   tap_times, the_take,
 }
+import ./samples
 
 with test_tabs
 

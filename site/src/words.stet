@@ -1,4 +1,5 @@
 // The two fields.
+import ./draft
 import ./joke { Joke }
 import ./message { Problem }
 import ./samples
@@ -17,7 +18,7 @@ pub view Words() {
       text={studio.words.said}
       problem={@said_problem}
       aria-describedby="bars-hint"
-      on.retype={studio.retype(Joke { ..studio.words, said: value })}
+      on.retype={studio.start_over(Joke { ..studio.words, said: value })}
     />
   </label>
   <Complaint problem={@said_problem}/>
@@ -34,7 +35,7 @@ pub view Words() {
       text={studio.words.meant}
       problem={@meant_problem}
       aria-describedby="bars-hint brackets-hint"
-      on.retype={studio.retype(Joke { ..studio.words, meant: value })}
+      on.retype={studio.start_over(Joke { ..studio.words, meant: value })}
     />
   </label>
   <p id="bars-hint" class="hint muted">"Type | to start a new line."</p>
@@ -47,10 +48,10 @@ pub view Words() {
 // Words that needn't be typed.
 pub view ReadyWords() {
   <div class="row end">
-    if studio.own_words is some(own) and own != studio.words {
-      <button class="link" on.click={studio.reword(own)}>"Back to my words"</button>
+    if draft.own_words is some(own) and own != studio.words {
+      <button class="link" on.click={draft.fill_fields(own)}>"Back to my words"</button>
     }
-    <button class="link" on.click={studio.reword(samples.after(studio.words))}>
+    <button class="link" on.click={draft.fill_fields(samples.after(studio.words))}>
       "Try another joke"
     </button>
   </div>
