@@ -3,6 +3,7 @@ import widgets/toasts
 import ./controls { Controls, ReadyTimings }
 import ./draft
 import ./keeping { Keeping }
+import ./last_take
 import ./memory { Memory }
 import ./poster { Poster }
 import ./scenery
@@ -14,12 +15,12 @@ claim before Storage.set(area, _, _) { area == :session }
 claim never uses Storage except [memory.keep, memory.recall]
 
 task keep_for_reload {
-  restart on studio.words, draft.own_words, studio.last_timing
+  restart on studio.words, draft.own_words, last_take.timing
 
   memory.keep(Memory {
     words: studio.words,
     own_words: draft.own_words,
-    last_timing: studio.last_timing,
+    last_timing: last_take.timing,
   })
 }
 

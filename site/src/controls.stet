@@ -1,5 +1,6 @@
 // The buttons and keys that shake the basket, and a line that says what to do next.
 import widgets/shortcuts { Command, KeyCaps }
+import ./last_take
 import ./message
 import ./samples
 import ./studio
@@ -79,7 +80,7 @@ pub view Controls() {
 // Timings that play by themselves.
 pub view ReadyTimings() {
   <div class="row end">
-    if studio.last_timing is some(timing) {
+    if last_take.timing is some(timing) {
       <button class="link" disabled={not studio.is_spellable} on.click={studio.perform(timing)}>
         "Use my last timing"
       </button>

@@ -1,5 +1,6 @@
 // The poster that's being made, and what the maker can do to it.
 import ./joke { Joke }
+import ./last_take
 import ./memory
 import ./message
 import ./reel { Reel }
@@ -10,14 +11,6 @@ const swing_time = 220ms
 
 pub var reel = Reel(memory.at_load.words)
 pub var is_paused = false
-
-// The timing of the last poster that was shaken by hand, so that mending a word doesn't lose it.
-pub live last_timing: Timing? = if @is_own_poster { @reel.timing } else { @kept_timing }
-live is_own_poster = @reel.is_finished() and @reel.timing != @ready_made
-var kept_timing: Timing? = memory.at_load.last_timing
-
-// What this take was set to play by itself, which is empty if it was begun by hand.
-var ready_made = Timing([])
 
 // The clock starts afresh with each take, so that its ticks are counted from the first gesture.
 pub var takes_begun = 0
@@ -36,7 +29,7 @@ pub fn make_gesture(gesture: Gesture) {
   @reel.record(gesture)
   if @reel.has_begun() and not had_begun {
     @takes_begun += 1
-    @ready_made = Timing([])
+    last_take.note_start(none)
   }
 }
 
@@ -57,18 +50,25 @@ pub action swing(sides: List<F64>) {
 pub fn pound_again() { start_over(@words) }
 
 pub fn perform(timing: Timing) {
-  if @is_spellable { start_over(@words, timing: timing.fitted_to(@words.parts())) }
+  if @is_spellable {
+    start_over(@words, ready_made: timing.fitted_to(@words.parts()))
+  }
 }
 
-pub fn start_over(joke: Joke, take timing: Timing = Timing([])) {
-  @kept_timing = @last_timing
-  @ready_made = timing
+// Begins a new take, which waits for a hand unless it's given a timing to play.
+pub fn start_over(joke: Joke, take ready_made: Timing? = none) {
+  last_take.note_start(ready_made)
   swing.stop()
-  @reel.start_over(joke, timing)
+  @reel.start_over(joke, ready_made else Timing([]))
   @is_paused = false
 }
 
-pub fn advance() { @reel.advance() }
+// Moves on by a tick.
+pub fn advance() {
+  was_finished = @reel.is_finished()
+  @reel.advance()
+  if @reel.is_finished() and not was_finished { last_take.note_finish(@reel.timing) }
+}
 
 pub fn play_or_pause() {
   if @reel.is_looping { @is_paused = not @is_paused } else { @reel.start_loop() }
