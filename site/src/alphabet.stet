@@ -18,6 +18,8 @@ pub data Writing { strokes: List<Stroke> = [], width: F64 = 0.0 }
 
 pub fn can_write(letter: Char) -> Bool { write_letter(letter) is not none }
 
+pub fn is_letter_or_digit(letter: Char) -> Bool { unicode.is_letter(letter) or letter.is_digit() }
+
 // One line of text, which starts at the origin. What can't be written is left out.
 pub fn write(text: Str) -> Writing {
   var strokes = List<Stroke>(), x = 0.0

@@ -3,7 +3,8 @@ import random { Rng }
 import ./alphabet { letter_height }
 import ./basket
 import ./frame { flour_count }
-import ./lettering { Lettering, Part }
+import ./lettering { Lettering }
+import ./part { Part }
 import ./patch { Patch, patches_over }
 import ./point { Point }
 import ./shake { Shake, final_progress }

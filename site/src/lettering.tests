@@ -1,4 +1,4 @@
-import ./fixtures { Letter }
+import ./fixtures { Letter, text_of }
 import ./point { Point }
 
 test "a message is broken between its words, to fill a wide basket" {
@@ -81,7 +81,7 @@ test "the only gaps are those that were typed, and a word that's broken has a hy
 ) {
   var typed = ""
   for (letter, length, ends_word) in runs {
-    typed.add(fixtures.text_of([letter]).repeat(length))
+    typed.add(text_of([letter]).repeat(length))
     if ends_word { typed.add(" ") }
   }
 
@@ -114,7 +114,7 @@ type Words = List<Word> where 1 <= it.size <= 6
 test "any words are laid out the same with bars where the page would break their lines" (
   words: Words,
 ) {
-  plain = Lettering(words.map(word => fixtures.text_of(word)).join(" "))
+  plain = Lettering(words.map(word => text_of(word)).join(" "))
   expect Lettering(plain.lines.join("|")) == plain
 }
 

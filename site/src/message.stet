@@ -1,7 +1,7 @@
 // Turns what someone typed into words that the basket can spell.
 import unicode
 import ./alphabet
-import ./lettering
+import ./layout
 
 // With more than this, there are too few grains to a letter.
 pub const most_characters = 50
@@ -53,7 +53,7 @@ pub fn problem_with(typed: Str) -> Problem? {
   extra = text.char_count() - most_characters
   if extra > 0 { return :too_long(extra) }
   lines = tidied_lines(typed)
-  if lines.size > 1 and lettering.is_too_small(lines) { :too_small } else { none }
+  if lines.size > 1 and layout.is_too_small(lines) { :too_small } else { none }
 }
 
 // The same for the second message, which may have brackets.

@@ -1,7 +1,9 @@
 // Where crumbs lie over a part that waits. That depends on the part's width, and not on its
 // letters.
 import ./alphabet { letter_gap, letter_height, word_gap }
-import ./lettering { Lettering, Run, places_along }
+import ./ink { places_along }
+import ./lettering { Lettering }
+import ./part { Run }
 import ./vector { Vector }
 
 // The crumbs of a patch may stray this far from their places.
