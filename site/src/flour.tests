@@ -30,7 +30,8 @@ test "the flour catches a little at a time, and the last word waits for the last
 // The specks that are on their final places after so many taps. A stray may be there by chance, so
 // this then rocks the basket, and keeps those that stay.
 fn caught_before_last_tap(meant: Str, taps: Int = 8) -> List<Point> {
-  var flour = Flour(Lettering("Fine"), Lettering(meant)), shake = Shake(message.part_count(meant))
+  var flour = Flour(Lettering("Fine"), Lettering(meant))
+  var shake = Shake(message.what_waits(meant).part_count())
   var staying = List.filled_by(flour_count, i => Int(i))
   goals = flour.caught()
   for _ in 0..taps { _ = tap(edit flour, edit shake) }

@@ -10,7 +10,7 @@ import ./message { PartCount }
 
 pub data Joke is Json { said: Text, meant: Text }
 
-pub fn Joke.parts(self) -> PartCount { message.part_count(@meant) }
+pub fn Joke.parts(self) -> PartCount { message.what_waits(@meant).part_count() }
 
 pub fn Joke.flour(self) -> Flour { Flour(Lettering(@said), Lettering(@meant)) }
 

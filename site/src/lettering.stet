@@ -1,9 +1,9 @@
 // A message as strokes in the basket, with the places of its parts and of its grains.
-import ./alphabet { Stroke, is_letter_or_digit }
+import ./alphabet { Stroke }
 import ./basket
 import ./ink { places_along }
 import ./layout
-import ./message { Span }
+import ./message
 import ./part { Part, part_at }
 import ./vector { Vector }
 
@@ -12,7 +12,7 @@ pub type Lettering {
   pub readonly strokes: List<Stroke>,
   // How many of the poster's units there are to one of the alphabet's.
   pub readonly scale: F64,
-  // What's in brackets, in reading order, or else the last word.
+  // What waits, in reading order.
   pub readonly parts: List<Part>,
 }
 
@@ -25,8 +25,7 @@ pub fn Lettering.new(typed: Str) -> Lettering {
   text = own_lines.join(" ")
   lines = layout.lines_for(own_lines)
   (centered, scale) = layout.laid_out(lines)
-  var spans = message.bracketed(typed)
-  if spans.is_empty() { spans.push(last_word(text)) }
+  spans = message.what_waits(typed).spans_in(text)
   Lettering {
     lines: lines.map(line => line.text),
     strokes: centered.placed(basket.middle, scale),
@@ -42,14 +41,3 @@ pub fn Lettering.places(self, count: Size, spread: F64) -> List<Vector> {
 
   places_along(@strokes, count, spread * @scale)
 }
-
-// Punctuation that stands alone, such as a smiley, goes with the word before it. A message of one
-// word has all of its punctuation.
-fn last_word(text: Str) -> Span {
-  words = text.words().list()
-  from = words.find_last_where(is_word) else 0
-  lead = if words[..from].any(is_word) { words[..from].join("") } else { "" }
-  Span { from: lead.char_count(), to: words.join("").char_count() }
-}
-
-fn is_word(text: Str) -> Bool { text.chars.any(is_letter_or_digit) }

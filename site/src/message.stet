@@ -1,6 +1,6 @@
 // Turns what someone typed into words that the basket can spell.
 import unicode
-import ./alphabet
+import ./alphabet { is_letter_or_digit }
 import ./layout
 
 // With more than this, there are too few grains to a letter.
@@ -63,14 +63,45 @@ pub fn problem_with_meant(typed: Str) -> Problem? {
   if pairs.size > most_parts { :too_many_parts } else { none }
 }
 
+pub type Waiting = in_brackets(spans: List<Span>) | last_word
+
+// Without brackets, the one part is the last word.
+pub fn what_waits(typed: Str) -> Waiting {
+  spans = bracketed(typed)
+  if spans.is_empty() { :last_word } else { :in_brackets(spans) }
+}
+
+pub fn Waiting.part_count(self) -> PartCount {
+  match self {
+    :in_brackets(spans) => spans.size
+    :last_word => 1
+  }
+}
+
+// Where each part is in the message, as it's spelled.
+pub fn Waiting.spans_in(self, text: Str) -> List<Span> {
+  match self {
+    :in_brackets(spans) => spans
+    :last_word => [last_word_in(text)]
+  }
+}
+
+// Punctuation that stands alone, such as a smiley, goes with the word before it. A message of one
+// word has all of its punctuation.
+fn last_word_in(text: Str) -> Span {
+  words = text.words().list()
+  from = words.find_last_where(is_word) else 0
+  lead = if words[..from].any(is_word) { words[..from].join("") } else { "" }
+  Span { from: lead.char_count(), to: words.join("").char_count() }
+}
+
+fn is_word(text: Str) -> Bool { text.chars.any(is_letter_or_digit) }
+
 // What's inside each pair of brackets, in reading order. A message with a problem has none.
-pub fn bracketed(typed: Str) -> List<Span> {
+fn bracketed(typed: Str) -> List<Span> {
   if not has_brackets(typed) or problem_with_meant(typed) is not none { return [] }
   pairs_in(typed) else panic("bad brackets are a problem")
 }
-
-// Without brackets, the one part is the last word.
-pub fn part_count(typed: Str) -> PartCount { max(bracketed(typed).size, 1) }
 
 pub fn has_brackets(typed: Str) -> Bool { typed.has('[') or typed.has(']') }
 

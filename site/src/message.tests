@@ -47,8 +47,8 @@ test "a part is just what's inside its brackets" {
   expect parts_of("You will [not] be missed") == ["NOT"]
   expect parts_of("You were [un]helpful!") == ["UN"]
   expect parts_of("I am away [that day,] [whichever it is]") == ["THATDAY,", "WHICHEVERITIS"]
-  expect parts_of("[a][b][c]") == ["A", "B", "C"] and part_count("[a][b][c]") == 3
-  expect parts_of("No brackets").is_empty() and part_count("No brackets") == 1
+  expect parts_of("[a][b][c]") == ["A", "B", "C"] and what_waits("[a][b][c]").part_count() == 3
+  expect parts_of("No brackets").is_empty() and what_waits("No brackets").part_count() == 1
 }
 
 test "a part keeps its place after characters that are spelled as more, as fewer or as none" {
