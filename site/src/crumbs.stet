@@ -5,7 +5,7 @@ import ./basket
 import ./frame { crumb_count }
 import ./heap
 import ./lettering { Lettering }
-import ./patch { Patch, snug_slack }
+import ./patch { Patch, patch_slack }
 import ./point { Point }
 import ./shake { Shake }
 import ./vector { Vector }
@@ -15,7 +15,7 @@ const gravity = 5.0
 const fastest_slide = 45.0
 
 // So many crumbs settle in a patch over each part that waits, and won't go until its tap.
-const stubborn_count = 170
+const crumbs_per_patch = 170
 
 // The crumbs as they spell what's said. They're in the order that they'll leave, which is roughly
 // from the front of the basket to the back.
@@ -35,10 +35,10 @@ type Motion = lying | rolling | falling | landed
 data Crumb {
   place: Vector,
   start: Vector,
-  // Where the shaking is taking it, until this part's progress reaches `leaves_at`.
+  // Where the shaking is taking it, until its progress reaches `leaves_at`.
   waypoint: Vector,
-  part: Int = 0,
-  is_stubborn: Bool = false,
+  // The index of the part that it lies over, if it does.
+  waits_for: Int? = none,
   leaves_at: F64,
   landing: Vector,
   motion: Motion = :lying,
@@ -51,7 +51,7 @@ pub type Crumbs { all: List<Crumb>, rng: Rng } where all.size == crumb_count
 
 pub fn Crumbs.new(starts: [Point], patches: [Patch]) -> Crumbs {
   landings = heap.places()
-  early_count = crumb_count - patches.size * stubborn_count
+  early_count = crumb_count - patches.size * crumbs_per_patch
   var rng = random.new(6)
   all = List.filled_by(crumb_count, i => {
     (start, landing) = (Vector.at(starts[i]), Vector.at(landings[i]))
@@ -61,10 +61,10 @@ pub fn Crumbs.new(starts: [Point], patches: [Patch]) -> Crumbs {
       return Crumb { place: start, start, waypoint, leaves_at, landing }
     }
 
-    (part, turn) = ((i - early_count) / stubborn_count, (i - early_count) % stubborn_count)
-    leaves_at = 1.05 + 0.5 * F64(turn) / F64(stubborn_count)
+    (part, turn) = ((i - early_count) / crumbs_per_patch, (i - early_count) % crumbs_per_patch)
+    leaves_at = 1.05 + 0.5 * F64(turn) / F64(crumbs_per_patch)
     waypoint = rng.choice(patches[part].places) else start
-    Crumb { place: start, start, waypoint, part, is_stubborn: true, leaves_at, landing }
+    Crumb { place: start, start, waypoint, waits_for: part, leaves_at, landing }
   })
 
   Crumbs { all, rng }
@@ -98,14 +98,14 @@ fn Crumb.wander(edit self, shake: Shake, edit rng: Rng) {
   if @height == 0.0 and rng.chance(0.06 * shake.agitation) { @rise = 6.0 + 10.0 * rng.float() }
   if shake.knock is some(knock) and knock.age == 1 { @jump_from(knock.at, edit rng) }
 
-  progress = shake.progress[@part]
+  progress = shake.progress_for(@waits_for)
   due = @start.toward(@waypoint, min(progress / min(@leaves_at, 0.7), 1.0))
   jostle = Vector.scattered(edit rng) * (1.5 + 8.0 * min(progress, 0.6))
   @velocity = @velocity * 0.65 + (jostle + (due - @place) * 0.07) * shake.agitation
   @velocity -= shake.velocity * (0.2 * rng.float())
   @place += @velocity
-  if @is_stubborn {
-    @slide_to_within(snug_slack + 300.0 * max(1.0 - progress, 0.0), due)
+  if @waits_for is not none {
+    @slide_to_within(patch_slack + 300.0 * max(1.0 - progress, 0.0), due)
   }
 
   @place = basket.kept_inside(@place, 0.95)

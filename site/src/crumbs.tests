@@ -18,7 +18,7 @@ test "every crumb hops at a tap, and comes down again" {
   expect crumbs.all.all(crumb => crumb.height == 0.0)
 }
 
-test "each tap sends more over the rim, and the stubborn ones sit on the punchline until the last" {
+test "each tap sends more over the rim, and those that wait lie on their patch until the last" {
   var crumbs = polite_crumbs(), shake = Shake(1), landed = 0
   for _ in 0..8 {
     tap(edit crumbs, edit shake, 70)

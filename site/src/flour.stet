@@ -40,10 +40,10 @@ data Speck {
   goal: Vector,
   // It strays this way on its journey, so that a letter is a haze until it has nearly caught.
   detour: Vector,
-  // It reaches its goal when this part's progress comes to `caught_at`.
-  part: Int,
+  // The index of the part that its goal is in, if any.
+  waits_for: Int?,
+  // It reaches its goal when its progress comes to this.
   caught_at: F64,
-  is_held_back: Bool,
   drift: Vector = Vector {},
 }
 
@@ -68,8 +68,7 @@ pub fn Flour.new(said: Lettering, meant: Lettering) -> Flour {
       start: starts[i],
       goal: goals[partners[i]],
       detour,
-      part: waits_for else 0,
-      is_held_back: waits_for is not none,
+      waits_for,
       caught_at: if waits_for is none {
         catching_time(share, meant.parts, luck)
       } else {
@@ -89,12 +88,12 @@ pub fn Flour.advance(edit self, shake: Shake) -> List<Point> {
   claim result.size == flour_count
 
   for edit speck in @specks {
-    if shake.agitation == 0.0 or shake.progress[speck.part] >= speck.caught_at { continue }
+    if shake.agitation == 0.0 or shake.progress_for(speck.waits_for) >= speck.caught_at { continue }
     jostle = Vector(@rng.float() - 0.5, @rng.float() - 0.5) * 20.0 - speck.drift * 0.08
     speck.drift += jostle * shake.agitation - shake.velocity * (0.7 * @rng.float())
   }
 
-  @specks.map(speck => speck.place(shake.progress[speck.part]).rounded())
+  @specks.map(speck => speck.place(shake.progress_for(speck.waits_for)).rounded())
 }
 
 fn Speck.place(self, progress: F64) -> Vector {
@@ -103,7 +102,7 @@ fn Speck.place(self, progress: F64) -> Vector {
   along = eased(progress / @caught_at)
   straying = @detour * (4.0 * along * (1.0 - along)) + @drift * (1.0 - along * along)
 
-  head_start = if @is_held_back { waiting_head_start * eased(progress) } else { 0.0 }
+  head_start = if @waits_for is not none { waiting_head_start * eased(progress) } else { 0.0 }
   traveled = along + (1.0 - along) * head_start
   basket.kept_inside(@start.toward(@goal, traveled) + straying, 0.97)
 }

@@ -7,7 +7,7 @@ import ./part { Run }
 import ./vector { Vector }
 
 // The crumbs of a patch may stray this far from their places.
-pub const snug_slack = 6.0
+pub const patch_slack = 6.0
 
 // No part of a crumb is drawn further than this from where it lies.
 const crumb_reach = 15.0
@@ -26,13 +26,13 @@ pub data Patch { places: List<Vector> }
 // One for each part, in reading order.
 pub fn patches_over(meant: Lettering) -> List<Patch> {
   meant.parts.map(part => Patch {
-    places: part.runs.flat_map(run => snug_places(run, meant.scale)),
+    places: part.runs.flat_map(run => places_over(run, meant.scale)),
   })
 }
 
 // A band with round ends, which keeps clear of all other letters. Where there's little room it
 // shrinks to a spot, since a narrow upright patch would read as an I.
-fn snug_places(run: Run, scale: F64) -> List<Vector> {
+fn places_over(run: Run, scale: F64) -> List<Vector> {
   left = run.left.x - overhang(run.starts_mid_word, scale)
   right = run.right.x + overhang(run.ends_mid_word, scale)
   (middle, half_width) = (Vector((left + right) / 2.0, run.left.y), max(right - left, 0.0) / 2.0)
@@ -49,4 +49,4 @@ fn overhang(is_mid_word: Bool, scale: F64) -> F64 {
 }
 
 // How far a crumb's place may be into a gap, without its touching the stroke on the other side.
-fn room_in(gap: F64, scale: F64) -> F64 { (gap - air) * scale - crumb_reach - snug_slack }
+fn room_in(gap: F64, scale: F64) -> F64 { (gap - air) * scale - crumb_reach - patch_slack }

@@ -36,7 +36,7 @@ pub type Shake {
   pub readonly velocity: Vector = Vector {},
   // How hard the grains are being jostled, from 0 to 1.
   pub readonly agitation: F64 = 0.0,
-  // Each part has its own. They're alike up to 1, so what doesn't wait goes by the first.
+  // Each part has its own, and they're alike up to 1.
   pub readonly progress: [F64; most_parts] = [0.0; most_parts],
   pub readonly knock: Knock? = none,
   lean: Vector = Vector {},
@@ -58,6 +58,10 @@ pub fn Shake.had_last_tap(self) -> Bool { @uncovered == @parts }
 
 // Whether all that's left is a tap for each part.
 pub fn Shake.is_poised(self) -> Bool { @effort >= full_effort }
+
+// How far along a grain is, which waits for this part's tap or for none. One that waits for none is
+// done by 1, so any part's progress will do for it.
+pub fn Shake.progress_for(self, waits_for: Int?) -> F64 { @progress[waits_for else 0] }
 
 pub fn Shake.apply(edit self, gesture: Gesture) {
   // A tap uncovers one part, however soon it comes, and no amount of rocking gives one away.
