@@ -17,6 +17,22 @@ const fastest_slide = 45.0
 // So many crumbs settle in a patch over each part that waits, and won't go until its tap.
 const crumbs_per_patch = 170
 
+// Progress stops at 1 until a part's own tap. So a patch's crumbs start to leave just past that,
+// and have all set off before the flour under them catches.
+const patch_leaves_from = 1.05
+const patch_leaves_over = 0.5
+
+// A crumb is due at its waypoint by this progress, which leaves the last few taps for it to settle
+// there.
+const arrives_by = 0.7
+
+// A patch's crumbs may lag this much further behind at first, and that shrinks with progress. So
+// they set off like the rest, and are on the patch by the pause.
+const early_slack = 300.0
+
+// This is less than 1, so that the first taps send fewer crumbs over the rim than the later ones.
+const leaving_curve = 0.7
+
 // The crumbs as they spell what's said. They're in the order that they'll leave, which is roughly
 // from the front of the basket to the back.
 pub fn spelling(said: Lettering) -> List<Point> {
@@ -56,13 +72,14 @@ pub fn Crumbs.new(starts: [Point], patches: [Patch]) -> Crumbs {
   all = List.filled_by(crumb_count, i => {
     (start, landing) = (Vector.at(starts[i]), Vector.at(landings[i]))
     if i < early_count {
-      leaves_at = 0.03 + 0.96 * (F64(i) / F64(early_count)).pow(0.7)
+      // The last of these leaves just short of 1, so none is left in the pause.
+      leaves_at = 0.03 + 0.96 * (F64(i) / F64(early_count)).pow(leaving_curve)
       waypoint = start.toward(way_out(landing), 0.3 * leaves_at)
       return Crumb { place: start, start, waypoint, leaves_at, landing }
     }
 
     (part, turn) = ((i - early_count) / crumbs_per_patch, (i - early_count) % crumbs_per_patch)
-    leaves_at = 1.05 + 0.5 * F64(turn) / F64(crumbs_per_patch)
+    leaves_at = patch_leaves_from + patch_leaves_over * F64(turn) / F64(crumbs_per_patch)
     waypoint = rng.choice(patches[part].places) else start
     Crumb { place: start, start, waypoint, waits_for: part, leaves_at, landing }
   })
@@ -99,13 +116,13 @@ fn Crumb.wander(edit self, shake: Shake, edit rng: Rng) {
   if shake.knock is some(knock) and knock.age == 1 { @jump_from(knock.at, edit rng) }
 
   progress = shake.progress_for(@waits_for)
-  due = @start.toward(@waypoint, min(progress / min(@leaves_at, 0.7), 1.0))
+  due = @start.toward(@waypoint, min(progress / min(@leaves_at, arrives_by), 1.0))
   jostle = Vector.scattered(edit rng) * (1.5 + 8.0 * min(progress, 0.6))
   @velocity = @velocity * 0.65 + (jostle + (due - @place) * 0.07) * shake.agitation
   @velocity -= shake.velocity * (0.2 * rng.float())
   @place += @velocity
   if @waits_for is not none {
-    @slide_to_within(patch_slack + 300.0 * max(1.0 - progress, 0.0), due)
+    @slide_to_within(patch_slack + early_slack * max(1.0 - progress, 0.0), due)
   }
 
   @place = basket.kept_inside(@place, 0.95)

@@ -5,7 +5,6 @@ import ./basket
 import ./frame { flour_count }
 import ./lettering { Lettering }
 import ./part { Part }
-import ./patch { Patch, patches_over }
 import ./point { Point }
 import ./shake { Shake, final_progress }
 import ./vector { Vector, eased }
@@ -47,12 +46,7 @@ data Speck {
   drift: Vector = Vector {},
 }
 
-pub type Flour {
-  specks: List<Speck>,
-  rng: Rng,
-  // Places about each part that waits, which show nothing of its letters.
-  pub readonly patches: List<Patch>,
-} where specks.size == flour_count
+pub type Flour { specks: List<Speck>, rng: Rng } where specks.size == flour_count
 
 pub fn Flour.new(said: Lettering, meant: Lettering) -> Flour {
   starts = dusting(said).map(Vector.at)
@@ -77,7 +71,7 @@ pub fn Flour.new(said: Lettering, meant: Lettering) -> Flour {
     }
   })
 
-  Flour { specks, rng, patches: patches_over(meant) }
+  Flour { specks, rng }
 }
 
 // Where each speck ends up.

@@ -12,8 +12,6 @@ pub data Joke is Json { said: Text, meant: Text }
 
 pub fn Joke.parts(self) -> PartCount { message.what_waits(@meant).part_count() }
 
-pub fn Joke.flour(self) -> Flour { Flour(Lettering(@said), Lettering(@meant)) }
-
 pub fn Joke.opening(self) -> Frame {
   said = Lettering(@said)
   Frame { basket: basket.rest, crumbs: crumbs.spelling(said), flour: flour.dusting(said) }
@@ -23,7 +21,7 @@ pub fn Joke.ending(self) -> Frame {
   // No crumb is left where it could hide a letter.
   claim every crumb in result.crumbs { crumb.y > basket.lowest }
 
-  ending_with(@flour())
+  ending_with(Flour(Lettering(@said), Lettering(@meant)))
 }
 
 pub fn ending_with(flour: Flour) -> Frame {

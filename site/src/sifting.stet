@@ -4,7 +4,9 @@ import ./flour { Flour }
 import ./frame { Frame, longest_step }
 import ./gathering { Gathering, GatheringTicks }
 import ./joke { Joke, ending_with }
+import ./lettering { Lettering }
 import ./message { PartCount }
+import ./patch { patches_over }
 import ./point { poster_size }
 import ./shake { Gesture, Shake }
 
@@ -27,8 +29,13 @@ pub type Stage = waiting | shaking | settling | clear | gathering
 // The physics, which only proposes frames.
 data Meal { shake: Shake, crumbs: Crumbs, flour: Flour }
 
-fn Meal.new(opening: Frame, take flour: Flour, parts: PartCount) -> Meal {
-  Meal { shake: Shake(parts), crumbs: Crumbs(opening.crumbs, flour.patches), flour }
+fn Meal.new(joke: Joke, opening: Frame) -> Meal {
+  meant = Lettering(joke.meant)
+  Meal {
+    shake: Shake(joke.parts()),
+    crumbs: Crumbs(opening.crumbs, patches_over(meant)),
+    flour: Flour(Lettering(joke.said), meant),
+  }
 }
 
 fn Meal.advance(edit self) -> Frame {
@@ -67,9 +74,9 @@ pub type Sifting {
 pub fn Sifting.new(joke: Joke) -> Sifting {
   claim result.joke == joke and result.stage == :waiting
 
-  (opening, flour) = (joke.opening(), joke.flour())
-  ending = ending_with(flour)
-  Sifting { joke, frame: opening, opening, ending, meal: Meal(opening, flour, joke.parts()) }
+  opening = joke.opening()
+  meal = Meal(joke, opening)
+  Sifting { joke, frame: opening, opening, ending: ending_with(meal.flour), meal }
 }
 
 pub fn Sifting.shake(self) -> Shake { @meal.shake }

@@ -1,6 +1,5 @@
 import ./basket
 import ./fixtures { first_sample, is_in_basket, run_for }
-import ./lettering { Lettering }
 import ./samples
 import ./vector { Vector }
 
